@@ -43,10 +43,14 @@ pub fn Square.lead(self, other: Square, direction: Direction) -> Int {
   }
 }
 
+// Whether `other` is in the same row, or in the same column if the direction is vertical.
+pub fn Square.is_in_line(self, other: Square, direction: Direction) -> Bool {
+  if direction.is_vertical() { other.x == @x } else { other.y == @y }
+}
+
 // Whether `other` is straight ahead, and from `nearest` to `furthest` steps away.
 pub fn Square.sees(self, other: Square, direction: Direction, nearest: Int, furthest: Int) -> Bool {
-  is_in_line = if direction.is_vertical() { other.x == @x } else { other.y == @y }
-  is_in_line and nearest <= @lead(other, direction) <= furthest
+  @is_in_line(other, direction) and nearest <= @lead(other, direction) <= furthest
 }
 
 // The direction that leads straight to `other`, if there is one.

@@ -1,0 +1,186 @@
+// Where the cheese and the shoppers are, and how one shopper dives.
+import ./grid { Direction, Square, max_span, opposite }
+import ./market { Market }
+
+// The mark that a shopper wears. It gives one side for a roll across, and one for a roll up or
+// down.
+pub table Lean | vertical: Direction | horizontal: Direction {
+  up_left      | :up                 | :left
+  up_right     | :up                 | :right
+  down_left    | :down               | :left
+  down_right   | :down               | :right
+}
+
+// The side that this mark prefers, when the cheese is rolling this way.
+pub fn Lean.side(self, rolling: Direction) -> Direction {
+  claim result.is_vertical() != rolling.is_vertical()
+
+  if rolling.is_vertical() { @horizontal } else { @vertical }
+}
+
+pub const rolls_to_get_up = 2
+
+pub type Rest = Int where 0 <= it <= rolls_to_get_up
+
+// `rest` is how many more rolls they'll sit through, so it's 0 for someone who's standing.
+pub data Shopper { square: Square, lean: Lean, rest: Rest = 0 }
+
+pub fn Shopper.is_seated(self) -> Bool { @rest > 0 }
+
+pub type Scene {
+  pub readonly market: Frozen<Market>,
+  pub readonly cheese: Square,
+  pub readonly shoppers: List<Shopper>,
+}
+  // Nobody leaves the market or stands in a stall, and nor does the cheese.
+  claim @market.is_open(@cheese)
+  claim every shopper in @shoppers { @market.is_open(shopper.square) }
+  // Nobody shares a square, with the cheese or with another shopper.
+  claim every shopper in @shoppers { shopper.square != @cheese }
+  claim every i, one in @shoppers {
+    every j, other in @shoppers { i == j or one.square != other.square }
+  }
+
+// Returns none unless the cheese and each shopper have an open square of their own.
+pub fn Scene.of(take market: Market, cheese: Square, shoppers: [Shopper]) -> Scene? {
+  if not market.is_open(cheese) { return none }
+  var scene = Scene { market: Frozen.of(market), cheese, shoppers: [] }
+  for shopper in shoppers {
+    if not scene.admit(shopper) { return none }
+  }
+
+  scene
+}
+
+fn Scene.admit(edit self, shopper: Shopper) -> Bool {
+  square = shopper.square
+  if not @market.is_open(square) or square == @cheese or @is_taken(square) { return false }
+  @shoppers.push(shopper)
+  true
+}
+
+pub fn Scene.is_taken(self, square: Square) -> Bool {
+  @shoppers.any(shopper => shopper.square == square)
+}
+
+// The empty squares on one side of `from`, as far as the first stall or wall. Those that lie beyond
+// other shoppers count too, since a diver can bump people along into them.
+pub fn Scene.free_squares(self, from: Square, side: Direction) -> Int {
+  require @market.is_open(from)
+  claim result == @count_free(from, side, @market.open_run(from, side))
+
+  var free = 0
+  for steps in 1..=@market.open_run(from, side) {
+    invariant free == @count_free(from, side, steps - 1)
+
+    if not @is_taken(from.step(side, steps)) { free += 1 }
+  }
+
+  free
+}
+
+spec fn Scene.count_free(self, from: Square, side: Direction, reach: Int) -> Int {
+  claim result >= 0
+
+  if reach <= 0 { return 0 }
+  @count_free(from, side, reach - 1)
+    + if @shoppers.any(shopper => from.sees(shopper.square, side, reach, reach)) { 0 } else { 1 }
+}
+
+// The side that a shopper dives to, or none if they're wedged in with no room on either.
+pub fn Scene.dive_side(self, shopper: Shopper, rolling: Direction) -> Direction? {
+  require @market.is_open(shopper.square)
+  spec marked = shopper.lean.side(rolling)
+  claim match result {
+    none => @free_squares(shopper.square, marked) == 0
+      and @free_squares(shopper.square, opposite(marked)) == 0
+    some(side) => {
+      room = @free_squares(shopper.square, side)
+      other_room = @free_squares(shopper.square, opposite(side))
+      side.is_vertical() != rolling.is_vertical()
+        and room > 0
+        and (room > other_room or (room == other_room and side == marked))
+    }
+  }
+
+  preferred = shopper.lean.side(rolling)
+  preferred_room = @free_squares(shopper.square, preferred)
+  other_room = @free_squares(shopper.square, opposite(preferred))
+  if other_room > preferred_room { return opposite(preferred) }
+  if preferred_room > 0 { preferred } else { none }
+}
+
+// Sends a shopper one square to the side, or in the rain as far as they can go. Anyone in the way
+// is bumped along, and stays standing or seated as they were.
+pub fn Scene.dive(edit self, index: Int, side: Direction) {
+  require 0 <= index < @shoppers.size
+  require @market.is_open(@shoppers[index].square)
+  require @free_squares(@shoppers[index].square, side) > 0
+  require not @shoppers[index].square.is_in_line(@cheese, side)
+  spec from = old @shoppers[index].square
+  claim @market == old @market and @cheese == old @cheese
+  claim from.sees(
+    @shoppers[index].square,
+    side,
+    1,
+    if @market.weather == :dry { 1 } else { max_span },
+  )
+  claim are_bumped(old @shoppers, @shoppers, from, side)
+
+  _ = @shove(@shoppers[index].square, side)
+  while @market.weather == :rainy {
+    if not @shove(@shoppers[index].square, side) { return }
+  }
+}
+
+// Whether the only change is that some of those on one side of `from` have gone further that way.
+pub spec fn are_bumped(before: [Shopper], after: [Shopper], from: Square, side: Direction) -> Bool {
+  after.size == before.size and every i, shopper in before {
+    after[i].lean == shopper.lean
+      and after[i].rest == shopper.rest
+      and if from.sees(shopper.square, side, 0, max_span) {
+        shopper.square.sees(after[i].square, side, 0, max_span)
+      } else {
+        after[i].square == shopper.square
+      }
+  }
+}
+
+// Moves whoever is at `from` one square to the side, along with everyone who's packed in behind
+// them. Returns false, and moves nobody, if they're packed all the way to a stall or the wall.
+fn Scene.shove(edit self, from: Square, side: Direction) -> Bool {
+  proved require @market.is_open(from) and not from.is_in_line(@cheese, side)
+  claim result == (old @free_squares(from, side) > 0)
+  claim @market == old @market and @cheese == old @cheese
+  claim are_bumped(old @shoppers, @shoppers, from, side)
+  claim every i, shopper in old @shoppers {
+    if result and shopper.square == from { @shoppers[i].square == from.step(side) }
+  }
+
+  gap = @first_gap(from, side) else return false
+  @shoppers = @shoppers.map(shopper => {
+    if not from.sees(shopper.square, side, 0, gap) { return shopper }
+    Shopper { ..shopper, square: shopper.square.step(side) }
+  })
+
+  true
+}
+
+// How many steps it is to the nearest free square on this side.
+fn Scene.first_gap(self, from: Square, side: Direction) -> Int? {
+  proved require @market.is_open(from)
+  claim (result is none) == (@free_squares(from, side) == 0)
+  claim if result is some(gap) {
+    1 <= gap <= @market.open_run(from, side) and not @is_taken(from.step(side, gap))
+  }
+
+  var gap: Int? = none
+  for steps in 1..=@market.open_run(from, side) {
+    invariant (gap is none) == (@count_free(from, side, steps - 1) == 0)
+    invariant if gap is some(found) { 1 <= found < steps and not @is_taken(from.step(side, found)) }
+
+    if gap is none and not @is_taken(from.step(side, steps)) { gap = steps }
+  }
+
+  gap
+}
