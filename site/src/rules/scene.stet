@@ -63,6 +63,24 @@ pub fn Scene.is_taken(self, square: Square) -> Bool {
   @shoppers.any(shopper => shopper.square == square)
 }
 
+// Moves the cheese on by one square.
+pub fn Scene.advance(edit self, direction: Direction) {
+  proved require @market.is_open(@cheese.step(direction)) and not @is_taken(@cheese.step(direction))
+
+  @cheese = @cheese.step(direction)
+}
+
+pub fn Scene.sit_down(edit self, index: Int) {
+  proved require 0 <= index < @shoppers.size
+
+  @shoppers[index].rest = rolls_to_get_up
+}
+
+// Brings everyone who's seated one roll nearer to getting up.
+pub fn Scene.count_down(edit self) {
+  @shoppers = @shoppers.map(shopper => Shopper { ..shopper, rest: max(shopper.rest - 1, 0) })
+}
+
 // The empty squares on one side of `from`, as far as the first stall or wall. Those that lie beyond
 // other shoppers count too, since a diver can bump people along into them.
 pub fn Scene.free_squares(self, from: Square, side: Direction) -> Int {
