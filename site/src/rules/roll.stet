@@ -1,6 +1,7 @@
 // One roll of the cheese.
 import ./grid { Direction, Square }
-import ./scene { Scene }
+import ./roll_laws as laws
+import ./scene { Scene, same_room }
 
 // What the cheese ran into. A shopper who's wedged in, with nowhere to dive, sits down on the spot.
 pub type Stop = stall_or_wall | seated_shopper | wedged_shopper
@@ -10,14 +11,29 @@ pub data Roll { direction: Direction, after: Scene, stop: Stop }
 // Returns none if the cheese can't move even one square. That's no roll, so nobody can be waited
 // out by pushing at a wall.
 pub fn roll(before: Scene, direction: Direction) -> Roll? {
+  claim (result is none) == laws.blocks(before, before.cheese.step(direction), direction)
+  claim if result is some(done) {
+    done.direction == direction
+      and done.after.cheese != before.cheese
+      and laws.has_clear_lane(before, done.after, direction)
+      and laws.has_true_stop(before, done)
+      and laws.has_right_dives(before, done.after, direction)
+      and laws.has_right_rests(before, done.after, direction, done.after.cheese.step(direction))
+  }
+
   if stop_at(before, before.cheese.step(direction), direction) is not none { return none }
   var scene = before
   scene.count_down()
   loop {
+    invariant laws.has_clear_lane(before, scene, direction)
+    invariant laws.has_right_dives(before, scene, direction)
+    invariant laws.has_right_rests(before, scene, direction, scene.cheese)
+
     next = scene.cheese.step(direction)
     stop = stop_at(before, next, direction)
     if before.shoppers.find_where(it => it.square == next and not it.is_seated()) is some(index) {
       if before.dive_side(before.shoppers[index], direction) is some(side) {
+        proof same_room(before, scene, next, side, before.market.open_run(next, side))
         scene.dive(index, side)
       }
 
@@ -32,6 +48,11 @@ pub fn roll(before: Scene, direction: Direction) -> Roll? {
 // Why the cheese can't enter this square of its lane, or none if it can. A dive only moves people
 // across the lane, so this can be told from the scene as it was before the roll.
 pub fn stop_at(scene: Scene, square: Square, direction: Direction) -> Stop? {
+  claim (result is not none) == laws.blocks(scene, square, direction)
+  claim (result == :stall_or_wall) == not scene.market.is_open(square)
+  claim (result == :seated_shopper)
+    == scene.shoppers.any(it => it.square == square and it.is_seated())
+
   if not scene.market.is_open(square) { return :stall_or_wall }
   shopper = try scene.shoppers.first_where(it => it.square == square)
   if shopper.is_seated() { return :seated_shopper }

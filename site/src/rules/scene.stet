@@ -105,6 +105,20 @@ spec fn Scene.count_free(self, from: Square, side: Direction, reach: Int) -> Int
     + if @shoppers.any(shopper => from.sees(shopper.square, side, reach, reach)) { 0 } else { 1 }
 }
 
+// The room on one side of a square depends only on who is on that line.
+pub proof fn same_room(one: Scene, other: Scene, from: Square, side: Direction, reach: Int) {
+  require one.shoppers.size == other.shoppers.size
+  require every i, shopper in one.shoppers {
+    shopper.square == other.shoppers[i].square
+      or not (from.is_in_line(shopper.square, side)
+        or from.is_in_line(other.shoppers[i].square, side))
+  }
+
+  claim one.count_free(from, side, reach) == other.count_free(from, side, reach)
+
+  if reach > 0 { same_room(one, other, from, side, reach - 1) }
+}
+
 // The side that a shopper dives to, or none if they're wedged in with no room on either.
 pub fn Scene.dive_side(self, shopper: Shopper, rolling: Direction) -> Direction? {
   require @market.is_open(shopper.square)
