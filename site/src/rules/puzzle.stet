@@ -1,0 +1,128 @@
+// A market with a scale in it, and a solution that has been checked.
+import ./grid { Direction, Square }
+import ./market { Market }
+import ./roll { Roll, roll }
+import ./roll_laws as laws
+import ./scene { Scene }
+
+pub type Puzzle {
+  pub readonly start: Scene,
+  pub readonly scale: Square,
+  pub readonly solution: List<Roll>,
+  plain_stops: List<Square>,
+}
+  // The solution is played by the rules, and leaves the cheese at rest on the scale.
+  claim is_played_from(@start, @solution) and last_scene(@start, @solution).cheese == @scale
+  // One of its rolls is stopped by a seated shopper, and nobody is seated until the cheese fells
+  // them.
+  claim @solution.any(done => done.stop == :seated_shopper)
+  claim @start.shoppers.all(shopper => shopper.rest == 0)
+  // Stalls and walls alone can't bring the cheese to the scale.
+  claim holds_plain_stops(@start, @plain_stops) and not @plain_stops.has(@scale)
+
+// Returns none unless the route makes a puzzle that keeps the claims above. The scale goes wherever
+// the route ends.
+pub fn Puzzle.of(start: Scene, route: [Direction]) -> Puzzle? {
+  solution = try play(start, route)
+  scale = (try solution.last()).after.cheese
+  if start.shoppers.any(shopper => shopper.is_seated()) { return none }
+  if not solution.any(done => done.stop == :seated_shopper) { return none }
+  plain_stops = find_plain_stops(start)
+  if plain_stops.has(scale) { return none }
+  Puzzle { start, scale, solution, plain_stops }
+}
+
+pub fn Puzzle.par(self) -> Int { @solution.size }
+
+// Returns none if one of the rolls is blocked.
+fn play(start: Scene, route: [Direction]) -> List<Roll>? {
+  claim if result is some(rolls) { is_played_from(start, rolls) }
+
+  var rolls = List<Roll>()
+  for direction in route {
+    invariant is_played_from(start, rolls)
+
+    rolls.push(try roll(last_scene(start, rolls), direction))
+  }
+
+  rolls
+}
+
+pub fn last_scene(start: Scene, rolls: [Roll]) -> Scene {
+  if rolls.last() is some(done) { done.after } else { start }
+}
+
+pub spec fn is_played_from(start: Scene, rolls: [Roll]) -> Bool {
+  every i, done in rolls {
+    roll(if i == 0 { start } else { rolls[i - 1].after }, done.direction) == done
+  }
+}
+
+// The squares where the cheese could come to rest if the market had no shoppers.
+fn find_plain_stops(start: Scene) -> List<Square> {
+  claim holds_plain_stops(start, result)
+
+  var stops: List<Square> = [start.cheese], done = 0
+  while done < stops.size {
+    for direction in Direction.all {
+      end = far_end(start.market, stops[done], direction)
+      if not stops.has(end) { stops.push(end) }
+    }
+
+    done += 1
+  }
+
+  stops
+}
+
+// Whether the cheese starts on one of these squares, and can't get off them without a shopper.
+spec fn holds_plain_stops(start: Scene, stops: [Square]) -> Bool {
+  stops.has(start.cheese) and every square in stops {
+    start.market.is_open(square)
+      and every direction: Direction { stops.has(far_end(start.market, square, direction)) }
+  }
+}
+
+fn far_end(market: Market, from: Square, direction: Direction) -> Square {
+  require market.is_open(from)
+
+  from.step(direction, market.open_run(from, direction))
+}
+
+// However a player wins, and not just in the solution that's kept, a shopper has stopped a roll.
+pub proof fn every_win_needs_a_shopper(puzzle: Puzzle, rolls: [Roll]) {
+  require is_played_from(puzzle.start, rolls)
+  require last_scene(puzzle.start, rolls).cheese == puzzle.scale
+  claim rolls.any(done => done.stop != :stall_or_wall)
+
+  if rolls.all(done => done.stop == :stall_or_wall) {
+    stays_on_plain_stops(puzzle, rolls, rolls.size)
+  }
+}
+
+proof fn stays_on_plain_stops(puzzle: Puzzle, rolls: [Roll], count: Int) {
+  require 0 <= count <= rolls.size
+  require is_played_from(puzzle.start, rolls) and rolls.all(done => done.stop == :stall_or_wall)
+
+  spec scene = if count == 0 { puzzle.start } else { rolls[count - 1].after }
+  claim scene.market == puzzle.start.market and puzzle.plain_stops.has(scene.cheese)
+
+  if count > 0 {
+    stays_on_plain_stops(puzzle, rolls, count - 1)
+    before = if count == 1 { puzzle.start } else { rolls[count - 2].after }
+    ends_at_far_end(before, rolls[count - 1])
+  }
+}
+
+// Shoppers who dive out of the way make no difference to where the cheese ends up.
+proof fn ends_at_far_end(before: Scene, done: Roll) {
+  require roll(before, done.direction) == done and done.stop == :stall_or_wall
+  claim done.after.cheese == far_end(before.market, before.cheese, done.direction)
+
+  run = before.market.open_run(before.cheese, done.direction)
+  distance = before.cheese.lead(done.after.cheese, done.direction)
+  barrier = before.cheese.step(done.direction, run + 1)
+  prove laws.blocks(before, barrier, done.direction)
+  prove not before.cheese.sees(barrier, done.direction, 1, distance)
+  prove not before.cheese.sees(done.after.cheese.step(done.direction), done.direction, 1, run)
+}
