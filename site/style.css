@@ -4,6 +4,57 @@
 
 :root {
   --ink: #3a261b;
+  --cheese: #ffd54a;
+  --paper: #fff8ea;
+  --night: #17372f;
+  --font-heading: "Iowan Old Style", "Palatino Linotype", Georgia, "Liberation Serif", serif;
+  --radius: 0.75rem;
 }
 
-.board { display: block; width: 640px; }
+html, body { background: var(--night); }
+
+.page {
+  min-height: 100dvh;
+  color: var(--ink);
+  background: radial-gradient(circle at 40% 45%, #27564a, var(--night) 75%);
+  outline: none;
+}
+
+/* A scalloped awning hangs along the top of the window. */
+.page::before {
+  content: "";
+  display: block;
+  height: 1.5rem;
+  background: repeating-linear-gradient(90deg, #d6453d 0 2.5rem, var(--paper) 0 5rem);
+  mask: radial-gradient(1.25rem 0.9rem at 50% 0.55rem, #000 96%, #0000) 0 0 / 2.5rem 100%,
+    linear-gradient(#000 0.6rem, #0000 0);
+}
+
+.masthead, main {
+  --board-size: clamp(20rem, min(100dvh - 7.25rem, 100vw - 26.5rem), 54rem);
+  box-sizing: content-box;
+  max-width: calc(var(--board-size) + 24.5rem);
+  margin: 0 auto;
+  padding: 0 1rem;
+}
+
+.masthead { display: flex; gap: 0.25rem; align-items: center; height: 4.25rem; }
+.masthead h1 { margin: 0 auto 0 0; font: italic 700 2.1rem/1 var(--font-heading); color: var(--cheese); white-space: nowrap; }
+
+main {
+  display: grid;
+  grid-template: "stage heading" auto "stage desk" 1fr "stage tour" auto / var(--board-size) 1fr;
+  column-gap: 1.5rem;
+  padding-bottom: 1rem;
+}
+
+.stage { grid-area: stage; position: relative; align-self: start; aspect-ratio: 1; }
+.board { display: block; width: 100%; border-radius: 3.5%; box-shadow: 0 0.75rem 2rem #0006; }
+
+.heading, .desk { min-width: 0; padding: 1rem 1.25rem; background: var(--paper); }
+.heading { grid-area: heading; display: flex; gap: 0.75rem; align-items: center; justify-content: space-between; border-radius: 1.25rem 1.25rem 0 0; border-bottom: 2px dashed #e3d3b0; }
+.desk { grid-area: desk; display: flex; flex-direction: column; gap: 1rem; justify-content: space-evenly; border-radius: 0 0 1.25rem 1.25rem; }
+
+.tally { display: flex; gap: 1rem; margin: 0; text-align: center; }
+.tally dt { font-size: 0.7rem; font-weight: 600; letter-spacing: 0.08em; text-transform: uppercase; color: #7a6448; }
+.tally dd { margin: 0; font-size: 1.7rem; font-weight: 700; line-height: 1.1; font-variant-numeric: tabular-nums; }

@@ -1,12 +1,28 @@
+// The page: a market, and the panel beside it.
 import ./board { Board }
-import ./rules/generator { Recipe, generate }
-
-var puzzle =
-  generate(Recipe { span: 5, stalls: 3, shoppers: 2, par: 3, stops: 1, weather: :dry }, 1)
+import ./commands
+import ./controls { Controls }
+import ./play
+import ./rules/game { Game }
 
 view Page() {
-  <main class="light">
-    <h1>"The Runaway Cheese"</h1>
-    <Board puzzle={@puzzle}/>
-  </main>
+  <div class="page light" on.keydown={commands.press(event)}>
+    <header class="masthead">
+      <h1>"The Runaway Cheese"</h1>
+    </header>
+    <main>
+      if play.game is some(game) {
+        <div class="stage"><Board game={game}/></div>
+        <section class="heading"><Tally game={game}/></section>
+        <section class="desk"><Controls game={game}/></section>
+      }
+    </main>
+  </div>
+}
+
+view Tally(game: Game) {
+  <dl class="tally">
+    <div><dt>"Rolls"</dt><dd>{game.rolls.size}</dd></div>
+    <div><dt>"Par"</dt><dd>{game.puzzle.par()}</dd></div>
+  </dl>
 }

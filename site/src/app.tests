@@ -1,8 +1,60 @@
-import test_tabs { open_tab }
-import ./screen { drawn, first_market }
+import test_tabs { open_tab, wait }
+import ./screen { drawn, first_market, press_all, tally }
 
 with test_tabs
 
+const after_right = """
+  . ↙ # . .
+  # . . . #
+  . 2 S . .
+  . . . . O
+  . . . . .
+  """
+
 test "the market is drawn with everything on its square" {
-  expect drawn(open_tab("/")) == first_market
+  tab = open_tab("/")
+  expect drawn(tab) == first_market and tally(tab) == ["0", "3"]
+}
+
+test "a key or a button rolls the cheese, and the shopper in its lane dives" {
+  tab = open_tab("/")
+  key = each("right", "d", "")
+  if key.is_empty() { tab.click("Roll right") } else { tab.press(key) }
+  wait(3s)
+  expect drawn(tab) == after_right and tally(tab) == ["1", "3"]
+}
+
+test "a seated shopper counts down, and then gets up" {
+  tab = open_tab("/")
+  press_all(tab, "right down")
+  expect drawn(tab).lines()[2] == ". 1 S . ."
+  press_all(tab, "left")
+  expect drawn(tab).lines()[2] == ". ↘ S . ."
+}
+
+test "a push at the wall costs no roll, and leaves nothing to undo" {
+  tab = open_tab("/")
+  press_all(tab, "left")
+  expect tally(tab) == ["0", "3"] and tab.is_disabled("Undo")
+  press_all(tab, "right right right")
+  expect drawn(tab) == after_right and tally(tab) == ["1", "3"]
+}
+
+test "Undo takes back a roll, or a restart" {
+  tab = open_tab("/")
+  press_all(tab, "right down z")
+  expect drawn(tab) == after_right
+  tab.click("Restart")
+  expect drawn(tab) == first_market and tally(tab) == ["0", "3"]
+  press_all(tab, "r")
+  tab.click("Undo")
+  expect drawn(tab) == after_right and tally(tab) == ["1", "3"]
+  press_all(tab, "z z z")
+  expect drawn(tab) == first_market and tab.is_disabled("Undo")
+}
+
+test "once the cheese is on the scale, it stays there" {
+  tab = open_tab("/")
+  press_all(tab, "right up left down")
+  expect drawn(tab).lines()[2] == ". ↘ O . ." and tally(tab) == ["3", "3"]
 }

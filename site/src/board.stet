@@ -3,10 +3,10 @@ import ./art/cheese { Cheese, Scale }
 import ./art/ground { Ground, Rain }
 import ./art/shopper { Mark, Person }
 import ./art/units { move_to_square, square_size, wall_width }
-import ./rules/puzzle { Puzzle }
+import ./rules/game { Game }
 
-pub view Board(puzzle: Puzzle) {
-  scene = puzzle.start
+pub view Board(game: Game) {
+  scene = game.scene()
   width = F64(scene.market.width) * square_size + 2.0 * wall_width
   height = F64(scene.market.height()) * square_size + 2.0 * wall_width
 
@@ -17,7 +17,7 @@ pub view Board(puzzle: Puzzle) {
     aria-label="The market"
   >
     <Ground market={scene.market}/>
-    <g class="scale" transform={move_to_square(puzzle.scale)}><Scale/></g>
+    <g class="scale" transform={move_to_square(game.puzzle.scale)}><Scale/></g>
     <g class="shoppers">
       for i, shopper in scene.shoppers key i {
         <g class="shopper" transform={move_to_square(shopper.square)}>

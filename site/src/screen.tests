@@ -1,5 +1,5 @@
 // Reads the drawing back from the page, in the notation of rules/sketch.tests.
-import test_tabs { BrowserTab, css }
+import test_tabs { BrowserTab, css, wait }
 
 // The pair of numbers in a transform such as "translate(150 250)".
 fn numbers_in(tab: BrowserTab, selector: Str) -> (Int, Int) {
@@ -54,3 +54,12 @@ pub const first_market = """
   O ↘ . . .
   . . . . .
   """
+
+// The rolls so far, and par.
+pub fn tally(tab: BrowserTab) -> List<Text> { tab.texts(css(".tally dd")) }
+
+// Presses each key, and gives the picture time to catch up.
+pub fn press_all(tab: BrowserTab, keys: Str) {
+  for key in keys.words() { tab.press(key) }
+  wait(3s)
+}

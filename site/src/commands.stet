@@ -1,0 +1,35 @@
+// The keyboard's commands.
+import widgets/shortcuts { Command }
+import ./play
+import ./rules/grid { Direction }
+
+pub type Order = push(Direction) | undo | restart
+
+pub const listed: List<Command<Order>> = [
+  Command { id: :push(:up), label: "Roll up", keys: "up" },
+  Command { id: :push(:down), label: "Roll down", keys: "down" },
+  Command { id: :push(:left), label: "Roll left", keys: "left" },
+  Command { id: :push(:right), label: "Roll right", keys: "right" },
+  Command { id: :undo, label: "Undo", keys: "z" },
+  Command { id: :restart, label: "Restart", keys: "r" },
+]
+
+// People try these out of habit, so they work too.
+const unlisted: List<Command<Order>> = [
+  Command { id: :push(:up), label: "Roll up", keys: "w" },
+  Command { id: :push(:down), label: "Roll down", keys: "s" },
+  Command { id: :push(:left), label: "Roll left", keys: "a" },
+  Command { id: :push(:right), label: "Roll right", keys: "d" },
+  Command { id: :undo, label: "Undo", keys: "mod+z" },
+]
+
+var listener = shortcuts.Listener()
+
+pub fn press(event: KeyEvent) {
+  order = @listener.press(event, listed + unlisted) else return
+  match order {
+    :push(direction) => play.push(direction)
+    :undo => play.take_back()
+    :restart => play.restart()
+  }
+}

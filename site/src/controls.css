@@ -1,0 +1,35 @@
+.controls { display: flex; gap: 1rem; align-items: center; justify-content: space-between; }
+
+.pad {
+  display: grid;
+  grid-template: ". up ." 3.25rem "left down right" 3.25rem / repeat(3, 3.25rem);
+  gap: 0.4rem;
+}
+
+.pad button {
+  height: auto;
+  padding: 0;
+  font-size: 1.5rem;
+  color: var(--ink);
+  background: var(--cheese);
+  border: 2px solid var(--ink);
+  border-radius: 0.9rem;
+  box-shadow: 0 3px var(--ink);
+  touch-action: manipulation;
+}
+
+.pad button:hover { background: #ffe27f; }
+.pad button:active { translate: 0 2px; box-shadow: 0 1px var(--ink); }
+.pad button.shut { color: #8b7a62; background: #eee2c6; }
+.pad :global(svg) { width: 1.6rem; height: 1.6rem; fill: currentColor; }
+
+.to-up { grid-area: up; }
+.to-right { grid-area: right; }
+.to-down { grid-area: down; }
+.to-left { grid-area: left; }
+.to-right :global(svg) { rotate: 90deg; }
+.to-down :global(svg) { rotate: 180deg; }
+.to-left :global(svg) { rotate: 270deg; }
+
+.tools { display: grid; flex: 0 1 8.5rem; gap: 0.3rem; }
+.tools button { justify-content: start; touch-action: manipulation; }

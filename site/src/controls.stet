@@ -1,0 +1,30 @@
+// The buttons that play the game.
+import icons { Icon }
+import ./play
+import ./rules/game { Game }
+import ./rules/grid { Direction }
+
+pub view Controls(game: Game) {
+  <div class="controls">
+    <div class="pad" role="group" aria-label="Roll the cheese">
+      for direction in Direction.all {
+        <button
+          class="to-{direction.name}"
+          class.shut={game.try_out(direction) is none}
+          aria-label="Roll {direction.name}"
+          on.click={play.push(direction)}
+        >
+          <Icon name={icons.arrow_big_up}/>
+        </button>
+      }
+    </div>
+    <div class="tools">
+      <button disabled={not play.can_undo} on.click={play.take_back()}>
+        <Icon name={icons.undo_2}/>"Undo"
+      </button>
+      <button disabled={game.rolls.is_empty()} on.click={play.restart()}>
+        <Icon name={icons.rotate_ccw}/>"Restart"
+      </button>
+    </div>
+  </div>
+}

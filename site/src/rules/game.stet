@@ -1,0 +1,33 @@
+// One attempt at a puzzle.
+import ./grid { Direction }
+import ./puzzle { Puzzle, is_played_from, last_scene }
+import ./roll { Roll, roll }
+import ./scene { Scene }
+
+pub type Game { pub readonly puzzle: Puzzle, pub readonly rolls: List<Roll> }
+  // So every scene in a game comes from the puzzle's start, by the rules.
+  claim is_played_from(@puzzle.start, @rolls)
+
+pub fn Game.new(take puzzle: Puzzle) -> Game { Game { puzzle, rolls: [] } }
+
+pub fn Game.scene(self) -> Scene { last_scene(@puzzle.start, @rolls) }
+
+// The scene that the latest roll began from.
+pub fn Game.previous_scene(self) -> Scene {
+  last_scene(@puzzle.start, @rolls[..max(@rolls.size - 1, 0)])
+}
+
+pub fn Game.is_won(self) -> Bool { @scene().cheese == @puzzle.scale }
+
+// What a push would do. It's none if the way is blocked, or the cheese is already on the scale.
+pub fn Game.try_out(self, direction: Direction) -> Roll? {
+  if @is_won() { none } else { roll(@scene(), direction) }
+}
+
+// Returns false, and changes nothing, if the cheese can't roll that way.
+pub fn Game.push(edit self, direction: Direction) -> Bool {
+  @rolls.push(@try_out(direction) else return false)
+  true
+}
+
+pub fn Game.restart(edit self) { @rolls.clear() }
