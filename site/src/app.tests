@@ -1,5 +1,5 @@
 import test_tabs { open_tab, wait }
-import ./screen { drawn, first_market, press_all, tally }
+import ./screen { drawn, first_market, position_of, press_all, tally }
 
 with test_tabs
 
@@ -57,4 +57,15 @@ test "once the cheese is on the scale, it stays there" {
   tab = open_tab("/")
   press_all(tab, "right up left down")
   expect drawn(tab).lines()[2] == ". ↘ O . ." and tally(tab) == ["3", "3"]
+}
+
+test "the cheese is seen rolling, and Undo can cut that short" {
+  tab = open_tab("/")
+  tab.press("right")
+  wait(350ms)
+  expect 100 < position_of(tab, ".board .cheese").0 < 400
+  tab.press("z")
+  expect drawn(tab) == first_market
+  press_all(tab, "right")
+  expect drawn(tab) == after_right
 }

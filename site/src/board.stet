@@ -2,13 +2,16 @@
 import ./art/cheese { Cheese, Scale }
 import ./art/ground { Ground, Rain }
 import ./art/shopper { Mark, Person }
-import ./art/units { move_to_square, square_size, wall_width }
+import ./art/units { move_to, move_to_square, square_size, wall_width }
+import ./clip { Figure, Wheel, still }
+import ./reel
 import ./rules/game { Game }
 
 pub view Board(game: Game) {
-  scene = game.scene()
-  width = F64(scene.market.width) * square_size + 2.0 * wall_width
-  height = F64(scene.market.height()) * square_size + 2.0 * wall_width
+  live market = game.puzzle.start.market
+  live frame = reel.frame else still(game.scene())
+  width = F64(@market.width) * square_size + 2.0 * wall_width
+  height = F64(@market.height()) * square_size + 2.0 * wall_width
 
   <svg
     class="board"
@@ -16,20 +19,29 @@ pub view Board(game: Game) {
     role="img"
     aria-label="The market"
   >
-    <Ground market={scene.market}/>
+    <Ground market={@market}/>
     <g class="scale" transform={move_to_square(game.puzzle.scale)}><Scale/></g>
+    <RollingCheese wheel={@frame.wheel}/>
     <g class="shoppers">
-      for i, shopper in scene.shoppers key i {
-        <g class="shopper" transform={move_to_square(shopper.square)}>
-          <Person
-            number={i}
-            pose={if shopper.is_seated() { :seated(shopper.rest) } else { :standing }}
-          />
-          <Mark lean={shopper.lean}/>
-        </g>
-      }
+      for i, figure in @frame.figures key i { <Shopper number={i} figure={figure}/> }
     </g>
-    <g class="cheese" transform={move_to_square(scene.cheese)}><Cheese/></g>
-    if scene.market.weather == :rainy { <Rain market={scene.market}/> }
+    if @market.weather == :rainy { <Rain market={@market}/> }
   </svg>
+}
+
+view RollingCheese(wheel: Wheel) {
+  <g class="cheese" transform={move_to(wheel.x, wheel.y)}>
+    <g transform="scale({1.0 - wheel.squash} {1.0 + wheel.squash})">
+      <Cheese spin={wheel.spin()} is_excited={wheel.is_rolling}/>
+    </g>
+  </g>
+}
+
+view Shopper(number: Int, figure: Figure) {
+  <g class="shopper" transform={move_to(figure.x, figure.y)}>
+    <g transform="translate(0 {-figure.hop * square_size}) rotate({figure.tilt})">
+      <Person number={number} pose={figure.pose}/>
+    </g>
+    <Mark lean={figure.lean}/>
+  </g>
 }

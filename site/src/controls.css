@@ -2,7 +2,7 @@
 
 .pad {
   display: grid;
-  grid-template: ". up ." 3.25rem "left down right" 3.25rem / repeat(3, 3.25rem);
+  grid-template: ". up ." 3.25rem "left down right" 3.25rem / 3.25rem 3.25rem 3.25rem;
   gap: 0.4rem;
 }
 

@@ -1,5 +1,7 @@
 // The game that's being played, and what the player can do to it.
 import extra/undo
+import ./clip { Clip }
+import ./reel
 import ./rules/game { Game }
 import ./rules/generator { Recipe, generate }
 import ./rules/grid { Direction }
@@ -18,25 +20,30 @@ pub fn push(direction: Direction) {
   before = @game else return
   if before.is_won() { return }
   var after = before
-  if not after.push(direction) {
+  if after.push(direction) is some(roll) {
+    @history.record(before)
+    reel.add(Clip { before: before.scene(), roll })
+    show(after)
+  } else {
     @blocked = direction
-    return
   }
-
-  @history.record(before)
-  show(after)
 }
 
 pub fn take_back() {
   var earlier = @game else return
-  if @history.undo(edit earlier) { show(earlier) }
+  if @history.undo(edit earlier) { cut_to(earlier) }
 }
 
 // This is a step like any other, so Undo brings the rolls back.
 pub fn restart() {
   var fresh = @game else return
   @history.change(edit fresh, it => it.restart())
-  show(fresh)
+  cut_to(fresh)
+}
+
+fn cut_to(take next: Game) {
+  reel.clear()
+  show(next)
 }
 
 fn show(take next: Game) {

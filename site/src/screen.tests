@@ -2,7 +2,7 @@
 import test_tabs { BrowserTab, css, wait }
 
 // The pair of numbers in a transform such as "translate(150 250)".
-fn numbers_in(tab: BrowserTab, selector: Str) -> (Int, Int) {
+pub fn position_of(tab: BrowserTab, selector: Str) -> (Int, Int) {
   transform = tab.attribute(css(selector), "transform") else panic("{selector} has no transform")
   (_, some(rest)) = transform.cut('(') else panic("{selector} has an odd transform")
   [x, y] =
@@ -12,14 +12,14 @@ fn numbers_in(tab: BrowserTab, selector: Str) -> (Int, Int) {
 
 // The column and row of a piece, which has to be right in the middle of its square.
 pub fn square_of(tab: BrowserTab, selector: Str) -> (Int, Int) {
-  (x, y) = numbers_in(tab, selector)
+  (x, y) = position_of(tab, selector)
   if x % 100 != 50 or y % 100 != 50 { panic("{selector} is between squares") }
   (x / 100, y / 100)
 }
 
 fn shopper_symbol(tab: BrowserTab, selector: Str) -> Text {
   if tab.texts(css("{selector} .rest")).first() is some(rest) { return rest }
-  match numbers_in(tab, "{selector} .mark") {
+  match position_of(tab, "{selector} .mark") {
     (-1, -1) => "↖"
     (1, -1) => "↗"
     (-1, 1) => "↙"

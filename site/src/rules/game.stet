@@ -24,10 +24,11 @@ pub fn Game.try_out(self, direction: Direction) -> Roll? {
   if @is_won() { none } else { roll(@scene(), direction) }
 }
 
-// Returns false, and changes nothing, if the cheese can't roll that way.
-pub fn Game.push(edit self, direction: Direction) -> Bool {
-  @rolls.push(@try_out(direction) else return false)
-  true
+// Returns none, and changes nothing, if the cheese can't roll that way.
+pub fn Game.push(edit self, direction: Direction) -> Roll? {
+  done = try @try_out(direction)
+  @rolls.push(done)
+  done
 }
 
 pub fn Game.restart(edit self) { @rolls.clear() }

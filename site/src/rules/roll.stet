@@ -8,6 +8,11 @@ pub type Stop = stall_or_wall | seated_shopper | wedged_shopper
 
 pub data Roll { direction: Direction, after: Scene, stop: Stop }
 
+// Whether this roll makes a shopper sit down who was standing before it.
+pub fn Roll.fells(self, before: Scene, index: Int) -> Bool {
+  @after.shoppers[index].is_seated() and not before.shoppers[index].is_seated()
+}
+
 // Returns none if the cheese can't move even one square. That's no roll, so nobody can be waited
 // out by pushing at a wall.
 pub fn roll(before: Scene, direction: Direction) -> Roll? {
