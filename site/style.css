@@ -49,7 +49,8 @@ main {
 }
 
 .stage { grid-area: stage; position: relative; align-self: start; aspect-ratio: 1; }
-.board { display: block; width: 100%; border-radius: 3.5%; box-shadow: 0 0.75rem 2rem #0006; }
+.board { display: block; width: 100%; border-radius: 3.5%; box-shadow: 0 0.75rem 2rem #0006; touch-action: none; user-select: none; }
+.board.aiming { cursor: pointer; }
 
 .heading, .desk { min-width: 0; padding: 1rem 1.25rem; background: var(--paper); }
 .heading { grid-area: heading; display: flex; gap: 0.75rem; align-items: center; justify-content: space-between; border-radius: 1.25rem 1.25rem 0 0; border-bottom: 2px dashed #e3d3b0; }

@@ -1,23 +1,29 @@
 // The picture of the market that's being played.
+import ./aim
 import ./art/cheese { Cheese, Scale }
 import ./art/ground { Ground, Rain }
 import ./art/shopper { Mark, Person }
-import ./art/units { move_to, move_to_square, square_size, wall_width }
+import ./art/units { extent, move_to, move_to_square, square_size, wall_width }
 import ./clip { Figure, Wheel, still }
+import ./preview { Preview, Ways }
 import ./reel
 import ./rules/game { Game }
 
 pub view Board(game: Game) {
   live market = game.puzzle.start.market
   live frame = reel.frame else still(game.scene())
-  width = F64(@market.width) * square_size + 2.0 * wall_width
-  height = F64(@market.height()) * square_size + 2.0 * wall_width
 
   <svg
     class="board"
-    viewBox="{-wall_width} {-wall_width} {width} {height}"
+    viewBox="{-wall_width} {-wall_width} {extent(@market.width)} {extent(@market.height())}"
     role="img"
     aria-label="The market"
+    on.pointerdown={aim.press(event)}
+    on.pointermove={aim.move(event)}
+    on.pointerup={aim.lift(event)}
+    on.pointercancel={aim.cancel(event)}
+    on.pointerleave={aim.look_away()}
+    class.aiming={aim.direction is not none}
   >
     <Ground market={@market}/>
     <g class="scale" transform={move_to_square(game.puzzle.scale)}><Scale/></g>
@@ -25,8 +31,17 @@ pub view Board(game: Game) {
     <g class="shoppers">
       for i, figure in @frame.figures key i { <Shopper number={i} figure={figure}/> }
     </g>
+    if not reel.is_playing { <Guides game={game}/> }
     if @market.weather == :rainy { <Rain market={@market}/> }
   </svg>
+}
+
+view Guides(game: Game) {
+  if aim.direction is some(direction) and game.try_out(direction) is some(roll) {
+    <Preview before={game.scene()} roll={roll}/>
+  } else {
+    <Ways game={game}/>
+  }
 }
 
 view RollingCheese(wheel: Wheel) {

@@ -1,15 +1,17 @@
 // The keyboard's commands.
 import widgets/shortcuts { Command }
+import ./aim
 import ./play
 import ./rules/grid { Direction }
 
-pub type Order = push(Direction) | undo | restart
+pub type Order = push(Direction) | look(Direction) | undo | restart
 
 pub const listed: List<Command<Order>> = [
   Command { id: :push(:up), label: "Roll up", keys: "up" },
   Command { id: :push(:down), label: "Roll down", keys: "down" },
   Command { id: :push(:left), label: "Roll left", keys: "left" },
   Command { id: :push(:right), label: "Roll right", keys: "right" },
+  Command { id: :look(:right), label: "Preview a roll, with any arrow", keys: "shift+right" },
   Command { id: :undo, label: "Undo", keys: "z" },
   Command { id: :restart, label: "Restart", keys: "r" },
 ]
@@ -20,6 +22,9 @@ const unlisted: List<Command<Order>> = [
   Command { id: :push(:down), label: "Roll down", keys: "s" },
   Command { id: :push(:left), label: "Roll left", keys: "a" },
   Command { id: :push(:right), label: "Roll right", keys: "d" },
+  Command { id: :look(:up), label: "Preview a roll up", keys: "shift+up" },
+  Command { id: :look(:down), label: "Preview a roll down", keys: "shift+down" },
+  Command { id: :look(:left), label: "Preview a roll left", keys: "shift+left" },
   Command { id: :undo, label: "Undo", keys: "mod+z" },
 ]
 
@@ -27,8 +32,10 @@ var listener = shortcuts.Listener()
 
 pub fn press(event: KeyEvent) {
   order = @listener.press(event, listed + unlisted) else return
+  aim.look_away()
   match order {
     :push(direction) => play.push(direction)
+    :look(direction) => aim.look(direction)
     :undo => play.take_back()
     :restart => play.restart()
   }

@@ -1,5 +1,6 @@
 // The buttons that play the game.
 import icons { Icon }
+import ./aim
 import ./play
 import ./rules/game { Game }
 import ./rules/grid { Direction }
@@ -12,7 +13,12 @@ pub view Controls(game: Game) {
           class="to-{direction.name}"
           class.shut={game.try_out(direction) is none}
           aria-label="Roll {direction.name}"
-          on.click={play.push(direction)}
+          on.click={
+            aim.look_away()
+            play.push(direction)
+          }
+          on.pointerenter={if not event.touch { aim.look(direction) }}
+          on.pointerleave={aim.look_away()}
         >
           <Icon name={icons.arrow_big_up}/>
         </button>

@@ -1,0 +1,76 @@
+import test_tabs { BrowserTab, css, open_blank_tab, open_tab, wait }
+import ./screen { drawn, first_market, press_all, square_of, tally }
+
+with test_tabs
+
+fn point(tab: BrowserTab, x: Int, y: Int) {
+  tab.point_at(css(".board"), F64(x * 100 + 50), F64(y * 100 + 50))
+}
+
+fn click(tab: BrowserTab) {
+  tab.pointer_down()
+  tab.pointer_up()
+}
+
+test "a preview shows where the cheese and the diver will land, and the room on each side" {
+  tab = open_tab("/")
+  expect tab.count(css(".way")) == 3
+  if each(true, false) { tab.press("shift+right") } else { tab.hover("Roll right") }
+  expect square_of(tab, ".ghost.landing") == (4, 3) and square_of(tab, ".ghost.diver") == (1, 2)
+  expect tab.texts(css(".room.side-up.chosen")) == ["2"]
+  expect tab.texts(css(".room.side-down:not(.chosen)")) == ["1"]
+  expect drawn(tab) == first_market
+  press_all(tab, "right")
+  expect tab.count(css(".preview")) == 0
+}
+
+test "pointing along the cheese's row previews the roll, and a click makes it" {
+  tab = open_tab("/")
+  point(tab, 2, 3)
+  expect square_of(tab, ".ghost.landing") == (4, 3)
+  point(tab, 2, 2)
+  click(tab)
+  expect tab.count(css(".preview")) == 0 and tally(tab)[0] == "0"
+  point(tab, 2, 3)
+  click(tab)
+  wait(2s)
+  expect square_of(tab, ".board .cheese") == (4, 3)
+}
+
+test "a double click rolls once" {
+  tab = open_tab("/")
+  point(tab, 2, 3)
+  click(tab)
+  click(tab)
+  expect tally(tab)[0] == "1"
+}
+
+test "a swipe previews until it's let go, and one that's brought back does nothing" {
+  tab = open_blank_tab()
+  tab.add_touch_screen()
+  tab.visit("/")
+  board = css(".board")
+  tab.finger_down(board, 200.0, 200.0)
+  tab.finger_move(board, 280.0, 210.0)
+  expect square_of(tab, ".ghost.landing") == (4, 3)
+  tab.finger_move(board, 205.0, 200.0)
+  tab.finger_up()
+  expect tab.count(css(".preview")) == 0 and tally(tab)[0] == "0"
+
+  tab.finger_down(board, 200.0, 200.0)
+  tab.finger_move(board, 190.0, 120.0)
+  tab.finger_up()
+  wait(2s)
+  expect square_of(tab, ".board .cheese") == (0, 2) and tally(tab)[0] == "1"
+}
+
+test "a second finger calls a swipe off" {
+  tab = open_tab("/")
+  board = css(".board")
+  tab.finger_down(board, 200.0, 200.0)
+  tab.finger_move(board, 280.0, 200.0)
+  tab.finger_down(board, 100.0, 400.0, finger: 2)
+  tab.finger_up()
+  tab.finger_up(finger: 2)
+  expect tab.count(css(".preview")) == 0 and tally(tab)[0] == "0"
+}
