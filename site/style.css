@@ -56,6 +56,11 @@ main {
 .heading { grid-area: heading; display: flex; gap: 0.75rem; align-items: center; justify-content: space-between; border-radius: 1.25rem 1.25rem 0 0; border-bottom: 2px dashed #e3d3b0; }
 .desk { grid-area: desk; display: flex; flex-direction: column; gap: 1rem; justify-content: space-evenly; border-radius: 0 0 1.25rem 1.25rem; }
 
-.tally { display: flex; gap: 1rem; margin: 0; text-align: center; }
-.tally dt { font-size: 0.7rem; font-weight: 600; letter-spacing: 0.08em; text-transform: uppercase; color: #7a6448; }
-.tally dd { margin: 0; font-size: 1.7rem; font-weight: 700; line-height: 1.1; font-variant-numeric: tabular-nums; }
+.setting-up { display: grid; place-content: center; justify-items: center; height: 100%; color: var(--paper); background: #0002; border-radius: 3.5%; }
+.setting-up svg { width: 6rem; margin-bottom: 0.75rem; }
+
+@media (prefers-reduced-motion: no-preference) {
+  .setting-up svg { animation: bounce 0.4s ease-out infinite alternate; }
+}
+
+@keyframes bounce { to { translate: 0 -1.25rem; } }

@@ -1,5 +1,5 @@
-import test_tabs { BrowserTab, css, open_blank_tab, open_tab, wait }
-import ./screen { drawn, first_market, press_all, square_of, tally }
+import test_tabs { BrowserTab, css, open_blank_tab, wait }
+import ./screen { drawn, first_market, open_market, press_all, square_of, tally, wait_for_market }
 
 with test_tabs
 
@@ -13,7 +13,7 @@ fn click(tab: BrowserTab) {
 }
 
 test "a preview shows where the cheese and the diver will land, and the room on each side" {
-  tab = open_tab("/")
+  tab = open_market()
   expect tab.count(css(".way")) == 3
   if each(true, false) { tab.press("shift+right") } else { tab.hover("Roll right") }
   expect square_of(tab, ".ghost.landing") == (4, 3) and square_of(tab, ".ghost.diver") == (1, 2)
@@ -25,7 +25,7 @@ test "a preview shows where the cheese and the diver will land, and the room on 
 }
 
 test "pointing along the cheese's row previews the roll, and a click makes it" {
-  tab = open_tab("/")
+  tab = open_market()
   point(tab, 2, 3)
   expect square_of(tab, ".ghost.landing") == (4, 3)
   point(tab, 2, 2)
@@ -38,7 +38,7 @@ test "pointing along the cheese's row previews the roll, and a click makes it" {
 }
 
 test "a double click rolls once" {
-  tab = open_tab("/")
+  tab = open_market()
   point(tab, 2, 3)
   click(tab)
   click(tab)
@@ -49,6 +49,7 @@ test "a swipe previews until it's let go, and one that's brought back does nothi
   tab = open_blank_tab()
   tab.add_touch_screen()
   tab.visit("/")
+  wait_for_market(tab)
   board = css(".board")
   tab.finger_down(board, 200.0, 200.0)
   tab.finger_move(board, 280.0, 210.0)
@@ -65,7 +66,7 @@ test "a swipe previews until it's let go, and one that's brought back does nothi
 }
 
 test "a second finger calls a swipe off" {
-  tab = open_tab("/")
+  tab = open_market()
   board = css(".board")
   tab.finger_down(board, 200.0, 200.0)
   tab.finger_move(board, 280.0, 200.0)

@@ -1,9 +1,15 @@
 // The page: a market, and the panel beside it.
+import site
+import widgets/toasts
+import ./art/cheese { Cheese }
 import ./board { Board }
 import ./commands
 import ./controls { Controls }
+import ./heading { Heading }
 import ./play
-import ./rules/game { Game }
+import ./travel
+
+const config = site.Config { base: "./" }
 
 view Page() {
   <div class="page light" on.keydown={commands.press(event)}>
@@ -11,18 +17,23 @@ view Page() {
       <h1>"The Runaway Cheese"</h1>
     </header>
     <main>
-      if play.game is some(game) {
-        <div class="stage"><Board game={game}/></div>
-        <section class="heading"><Tally game={game}/></section>
-        <section class="desk"><Controls game={game}/></section>
-      }
+      <div class="stage">
+        if play.game is some(game) { <Board game={game}/> } else { <SettingUp/> }
+      </div>
+      <section class="heading">
+        if travel.venue is some(venue) { <Heading venue={venue} game={play.game}/> }
+      </section>
+      <section class="desk">
+        if play.game is some(game) { <Controls game={game}/> }
+      </section>
     </main>
+    <toasts.ToastList/>
   </div>
 }
 
-view Tally(game: Game) {
-  <dl class="tally">
-    <div><dt>"Rolls"</dt><dd>{game.rolls.size}</dd></div>
-    <div><dt>"Par"</dt><dd>{game.puzzle.par()}</dd></div>
-  </dl>
+view SettingUp() {
+  <div class="setting-up">
+    <svg viewBox="-50 -50 100 100" aria-hidden="true"><Cheese is_excited={true}/></svg>
+    <p role="status">"Setting up the stalls…"</p>
+  </div>
 }

@@ -1,5 +1,5 @@
-import test_tabs { open_tab, wait }
-import ./screen { drawn, first_market, position_of, press_all, tally }
+import test_tabs { wait }
+import ./screen { drawn, first_market, open_market, position_of, press_all, tally }
 
 with test_tabs
 
@@ -12,12 +12,12 @@ const after_right = """
   """
 
 test "the market is drawn with everything on its square" {
-  tab = open_tab("/")
+  tab = open_market()
   expect drawn(tab) == first_market and tally(tab) == ["0", "3"]
 }
 
 test "a key or a button rolls the cheese, and the shopper in its lane dives" {
-  tab = open_tab("/")
+  tab = open_market()
   key = each("right", "d", "")
   if key.is_empty() { tab.click("Roll right") } else { tab.press(key) }
   wait(3s)
@@ -25,7 +25,7 @@ test "a key or a button rolls the cheese, and the shopper in its lane dives" {
 }
 
 test "a seated shopper counts down, and then gets up" {
-  tab = open_tab("/")
+  tab = open_market()
   press_all(tab, "right down")
   expect drawn(tab).lines()[2] == ". 1 S . ."
   press_all(tab, "left")
@@ -33,7 +33,7 @@ test "a seated shopper counts down, and then gets up" {
 }
 
 test "a push at the wall costs no roll, and leaves nothing to undo" {
-  tab = open_tab("/")
+  tab = open_market()
   press_all(tab, "left")
   expect tally(tab) == ["0", "3"] and tab.is_disabled("Undo")
   press_all(tab, "right right right")
@@ -41,7 +41,7 @@ test "a push at the wall costs no roll, and leaves nothing to undo" {
 }
 
 test "Undo takes back a roll, or a restart" {
-  tab = open_tab("/")
+  tab = open_market()
   press_all(tab, "right down z")
   expect drawn(tab) == after_right
   tab.click("Restart")
@@ -54,13 +54,13 @@ test "Undo takes back a roll, or a restart" {
 }
 
 test "once the cheese is on the scale, it stays there" {
-  tab = open_tab("/")
+  tab = open_market()
   press_all(tab, "right up left down")
   expect drawn(tab).lines()[2] == ". ↘ O . ." and tally(tab) == ["3", "3"]
 }
 
 test "the cheese is seen rolling, and Undo can cut that short" {
-  tab = open_tab("/")
+  tab = open_market()
   tab.press("right")
   wait(350ms)
   expect 100 < position_of(tab, ".board .cheese").0 < 400

@@ -3,18 +3,25 @@ import extra/undo
 import ./clip { Clip }
 import ./reel
 import ./rules/game { Game }
-import ./rules/generator { Recipe, generate }
 import ./rules/grid { Direction }
+import ./rules/puzzle { Puzzle }
 
-pub var game: Game? =
-  Game(generate(Recipe { span: 5, stalls: 3, shoppers: 2, par: 3, stops: 1, weather: :dry }, 1))
-
+// It's none while a market is being generated.
+pub var game: Game? = none
 var history = undo.History<Game>.new()
 
 // The last push, if it came to nothing.
 pub var blocked: Direction? = none
 
 pub live can_undo = @history.can_undo()
+
+pub fn begin(take puzzle: Puzzle) { show(Game(puzzle)) }
+
+pub fn leave() {
+  @game = none
+  @history.clear()
+  reel.clear()
+}
 
 pub fn push(direction: Direction) {
   before = @game else return

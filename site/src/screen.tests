@@ -1,5 +1,5 @@
 // Reads the drawing back from the page, in the notation of rules/sketch.tests.
-import test_tabs { BrowserTab, css, wait }
+import test_tabs { BrowserTab, becomes_true, css, open_tab, wait }
 
 // The pair of numbers in a transform such as "translate(150 250)".
 pub fn position_of(tab: BrowserTab, selector: Str) -> (Int, Int) {
@@ -62,4 +62,14 @@ pub fn tally(tab: BrowserTab) -> List<Text> { tab.texts(css(".tally dd")) }
 pub fn press_all(tab: BrowserTab, keys: Str) {
   for key in keys.words() { tab.press(key) }
   wait(3s)
+}
+
+pub fn wait_for_market(tab: BrowserTab) {
+  expect becomes_true(10s, () => tab.count(css(".board")) == 1)
+}
+
+pub fn open_market(address: Str = "/") -> BrowserTab {
+  tab = open_tab(address)
+  wait_for_market(tab)
+  tab
 }

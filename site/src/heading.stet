@@ -1,0 +1,35 @@
+// The market's name, and the count of rolls.
+import locale
+import ./rules/game { Game }
+import ./rules/tour { Town }
+import ./rules/venue { Venue }
+
+pub view Heading(venue: Venue, game: Game?) {
+  <title>"{title(venue)} · The Runaway Cheese"</title>
+  <hgroup>
+    <p>{caption(venue)}</p>
+    <h2>{title(venue)}</h2>
+  </hgroup>
+  if game is some(played) {
+    <dl class="tally">
+      <div><dt>"Rolls"</dt><dd>{played.rolls.size}</dd></div>
+      <div><dt>"Par"</dt><dd>{played.puzzle.par()}</dd></div>
+    </dl>
+  }
+}
+
+fn title(venue: Venue) -> Text {
+  match venue {
+    :town(town) => town.title
+    :daily(date) => locale.date(date)
+    :fresh(level, weather, _) => "{level.title} and {weather.name}"
+  }
+}
+
+fn caption(venue: Venue) -> Text {
+  match venue {
+    :town(town) => "Town {town.number()} of {Town.all.size}"
+    :daily(_) => "Market of the day"
+    :fresh(_, _, seed) => "Market no. {seed}"
+  }
+}

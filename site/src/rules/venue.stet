@@ -1,0 +1,50 @@
+// Which market is being played, and the code that names it in a link.
+import time { Date }
+import ./generator { Recipe, Span, generate }
+import ./market { Weather }
+import ./puzzle { Puzzle }
+import ./tour { Town }
+
+pub table Level | title: Str | span: Span | stalls: Size | shoppers: Size | par: Size
+    | dry_stops: Size | rainy_stops: Size {
+  mild    | "Mild"    | 6 | 5 | 4 | 5  | 1 | 1
+  mature  | "Mature"  | 7 | 7 | 7 | 8  | 1 | 2
+  vintage | "Vintage" | 7 | 7 | 8 | 11 | 2 | 4
+}
+
+// A skid can end anywhere, so far more of the rolls in a rainy market can be stopped by shoppers.
+fn Level.recipe(self, weather: Weather) -> Recipe {
+  stops = if weather == :dry { @dry_stops } else { @rainy_stops }
+  Recipe { span: @span, stalls: @stalls, shoppers: @shoppers, par: @par, stops, weather }
+}
+
+pub type Venue = town(Town) | daily(Date) | fresh(level: Level, weather: Weather, seed: u32)
+
+pub fn Venue.puzzle(self) -> Puzzle {
+  match self {
+    :town(town) => generate(town.recipe(), town.seed)
+    // These seeds are negative, so that no fresh market is the same as a day's.
+    :daily(date) => generate(Level.mature.recipe(weather_on(date)), -1 - date.day_number())
+    :fresh(level, weather, seed) => generate(level.recipe(weather), seed)
+  }
+}
+
+fn weather_on(date: Date) -> Weather {
+  if date.day_number() % 2 == 0 { :dry } else { :rainy }
+}
+
+// Such as "curd", "2027-01-08" or "mild-rainy-4711".
+pub fn Venue.code(self) -> Text {
+  match self {
+    :town(town) => town.name
+    :daily(date) => "{date}"
+    :fresh(level, weather, seed) => "{level.name}-{weather.name}-{seed}"
+  }
+}
+
+pub fn Venue.parse(code: Str) -> Venue? {
+  if Town.from_name(code) is some(town) { return :town(town) }
+  if Date.parse(code) is some(date) { return :daily(date) }
+  [level, weather, seed] = code.split('-').list() else return none
+  :fresh(try Level.from_name(level), try Weather.from_name(weather), try u32.of(try seed.to_int()))
+}

@@ -1,0 +1,33 @@
+import ./sketch { sketch }
+
+test "a venue's code leads back to it" (venue: Venue) { expect Venue.parse(venue.code()) == venue }
+
+test "a damaged code leads nowhere" {
+  code =
+    each("", "Curd", "2027-02-30", "mild-dry", "mild-snowy-1", "mild-dry--1", "mild-dry-4294967296")
+  expect Venue.parse(code) is none
+}
+
+test "every town's market can be generated" {
+  town = each(Town.all)
+  expect Venue.town(town).puzzle().par() == town.par
+}
+
+test "fresh markets turn up at every level, in both weathers" {
+  set_time_limit(2m)
+  level = each(Level.all)
+  expect Venue.fresh(level, each(Weather.all), u32(each(0..20))).puzzle().par() == level.par
+}
+
+test "links that people have shared still give the same market" {
+  venue = Venue.parse("mild-rainy-4711") else panic("it wasn't read")
+  expected = """
+    . # . . . .
+    ↘ . # . . ↗
+    . . . . . .
+    . # # . . .
+    . O . . ↖ .
+    . ↙ # . . .
+    """
+  expect sketch(venue.puzzle().start) == expected
+}

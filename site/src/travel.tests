@@ -1,0 +1,25 @@
+import test_tabs { css, open_tab, wait }
+import ./screen { drawn, first_market, open_market, press_all, tally, wait_for_market }
+
+with test_tabs
+
+test "a link opens its own market" {
+  tab = open_market("/?market=puddleby")
+  expect tab.texts(css("hgroup > *")) == ["Town 5 of 12", "Puddleby"]
+  expect tab.count(css(".board .rain")) == 1
+  press_all(tab, "up right down")
+  expect drawn(tab) == ". . . . ↘\n. . . O .\n. ↖ . # .\n. . . # .\n# . . . ."
+}
+
+test "a damaged link says so, and opens the tour" {
+  tab = open_market("/?market=nowhere")
+  expect tab.is_visible("That link doesn't name a market, so here's the tour.")
+  expect drawn(tab) == first_market and tab.address() == "/?market=curd"
+}
+
+test "keys that are pressed while the market is being set up do nothing" {
+  tab = open_tab("/?market=curd")
+  expect tab.is_visible("Setting up the stalls…")
+  press_all(tab, "right z r")
+  expect drawn(tab) == first_market and tally(tab) == ["0", "3"]
+}
