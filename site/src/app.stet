@@ -6,6 +6,7 @@ import ./board { Board }
 import ./commands
 import ./controls { Controls }
 import ./heading { Heading }
+import ./judge { Judge }
 import ./play
 import ./travel
 
@@ -24,7 +25,10 @@ view Page() {
         if travel.venue is some(venue) { <Heading venue={venue} game={play.game}/> }
       </section>
       <section class="desk">
-        if play.game is some(game) { <Controls game={game}/> }
+        if travel.venue is some(venue) and play.game is some(game) {
+          <Judge venue={venue} game={game}/>
+          <Controls game={game}/>
+        }
       </section>
     </main>
     <toasts.ToastList/>

@@ -1,4 +1,4 @@
-import test_tabs { wait }
+import test_tabs { css, wait }
 import ./screen { drawn, first_market, open_market, position_of, press_all, tally }
 
 with test_tabs
@@ -68,4 +68,12 @@ test "the cheese is seen rolling, and Undo can cut that short" {
   expect drawn(tab) == first_market
   press_all(tab, "right")
   expect drawn(tab) == after_right
+}
+
+test "the picture is described in words, which follow the game" {
+  tab = open_market()
+  press_all(tab, "right")
+  expect tab.attribute(css(".board"), "aria-label")
+    == "A dry market from A1 at the top left to E5. Cheese: E4. Scale: C3. Stalls: C1, A2, E2. "
+      + "Shoppers: B1, standing, prefers down or left; B3, seated for 2 rolls, prefers down or right."
 }

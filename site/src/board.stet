@@ -5,6 +5,7 @@ import ./art/ground { Ground, Rain }
 import ./art/shopper { Mark, Person }
 import ./art/units { extent, move_to, move_to_square, square_size, wall_width }
 import ./clip { Figure, Wheel, still }
+import ./description { describe }
 import ./preview { Preview, Ways }
 import ./reel
 import ./rules/game { Game }
@@ -17,7 +18,7 @@ pub view Board(game: Game) {
     class="board"
     viewBox="{-wall_width} {-wall_width} {extent(@market.width)} {extent(@market.height())}"
     role="img"
-    aria-label="The market"
+    aria-label={describe(game)}
     on.pointerdown={aim.press(event)}
     on.pointermove={aim.move(event)}
     on.pointerup={aim.lift(event)}

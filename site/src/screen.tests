@@ -73,3 +73,5 @@ pub fn open_market(address: Str = "/") -> BrowserTab {
   wait_for_market(tab)
   tab
 }
+
+pub fn speech(tab: BrowserTab) -> Text { tab.texts(css(".speech")).join("") }

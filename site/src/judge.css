@@ -1,0 +1,27 @@
+.judge { display: flex; gap: 0.9rem; align-items: center; min-height: 10rem; }
+.portrait { flex: 0 0 5.5rem; }
+
+.speech {
+  position: relative;
+  flex: 1;
+  margin: 0;
+  padding: 0.7rem 0.85rem;
+  font: 1.05rem/1.3 var(--font-heading);
+  background: #fff;
+  border: 2px solid var(--ink);
+  border-radius: 1rem;
+}
+
+/* The bubble's tail. */
+.speech::before {
+  content: "";
+  position: absolute;
+  top: calc(50% - 0.4rem);
+  left: calc(-0.4rem - 1px);
+  width: 0.8rem;
+  height: 0.8rem;
+  background: inherit;
+  border: inherit;
+  border-width: 0 0 2px 2px;
+  rotate: 45deg;
+}

@@ -1,0 +1,20 @@
+// The judge, who comments on the game.
+import ./art/judge { Portrait }
+import ./play
+import ./remarks { Remark }
+import ./rules/game { Game }
+import ./rules/venue { Venue }
+
+pub view Judge(venue: Venue, game: Game) {
+  live remark = choose_remark(venue, game)
+
+  <div class="judge">
+    <div class="portrait"><Portrait mood={@remark.mood}/></div>
+    <p class="speech" role="status">{@remark.words}</p>
+  </div>
+}
+
+fn choose_remark(venue: Venue, game: Game) -> Remark {
+  if play.blocked is some(direction) { return remarks.on_blocked(direction) }
+  remarks.on_game(venue, game)
+}

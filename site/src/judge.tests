@@ -1,0 +1,36 @@
+import test_tabs
+import ./screen { open_market, press_all, speech }
+
+with test_tabs
+
+test "the judge says who is down, and for how long" {
+  tab = open_market()
+  expect speech(tab).starts_with("Bring the cheese to rest on my scale.")
+  press_all(tab, "right")
+  expect speech(tab) == "Look out! 1 shopper is down for two rolls."
+  press_all(tab, "down")
+  expect speech(tab) == "Thud. 1 shopper gets up after the next roll."
+  press_all(tab, "left")
+  expect speech(tab) == "Thud."
+}
+
+test "the judge explains a push that came to nothing, until the next one" {
+  tab = open_market()
+  press_all(tab, "left")
+  expect speech(tab) == "The cheese can't roll left from here."
+  press_all(tab, "down")
+  expect speech(tab) == "Thud."
+}
+
+test "rolling over the scale doesn't count" {
+  tab = open_market()
+  press_all(tab, "up right")
+  expect speech(tab) == "Straight over my scale! It has to stop there."
+}
+
+test "the judge notices a shopper who's used as a brake" {
+  tab = open_market("/?market=puddleby")
+  press_all(tab, "up right")
+  expect speech(tab)
+    == "Oof! A seated shopper makes a fine brake. 1 shopper gets up after the next roll."
+}

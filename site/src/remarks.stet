@@ -1,0 +1,79 @@
+// What the judge says. It teaches the rules as they come up, and tells a screen reader what
+// happened.
+import ./art/judge { Mood }
+import ./rules/game { Game }
+import ./rules/grid { Direction }
+import ./rules/roll { Roll }
+import ./rules/scene { Scene }
+import ./rules/tour { Town }
+import ./rules/venue { Venue }
+
+pub data Remark { words: Text, mood: Mood = :calm }
+
+table welcome(town: Town) -> Str {
+  :curd       => "Bring the cheese to rest on my scale. It only stops when it hits something, so roll it at a shopper, and use them as a brake."
+  :whey       => "A shopper dives to the side with more free squares. When it's a tie, they follow the arrows on their badge."
+  :bumping    => "It's crowded today. A diver bumps along anyone who's in the way, but only the diver sits down."
+  :rennet     => "Shoppers get up where they fell, so you can herd one to where you need them."
+  :puddleby   => "Rain! On wet stones a diver skids as far as there's room. Try chasing one."
+  :drizzle    => "Roll away and come straight back, and they'll still be sitting there."
+  :gloucester => "They do everything twice here. To make par, use a shopper as a brake twice."
+  :brine      => "Mind the puddles. A skid sweeps up everyone in its path."
+  :rind       => "A big old square. Work backward: where would someone have to sit?"
+  :sodden     => "It hasn't stopped raining here since 1742."
+  :truckle    => "Nine shoppers, and not one of them looking where they're going."
+  :fair       => "The Grand Fair! The whole county has turned out, and so has the weather."
+}
+
+fn greeting(venue: Venue, game: Game) -> Text {
+  if venue is :town(town) { return welcome(town) }
+  weather = match game.puzzle.start.market.weather {
+    :dry => "It's dry, so divers land on the next square."
+    :rainy => "It's raining, so divers skid as far as there's room."
+  }
+
+  "{weather} I make it {game.puzzle.par()} rolls to my scale."
+}
+
+pub fn on_blocked(direction: Direction) -> Remark {
+  Remark { words: "The cheese can't roll {direction.name} from here." }
+}
+
+pub fn on_game(venue: Venue, game: Game) -> Remark {
+  roll = game.rolls.last() else return Remark { words: greeting(venue, game) }
+  before = game.previous_scene()
+  distance = before.cheese.lead(roll.after.cheese, roll.direction)
+  if before.cheese.sees(game.puzzle.scale, roll.direction, 1, distance - 1) {
+    return Remark {
+      words: "Straight over my scale! It has to stop there. {sitting(roll.after)}".trim(),
+      mood: :alarmed,
+    }
+  }
+
+  has_felled = any index in 0..before.shoppers.size { roll.fells(before, index) }
+  words = "{exclamation(roll, has_felled)} {sitting(roll.after)}".trim()
+  Remark { words, mood: if has_felled { :alarmed } else { :calm } }
+}
+
+fn exclamation(roll: Roll, has_felled: Bool) -> Str {
+  match roll.stop {
+    :seated_shopper => "Oof! A seated shopper makes a fine brake."
+    :wedged_shopper => "With no room to dive, that one sat down on the spot."
+    :stall_or_wall => if has_felled { "Look out!" } else { "Thud." }
+  }
+}
+
+fn sitting(scene: Scene) -> Text {
+  fresh = scene.shoppers.count(shopper => shopper.rest == 2)
+  rising = scene.shoppers.count(shopper => shopper.rest == 1)
+  var sentences = List<Text>()
+  if fresh > 0 {
+    sentences.push("{fresh.with_noun("shopper is", "shoppers are")} down for two rolls.")
+  }
+
+  if rising > 0 {
+    sentences.push("{rising.with_noun("shopper gets", "shoppers get")} up after the next roll.")
+  }
+
+  sentences.join(" ")
+}
