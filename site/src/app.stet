@@ -1,6 +1,7 @@
 // The page: a market, and the panel beside it.
 import site
 import widgets/toasts
+import widgets/tooltips
 import ./art/cheese { Cheese }
 import ./board { Board }
 import ./commands
@@ -8,7 +9,9 @@ import ./controls { Controls }
 import ./heading { Heading }
 import ./judge { Judge }
 import ./play
+import ./tour_list { TourList }
 import ./travel
+import ./verdict { Verdict }
 
 const config = site.Config { base: "./" }
 
@@ -27,10 +30,16 @@ view Page() {
       <section class="desk">
         if travel.venue is some(venue) and play.game is some(game) {
           <Judge venue={venue} game={game}/>
-          <Controls game={game}/>
+          if play.rosette is some(rosette) {
+            <Verdict venue={venue} rosette={rosette}/>
+          } else {
+            <Controls game={game}/>
+          }
         }
       </section>
+      <TourList/>
     </main>
+    <tooltips.Tooltips/>
     <toasts.ToastList/>
   </div>
 }

@@ -2,10 +2,12 @@
 import ./aim
 import ./art/cheese { Cheese, Scale }
 import ./art/ground { Ground, Rain }
+import ./art/ribbon { Confetti }
 import ./art/shopper { Mark, Person }
 import ./art/units { extent, move_to, move_to_square, square_size, wall_width }
 import ./clip { Figure, Wheel, still }
 import ./description { describe }
+import ./play
 import ./preview { Preview, Ways }
 import ./reel
 import ./rules/game { Game }
@@ -33,6 +35,9 @@ pub view Board(game: Game) {
       for i, figure in @frame.figures key i { <Shopper number={i} figure={figure}/> }
     </g>
     if not reel.is_playing { <Guides game={game}/> }
+    if play.rosette is not none {
+      <g transform={move_to_square(game.puzzle.scale)}><Confetti/></g>
+    }
     if @market.weather == :rainy { <Rain market={@market}/> }
   </svg>
 }
@@ -48,7 +53,7 @@ view Guides(game: Game) {
 view RollingCheese(wheel: Wheel) {
   <g class="cheese" transform={move_to(wheel.x, wheel.y)}>
     <g transform="scale({1.0 - wheel.squash} {1.0 + wheel.squash})">
-      <Cheese spin={wheel.spin()} is_excited={wheel.is_rolling}/>
+      <Cheese spin={wheel.spin()} is_excited={wheel.is_rolling or play.rosette is not none}/>
     </g>
   </g>
 }

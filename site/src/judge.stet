@@ -15,6 +15,7 @@ pub view Judge(venue: Venue, game: Game) {
 }
 
 fn choose_remark(venue: Venue, game: Game) -> Remark {
+  if play.rosette is some(rosette) { return remarks.on_win(game, rosette) }
   if play.blocked is some(direction) { return remarks.on_blocked(direction) }
   remarks.on_game(venue, game)
 }

@@ -1,10 +1,13 @@
 // The game that's being played, and what the player can do to it.
 import extra/undo
 import ./clip { Clip }
+import ./prizes
 import ./reel
 import ./rules/game { Game }
 import ./rules/grid { Direction }
 import ./rules/puzzle { Puzzle }
+import ./rules/rosettes { Rosette, award }
+import ./travel
 
 // It's none while a market is being generated.
 pub var game: Game? = none
@@ -14,6 +17,14 @@ var history = undo.History<Game>.new()
 pub var blocked: Direction? = none
 
 pub live can_undo = @history.can_undo()
+
+// It's none until the cheese has been seen to stop on the scale.
+pub live rosette: Rosette? = if reel.is_playing { none } else { earned() }
+
+fn earned() -> Rosette? {
+  played = try @game
+  if played.is_won() { award(played.rolls.size, played.puzzle.par(), false) } else { none }
+}
 
 pub fn begin(take puzzle: Puzzle) { show(Game(puzzle)) }
 
@@ -31,6 +42,7 @@ pub fn push(direction: Direction) {
     @history.record(before)
     reel.add(Clip { before: before.scene(), roll })
     show(after)
+    if earned() is some(won) and travel.venue is some(venue) { prizes.keep(venue, won) }
   } else {
     @blocked = direction
   }

@@ -4,6 +4,7 @@ import ./art/judge { Mood }
 import ./rules/game { Game }
 import ./rules/grid { Direction }
 import ./rules/roll { Roll }
+import ./rules/rosettes { Rosette }
 import ./rules/scene { Scene }
 import ./rules/tour { Town }
 import ./rules/venue { Venue }
@@ -39,7 +40,19 @@ pub fn on_blocked(direction: Direction) -> Remark {
   Remark { words: "The cheese can't roll {direction.name} from here." }
 }
 
+pub fn on_win(game: Game, rosette: Rosette) -> Remark {
+  rolls = game.rolls.size
+  words = match rosette {
+    :gold => "Magnificent! {rolls} rolls, and it can't be done in fewer."
+    :silver => "A fine cheese, if a little dented after {rolls} rolls. Do it in {game.puzzle.par()} for gold."
+    :bronze => "Weighed at last, in {rolls} rolls and with a little help from me."
+  }
+
+  Remark { words, mood: :delighted }
+}
+
 pub fn on_game(venue: Venue, game: Game) -> Remark {
+  if game.is_won() { return Remark { words: "Here it comes…", mood: :alarmed } }
   roll = game.rolls.last() else return Remark { words: greeting(venue, game) }
   before = game.previous_scene()
   distance = before.cheese.lead(roll.after.cheese, roll.direction)

@@ -3,6 +3,7 @@ import router
 import worker
 import widgets/toasts
 import ./play
+import ./prizes
 import ./rules/venue { Venue }
 
 live code = router.query("market")
@@ -25,6 +26,6 @@ task follow_address {
       toasts.show("That link doesn't name a market, so here's the tour.")
     }
 
-    router.replace(link_to(:town(:curd)))
+    router.replace(link_to(:town(prizes.cabinet.first_unwon() else :curd)))
   }
 }

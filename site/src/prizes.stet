@@ -1,0 +1,12 @@
+// The player's rosettes, which the browser keeps.
+import storage
+import ./rules/rosettes { Cabinet, Rosette }
+import ./rules/venue { Venue }
+
+live saved = storage.slot("runaway-cheese.rosettes", Cabinet {})
+pub live cabinet = @saved.value
+
+pub fn keep(venue: Venue, rosette: Rosette) {
+  code = venue.code()
+  @saved.change(it => it.add(code, rosette))
+}

@@ -1,0 +1,60 @@
+import test_tabs { css, wait }
+import ./screen { drawn, first_market, open_market, press_all, speech, tally, wait_for_market }
+
+with test_tabs
+
+test "par wins gold, and Enter goes on to the next town" {
+  tab = open_market()
+  press_all(tab, "right up left")
+  expect tab.is_visible("Gold rosette")
+  expect speech(tab) == "Magnificent! 3 rolls, and it can't be done in fewer."
+  press_all(tab, "enter")
+  expect tab.is_visible("Whey Cross") and tally(tab) == ["0", "4"] and tab.is_disabled("Undo")
+  press_all(tab, "down")
+  expect tally(tab) == ["1", "4"]
+}
+
+test "one roll over par wins silver, which gold replaces but not the other way round" {
+  tab = open_market("/?market=puddleby")
+  press_all(tab, "down up right down")
+  expect speech(tab) == "A fine cheese, if a little dented after 4 rolls. Do it in 3 for gold."
+  expect tab.is_visible("Silver rosette") and tab.is_visible("5. Puddleby, silver rosette")
+
+  tab.click("Play again")
+  expect tally(tab) == ["0", "3"]
+  press_all(tab, "up right down r down up right down")
+  expect tab.is_visible("Silver rosette") and tab.is_visible("5. Puddleby, gold rosette")
+  expect tab.count(css(".tour .ribbon")) == 1
+}
+
+test "the page opens at the first town that hasn't been won" {
+  tab = open_market()
+  press_all(tab, "right up left")
+  later = open_market()
+  expect later.is_visible("Whey Cross") and later.is_visible("1. Little Curd, gold rosette")
+}
+
+test "leaving in the middle of a winning roll keeps the rosette, and Back starts that town afresh" {
+  tab = open_market()
+  for key in ["right", "up", "left"] { tab.press(key) }
+  tab.click("5. Puddleby")
+  wait(100ms)
+  wait_for_market(tab)
+  expect drawn(tab) == ". . ↘ . .\n. . . S .\n. ↖ . # .\n. . O # .\n# . . . ."
+  expect tab.texts(css(".tour a:has(.ribbon)")) == ["1"]
+    and tab.texts(css("[aria-current]")) == ["5"]
+
+  tab.back()
+  wait(100ms)
+  wait_for_market(tab)
+  expect drawn(tab) == first_market
+}
+
+test "damaged saved rosettes don't stop the game" {
+  tab = open_market()
+  tab.store(:local, "runaway-cheese.rosettes", "\{\"best\": 7")
+  tab.visit("/")
+  wait_for_market(tab)
+  press_all(tab, "right up left")
+  expect tab.is_visible("1. Little Curd, gold rosette")
+}

@@ -1,0 +1,10 @@
+.verdict { display: flex; gap: 1.25rem; align-items: center; min-height: 7.5rem; }
+.prize { flex: 0 0 5.25rem; }
+.next { display: grid; flex: 1; gap: 0.35rem; }
+h3 { margin: 0; font: 700 1.35rem/1.3 var(--font-heading); }
+
+@media (prefers-reduced-motion: no-preference) {
+  .prize { animation: pin-on 0.5s cubic-bezier(0.3, 1.6, 0.5, 1); }
+}
+
+@keyframes pin-on { from { scale: 0; rotate: -60deg; } }

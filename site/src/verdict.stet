@@ -1,0 +1,22 @@
+// What takes the place of the controls once the cheese is on the scale.
+import icons { Icon }
+import ./art/ribbon { Ribbon }
+import ./play
+import ./rules/rosettes { Rosette }
+import ./rules/venue { Venue }
+import ./travel
+
+pub view Verdict(venue: Venue, rosette: Rosette) {
+  <div class="verdict">
+    <div class="prize"><Ribbon rosette={rosette}/></div>
+    <div class="next">
+      <h3>"{rosette.title} rosette"</h3>
+      if venue is :town(town) and town.next() is some(next) {
+        <button class="primary" autofocus on.click={travel.go_to(:town(next))}>
+          "Next town"<Icon name={icons.arrow_right}/>
+        </button>
+      }
+      <button on.click={play.restart()}><Icon name={icons.rotate_ccw}/>"Play again"</button>
+    </div>
+  </div>
+}
