@@ -7,6 +7,7 @@ import ./art/shopper { Mark, Person }
 import ./art/units { extent, move_to, move_to_square, square_size, wall_width }
 import ./clip { Figure, Wheel, still }
 import ./description { describe }
+import ./hints
 import ./play
 import ./preview { Preview, Ways }
 import ./reel
@@ -43,7 +44,8 @@ pub view Board(game: Game) {
 }
 
 view Guides(game: Game) {
-  if aim.direction is some(direction) and game.try_out(direction) is some(roll) {
+  if (if aim.direction is none { hints.direction } else { aim.direction }) is some(direction)
+      and game.try_out(direction) is some(roll) {
     <Preview before={game.scene()} roll={roll}/>
   } else {
     <Ways game={game}/>

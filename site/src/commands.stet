@@ -4,7 +4,7 @@ import ./aim
 import ./play
 import ./rules/grid { Direction }
 
-pub type Order = push(Direction) | look(Direction) | undo | restart
+pub type Order = push(Direction) | look(Direction) | undo | restart | hint
 
 pub const listed: List<Command<Order>> = [
   Command { id: :push(:up), label: "Roll up", keys: "up" },
@@ -14,6 +14,7 @@ pub const listed: List<Command<Order>> = [
   Command { id: :look(:right), label: "Preview a roll, with any arrow", keys: "shift+right" },
   Command { id: :undo, label: "Undo", keys: "z" },
   Command { id: :restart, label: "Restart", keys: "r" },
+  Command { id: :hint, label: "Hint", keys: "h" },
 ]
 
 // People try these out of habit, so they work too.
@@ -36,6 +37,7 @@ pub fn press(event: KeyEvent) {
   match order {
     :push(direction) => play.push(direction)
     :look(direction) => aim.look(direction)
+    :hint => play.ask_for_hint()
     :undo => play.take_back()
     :restart => play.restart()
   }

@@ -21,6 +21,7 @@
 .pad button:hover { background: #ffe27f; }
 .pad button:active { translate: 0 2px; box-shadow: 0 1px var(--ink); }
 .pad button.shut { color: #8b7a62; background: #eee2c6; }
+.pad button.hinted { color: #fff; background: #1f7a63; }
 .pad :global(svg) { width: 1.6rem; height: 1.6rem; fill: currentColor; }
 
 .to-up { grid-area: up; }

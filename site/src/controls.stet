@@ -1,6 +1,7 @@
 // The buttons that play the game.
 import icons { Icon }
 import ./aim
+import ./hints
 import ./play
 import ./rules/game { Game }
 import ./rules/grid { Direction }
@@ -12,6 +13,7 @@ pub view Controls(game: Game) {
         <button
           class="to-{direction.name}"
           class.shut={game.try_out(direction) is none}
+          class.hinted={hints.direction == direction}
           aria-label="Roll {direction.name}"
           on.click={
             aim.look_away()
@@ -31,6 +33,7 @@ pub view Controls(game: Game) {
       <button disabled={game.rolls.is_empty()} on.click={play.restart()}>
         <Icon name={icons.rotate_ccw}/>"Restart"
       </button>
+      <button on.click={play.ask_for_hint()}><Icon name={icons.lightbulb}/>"Hint"</button>
     </div>
   </div>
 }

@@ -1,5 +1,6 @@
 // The judge, who comments on the game.
 import ./art/judge { Portrait }
+import ./hints
 import ./play
 import ./remarks { Remark }
 import ./rules/game { Game }
@@ -17,5 +18,6 @@ pub view Judge(venue: Venue, game: Game) {
 fn choose_remark(venue: Venue, game: Game) -> Remark {
   if play.rosette is some(rosette) { return remarks.on_win(game, rosette) }
   if play.blocked is some(direction) { return remarks.on_blocked(direction) }
+  if hints.advice is some(advice) { return remarks.on_advice(advice) }
   remarks.on_game(venue, game)
 }

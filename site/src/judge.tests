@@ -4,13 +4,16 @@ import ./screen { open_market, press_all, speech }
 with test_tabs
 
 test "the judge says who is down, and for how long" {
-  tab = open_market()
-  expect speech(tab).starts_with("Bring the cheese to rest on my scale.")
-  press_all(tab, "right")
-  expect speech(tab) == "Look out! 1 shopper is down for two rolls."
-  press_all(tab, "down")
-  expect speech(tab) == "Thud. 1 shopper gets up after the next roll."
+  tab = open_market("/?market=drizzle")
+  expect speech(tab).starts_with("Roll away and come straight back")
   press_all(tab, "left")
+  expect speech(tab) == "Look out! 1 shopper is down for two rolls."
+  press_all(tab, "up")
+  expect speech(tab)
+    == "Look out! 1 shopper is down for two rolls. 1 shopper gets up after the next roll."
+  press_all(tab, "left")
+  expect speech(tab) == "Thud. 1 shopper gets up after the next roll."
+  press_all(tab, "down")
   expect speech(tab) == "Thud."
 }
 

@@ -1,6 +1,7 @@
 // The game that's being played, and what the player can do to it.
 import extra/undo
 import ./clip { Clip }
+import ./hints
 import ./prizes
 import ./reel
 import ./rules/game { Game }
@@ -23,7 +24,11 @@ pub live rosette: Rosette? = if reel.is_playing { none } else { earned() }
 
 fn earned() -> Rosette? {
   played = try @game
-  if played.is_won() { award(played.rolls.size, played.puzzle.par(), false) } else { none }
+  if played.is_won() {
+    award(played.rolls.size, played.puzzle.par(), hints.has_helped)
+  } else {
+    none
+  }
 }
 
 pub fn begin(take puzzle: Puzzle) { show(Game(puzzle)) }
@@ -32,6 +37,7 @@ pub fn leave() {
   @game = none
   @history.clear()
   reel.clear()
+  hints.forget()
 }
 
 pub fn push(direction: Direction) {
@@ -60,12 +66,18 @@ pub fn restart() {
   cut_to(fresh)
 }
 
+pub fn ask_for_hint() {
+  @blocked = none
+  hints.ask(@game else return)
+}
+
 fn cut_to(take next: Game) {
   reel.clear()
   show(next)
 }
 
 fn show(take next: Game) {
+  hints.follow(next)
   @game = next
   @blocked = none
 }

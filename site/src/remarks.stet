@@ -1,6 +1,7 @@
 // What the judge says. It teaches the rules as they come up, and tells a screen reader what
 // happened.
 import ./art/judge { Mood }
+import ./hints { Advice }
 import ./rules/game { Game }
 import ./rules/grid { Direction }
 import ./rules/roll { Roll }
@@ -38,6 +39,19 @@ fn greeting(venue: Venue, game: Game) -> Text {
 
 pub fn on_blocked(direction: Direction) -> Remark {
   Remark { words: "The cheese can't roll {direction.name} from here." }
+}
+
+pub fn on_advice(advice: Advice) -> Remark {
+  words: Text = match advice {
+    :thinking => "Let me see…"
+    :roll(direction, 1) => "Between ourselves: roll {direction.name}, and you're there."
+    :roll(direction, rolls_left) =>
+      "Between ourselves: roll {direction.name}. It's {rolls_left} rolls from here."
+    :dead_end => "I'm afraid there's no way to my scale from here. Undo a roll or two, or restart."
+    :stumped => "If there's a way from here, it's a long one. I'd undo a roll or two."
+  }
+
+  Remark { words }
 }
 
 pub fn on_win(game: Game, rosette: Rosette) -> Remark {

@@ -12,14 +12,14 @@ test "a generated market has what its recipe asks for" (seed: Int, weather: Weat
   expect market.squares().count(square => not market.is_open(square)) == 5
   expect puzzle.start.shoppers.size == 4 and not puzzle.start.is_taken(puzzle.scale)
 
-  :route(shortest) = solve(puzzle.start, puzzle.scale) else panic("it has no solution")
+  :route(shortest) = solve(puzzle.start, puzzle.scale, 10_000) else panic("it has no solution")
   expect shortest.size == 5 and puzzle.par() == 5
 }
 
 test "with the shoppers sent home, the scale can't be reached" (seed: Int, weather: Weather) {
   puzzle = generate(small(weather), seed)
   deserted = Scene.of(puzzle.start.market, puzzle.start.cheese, []) else panic("it has no cheese")
-  expect solve(deserted, puzzle.scale) == :impossible
+  expect solve(deserted, puzzle.scale, 10_000) == :impossible
 }
 
 test "a seed always gives the same market, and another seed gives another" {

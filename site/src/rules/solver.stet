@@ -40,7 +40,7 @@ fn Search.visit(edit self, take trail: Trail) {
 pub type Answer = route(Route) | impossible | too_far
 
 // A shortest route to the goal. The search gives up once it has seen `patience` scenes.
-pub fn solve(start: Scene, goal: Square, patience: Int = 60_000) -> Answer {
+pub fn solve(start: Scene, goal: Square, patience: Int) -> Answer {
   var search = Search(start)
   loop {
     if search.routes.get(goal) is some(route) { return :route(route) }

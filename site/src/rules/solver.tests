@@ -8,17 +8,17 @@ const hook = """
   """
 
 test "the solver stops the cheese on a shopper that it has felled" {
-  expect solve(sketched(hook), Square { x: 2, y: 0 }) == :route([:right, :up, :left])
+  expect solve(sketched(hook), Square { x: 2, y: 0 }, 1000) == :route([:right, :up, :left])
 }
 
 test "no rolls are needed to stay where the cheese is" {
-  expect solve(sketched(hook), Square { x: 0, y: 1 }) == :route([])
+  expect solve(sketched(hook), Square { x: 0, y: 1 }, 1000) == :route([])
 }
 
 test "a square that can't be reached is told apart from one that's too far to find" {
   middle = Square { x: 1, y: 1 }
-  expect solve(sketched("O . .\n. . .\n. . ."), middle) == :impossible
-  expect solve(sketched(hook), Square { x: 2, y: 0 }, patience: 3) == :too_far
+  expect solve(sketched("O . .\n. . .\n. . ."), middle, 1000) == :impossible
+  expect solve(sketched(hook), Square { x: 2, y: 0 }, 3) == :too_far
 }
 
 // The slow and obvious way, which remembers nothing.

@@ -1,0 +1,60 @@
+// The judge's advice on the scene that's showing.
+import worker
+import ./rules/game { Game }
+import ./rules/grid { Direction }
+import ./rules/solver { solve }
+
+pub type Advice = thinking | roll(direction: Direction, rolls_left: Int) | dead_end | stumped
+
+// These are numbers of scenes. A look that nobody asked for shouldn't keep a phone busy.
+const hint_patience = 40_000
+const glance_patience = 3_000
+
+pub var advice: Advice? = none
+
+// Restart leaves this as it is, or one could learn the way from hints and then claim gold.
+pub var has_helped = false
+
+pub live direction: Direction? = if @advice is some(:roll(way, _)) { way } else { none }
+
+pub action ask(game: Game) {
+  restart if running
+
+  if game.is_won() { return }
+  @advice = :thinking
+  @advice = await consult(game, hint_patience)
+  if @direction is not none { @has_helped = true }
+}
+
+// Once par has been used up, a player who can no longer win is told so, and it costs them nothing.
+action glance(game: Game) {
+  restart if running
+
+  if game.is_won() or game.rolls.size < game.puzzle.par() { return }
+  found = await consult(game, glance_patience)
+  if found == :dead_end { @advice = found }
+}
+
+// Call this whenever the scene changes, since advice on the old one would be wrong.
+pub fn follow(game: Game) {
+  ask.stop()
+  @advice = none
+  glance(game)
+}
+
+pub fn forget() {
+  ask.stop()
+  glance.stop()
+  @advice = none
+  @has_helped = false
+}
+
+fn consult(game: Game, patience: Int) -> Advice {
+  (scene, scale) = (game.scene(), game.puzzle.scale)
+  answer = await worker.run(() => solve(scene, scale, patience))
+  match answer else solve(scene, scale, patience) {
+    :route(route) => :roll(route[0], route.size)
+    :impossible => :dead_end
+    :too_far => :stumped
+  }
+}

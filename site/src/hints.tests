@@ -1,0 +1,66 @@
+import test_tabs { css, wait }
+import ./screen { open_market, press_all, speech, square_of }
+
+with test_tabs
+
+const dead_end = "I'm afraid there's no way to my scale from here. Undo a roll or two, or restart."
+
+test "a hint names and previews the next roll, and the win is then bronze" {
+  tab = open_market()
+  press_all(tab, "h")
+  expect speech(tab) == "Between ourselves: roll right. It's 3 rolls from here."
+  expect square_of(tab, ".ghost.landing") == (4, 3)
+  expect tab.attribute(css(".hinted"), "aria-label") == "Roll right"
+  press_all(tab, "right up h")
+  expect speech(tab) == "Between ourselves: roll left, and you're there."
+  press_all(tab, "left h")
+  expect tab.is_visible("Bronze rosette") and tab.is_visible("1. Little Curd, bronze rosette")
+}
+
+test "a restart doesn't wipe out a hint, but going to another market does" {
+  tab = open_market()
+  press_all(tab, "h")
+  press_all(tab, "right r right up left")
+  expect tab.is_visible("Bronze rosette")
+  tab.click("5. Puddleby")
+  wait(3s)
+  press_all(tab, "up right down")
+  expect tab.is_visible("Gold rosette")
+}
+
+test "a hint that's overtaken by a roll is never given, and costs nothing" {
+  tab = open_market()
+  tab.click("Hint")
+  expect speech(tab) == "Let me see…"
+  press_all(tab, "right")
+  expect tab.count(css(".hinted")) == 0 and speech(tab).starts_with("Look out!")
+  press_all(tab, "up left")
+  expect tab.is_visible("Gold rosette")
+}
+
+test "being told of a dead end costs nothing" {
+  tab = open_market()
+  press_all(tab, "down h")
+  expect speech(tab) == dead_end
+  press_all(tab, "z right up left")
+  expect tab.is_visible("Gold rosette")
+}
+
+test "a dead end is pointed out unasked, but only once par is used up" {
+  tab = open_market()
+  press_all(tab, "down right")
+  expect speech(tab) == "Thud."
+  press_all(tab, "left")
+  expect speech(tab) == dead_end
+}
+
+test "following the hints wins the last town in par" {
+  tab = open_market("/?market=fair")
+  for _ in 0..12 {
+    press_all(tab, "h")
+    tab.click(css(".hinted"))
+  }
+
+  wait(3s)
+  expect speech(tab) == "Weighed at last, in 12 rolls and with a little help from me."
+}
