@@ -38,9 +38,6 @@ html, body { background: var(--night); }
   padding: 0 1rem;
 }
 
-.masthead { display: flex; gap: 0.25rem; align-items: center; height: 4.25rem; }
-.masthead h1 { margin: 0 auto 0 0; font: italic 700 2.1rem/1 var(--font-heading); color: var(--cheese); white-space: nowrap; }
-
 main {
   display: grid;
   grid-template: "stage heading" auto "stage desk" 1fr "stage tour" auto / var(--board-size) 1fr;
@@ -64,3 +61,6 @@ main {
 }
 
 @keyframes bounce { to { translate: 0 -1.25rem; } }
+
+dialog { color: var(--ink); background: var(--paper); }
+dialog h2 { font-size: 1.6rem; }

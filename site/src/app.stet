@@ -8,6 +8,7 @@ import ./commands
 import ./controls { Controls }
 import ./heading { Heading }
 import ./judge { Judge }
+import ./masthead { Masthead }
 import ./play
 import ./tour_list { TourList }
 import ./travel
@@ -17,9 +18,7 @@ const config = site.Config { base: "./" }
 
 view Page() {
   <div class="page light" on.keydown={commands.press(event)}>
-    <header class="masthead">
-      <h1>"The Runaway Cheese"</h1>
-    </header>
+    <Masthead/>
     <main>
       <div class="stage">
         if play.game is some(game) { <Board game={game}/> } else { <SettingUp/> }

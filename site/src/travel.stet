@@ -4,7 +4,8 @@ import worker
 import widgets/toasts
 import ./play
 import ./prizes
-import ./rules/venue { Venue }
+import ./rules/market { Weather }
+import ./rules/venue { Level, Venue }
 
 live code = router.query("market")
 pub live venue: Venue? = Venue.parse(@code else "")
@@ -12,6 +13,15 @@ pub live venue: Venue? = Venue.parse(@code else "")
 pub fn link_to(venue: Venue) -> Href { "?market={venue.code()}" }
 
 pub fn go_to(venue: Venue) { router.push(link_to(venue)) }
+
+pub fn go_to_fresh(level: Level, weather: Weather) {
+  go_to(:fresh(level, weather, u32(Random.below(1_000_000))))
+}
+
+pub fn go_on_from(venue: Venue) {
+  (level, weather) = venue.kind()
+  if venue.next_town() is some(town) { go_to(:town(town)) } else { go_to_fresh(level, weather) }
+}
 
 task follow_address {
   restart on @code

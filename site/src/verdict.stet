@@ -11,11 +11,10 @@ pub view Verdict(venue: Venue, rosette: Rosette) {
     <div class="prize"><Ribbon rosette={rosette}/></div>
     <div class="next">
       <h3>"{rosette.title} rosette"</h3>
-      if venue is :town(town) and town.next() is some(next) {
-        <button class="primary" autofocus on.click={travel.go_to(:town(next))}>
-          "Next town"<Icon name={icons.arrow_right}/>
-        </button>
-      }
+      <button class="primary" autofocus on.click={travel.go_on_from(venue)}>
+        if venue.next_town() is none { "A fresh market" } else { "Next town" }
+        <Icon name={icons.arrow_right}/>
+      </button>
       <button on.click={play.restart()}><Icon name={icons.rotate_ccw}/>"Play again"</button>
     </div>
   </div>

@@ -33,6 +33,19 @@ fn weather_on(date: Date) -> Weather {
   if date.day_number() % 2 == 0 { :dry } else { :rainy }
 }
 
+pub fn Venue.next_town(self) -> Town? {
+  if self is :town(town) { town.next() } else { none }
+}
+
+// The kind of fresh market that follows on from this one.
+pub fn Venue.kind(self) -> (Level, Weather) {
+  match self {
+    :town(town) => (:vintage, town.weather)
+    :daily(date) => (:mature, weather_on(date))
+    :fresh(level, weather, _) => (level, weather)
+  }
+}
+
 // Such as "curd", "2027-01-08" or "mild-rainy-4711".
 pub fn Venue.code(self) -> Text {
   match self {

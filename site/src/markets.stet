@@ -1,0 +1,64 @@
+// The dialog that leads to markets beyond the tour.
+import icons { Icon }
+import locale
+import widgets/dialog
+import ./art/ribbon { Ribbon }
+import ./prizes
+import ./rules/market { Weather }
+import ./rules/venue { Level, Venue }
+import ./travel
+
+// This outlasts the dialog, so that the choice is remembered.
+var weather = Weather.dry
+
+pub view MarketsDialog(on.close) {
+  var today = locale.local_date(Clock.now())
+
+  <dialog.Dialog aria-label="More markets" on.close={on.close()}>
+    <h2>"More markets"</h2>
+    if @today is some(date) {
+      <button
+        class="choice"
+        on.click={
+          travel.go_to(:daily(date))
+          on.close()
+        }
+      >
+        <span>
+          <strong>"Market of the day"</strong>
+          <small>"{locale.date(date)}, the same for everyone"</small>
+        </span>
+        if prizes.cabinet.best_at(:daily(date)) is some(rosette) {
+          <span class="prize" role="img" aria-label="{rosette.title} rosette">
+            <Ribbon rosette={rosette}/>
+          </span>
+        }
+      </button>
+    }
+    <div class="fresh">
+      <h3>"Or a fresh one"</h3>
+      <div class="segmented" role="group" aria-label="Weather">
+        <button aria-pressed={@weather == :dry} on.click={@weather = :dry}>
+          <Icon name={icons.sun}/>"Dry"
+        </button>
+        <button aria-pressed={@weather == :rainy} on.click={@weather = :rainy}>
+          <Icon name={icons.cloud_rain}/>"Rainy"
+        </button>
+      </div>
+    </div>
+    <div class="levels">
+      for level in Level.all {
+        <button
+          class="choice"
+          on.click={
+            travel.go_to_fresh(level, @weather)
+            on.close()
+          }
+        >
+          <span><strong>{level.title}</strong><small>"{level.par} rolls"</small></span>
+        </button>
+      }
+    </div>
+    <footer><button on.click={on.close()}>"Close"</button></footer>
+  </dialog.Dialog>
+}

@@ -1,0 +1,58 @@
+import test_tabs { css, wait }
+import time
+import ./screen { drawn, open_market, press_all, speech, tally }
+
+with test_tabs
+
+test "a fresh market has the level and weather that were chosen, and its link opens the same one" {
+  tab = open_market()
+  tab.click("More markets")
+  tab.click("Rainy")
+  tab.click(css("dialog .levels button:nth-child(2)"))
+  wait(1s)
+  expect tab.is_visible("Mature and rainy") and tally(tab) == ["0", "8"]
+  expect speech(tab)
+    == "It's raining, so divers skid as far as there's room. I make it 8 rolls to my scale."
+
+  tab.click("Copy a link to this market")
+  link = tab.copied() else panic("nothing was copied")
+  expect link.starts_with("http") and link.ends_with(tab.address())
+  expect drawn(open_market(tab.address())) == drawn(tab)
+}
+
+test "the market of the day is today's, and tomorrow has another" {
+  tab = open_market()
+  var seen = List<Text>()
+  for _ in 0..2 {
+    tab.click("More markets")
+    tab.click(css("dialog > .choice"))
+    wait(1s)
+    expect tab.address() == "/?market={time.date(Clock.now())}"
+    expect not seen.has(drawn(tab))
+    seen.push(drawn(tab))
+    wait(24h)
+  }
+}
+
+test "the keys don't roll the cheese behind a dialog" {
+  tab = open_market()
+  tab.click("More markets")
+  press_all(tab, "right escape")
+  expect tab.count(css("dialog")) == 0 and tally(tab)[0] == "0"
+  press_all(tab, "right")
+  expect tally(tab)[0] == "1"
+}
+
+test "winning a fresh market leads to another of its kind" {
+  tab = open_market("/?market=mild-rainy-4711")
+  for _ in 0..5 {
+    press_all(tab, "h")
+    tab.click(css(".hinted"))
+  }
+
+  wait(3s)
+  tab.click("A fresh market")
+  wait(1s)
+  expect tab.is_visible("Mild and rainy") and tally(tab) == ["0", "5"]
+  expect tab.address() != "/?market=mild-rainy-4711"
+}

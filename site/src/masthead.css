@@ -1,0 +1,5 @@
+.masthead { display: flex; gap: 0.25rem; align-items: center; height: 4.25rem; }
+h1 { margin: 0 auto 0 0; font: italic 700 2.1rem/1 var(--font-heading); color: var(--cheese); white-space: nowrap; }
+button { padding-inline: 0.7rem; color: var(--paper); background: #ffffff14; }
+button:hover { background: #ffffff2e; }
+button:focus-visible { outline: 2px solid #fff; }

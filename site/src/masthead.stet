@@ -1,0 +1,34 @@
+// The page's title, and the buttons that aren't about one game.
+import browser
+import icons { Icon }
+import widgets/toasts
+import ./markets { MarketsDialog }
+
+pub view Masthead() {
+  var shows_markets = false
+
+  <header class="masthead">
+    <h1>"The Runaway Cheese"</h1>
+    <button aria-label="More markets" on.click={@shows_markets = true}>
+      <Icon name={icons.store}/><span>"More markets"</span>
+    </button>
+    <button
+      aria-label="Copy a link to this market"
+      data-tip="Copy a link to this market"
+      on.click={copy_link()}
+    >
+      <Icon name={icons.link}/>
+    </button>
+  </header>
+  if @shows_markets { <MarketsDialog on.close={@shows_markets = false}/> }
+}
+
+action copy_link() {
+  skip if running
+
+  if await Clipboard.write(window.location.href) {
+    toasts.show("Link copied. It opens this same market.", kind: :success)
+  } else {
+    toasts.show("This browser wouldn't copy it. The link is in the address bar.")
+  }
+}
