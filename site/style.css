@@ -63,4 +63,4 @@ main {
 @keyframes bounce { to { translate: 0 -1.25rem; } }
 
 dialog { color: var(--ink); background: var(--paper); }
-dialog h2 { font-size: 1.6rem; }
+dialog h2 { font: 700 1.7rem/1.2 var(--font-heading); }

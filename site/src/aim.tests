@@ -16,7 +16,7 @@ test "a preview shows where the cheese and the diver will land, and the room on 
   tab = open_market()
   expect tab.count(css(".way")) == 3
   if each(true, false) { tab.press("shift+right") } else { tab.hover("Roll right") }
-  expect square_of(tab, ".ghost.landing") == (4, 3) and square_of(tab, ".ghost.diver") == (1, 2)
+  expect square_of(tab, ".ghost.landing") == (4, 3) and square_of(tab, ".ghost.mover") == (1, 2)
   expect tab.texts(css(".room.side-up.chosen")) == ["2"]
   expect tab.texts(css(".room.side-down:not(.chosen)")) == ["1"]
   expect drawn(tab) == first_market

@@ -1,13 +1,13 @@
 // The picture of the market that's being played.
 import ./aim
-import ./art/cheese { Cheese, Scale }
+import ./art/cheese { Scale }
 import ./art/ground { Ground, Rain }
 import ./art/ribbon { Confetti }
-import ./art/shopper { Mark, Person }
-import ./art/units { extent, move_to, move_to_square, square_size, wall_width }
-import ./clip { Figure, Wheel, still }
+import ./art/units { extent, move_to_square, wall_width }
+import ./clip { still }
 import ./description { describe }
 import ./hints
+import ./pieces { Pieces }
 import ./play
 import ./preview { Preview, Ways }
 import ./reel
@@ -31,10 +31,7 @@ pub view Board(game: Game) {
   >
     <Ground market={@market}/>
     <g class="scale" transform={move_to_square(game.puzzle.scale)}><Scale/></g>
-    <RollingCheese wheel={@frame.wheel}/>
-    <g class="shoppers">
-      for i, figure in @frame.figures key i { <Shopper number={i} figure={figure}/> }
-    </g>
+    <Pieces frame={@frame} is_won={play.rosette is not none}/>
     if not reel.is_playing { <Guides game={game}/> }
     if play.rosette is not none {
       <g transform={move_to_square(game.puzzle.scale)}><Confetti/></g>
@@ -44,27 +41,11 @@ pub view Board(game: Game) {
 }
 
 view Guides(game: Game) {
-  if (if aim.direction is none { hints.direction } else { aim.direction }) is some(direction)
-      and game.try_out(direction) is some(roll) {
+  live aimed = if aim.direction is none { hints.direction } else { aim.direction }
+
+  if @aimed is some(direction) and game.try_out(direction) is some(roll) {
     <Preview before={game.scene()} roll={roll}/>
   } else {
     <Ways game={game}/>
   }
-}
-
-view RollingCheese(wheel: Wheel) {
-  <g class="cheese" transform={move_to(wheel.x, wheel.y)}>
-    <g transform="scale({1.0 - wheel.squash} {1.0 + wheel.squash})">
-      <Cheese spin={wheel.spin()} is_excited={wheel.is_rolling or play.rosette is not none}/>
-    </g>
-  </g>
-}
-
-view Shopper(number: Int, figure: Figure) {
-  <g class="shopper" transform={move_to(figure.x, figure.y)}>
-    <g transform="translate(0 {-figure.hop * square_size}) rotate({figure.tilt})">
-      <Person number={number} pose={figure.pose}/>
-    </g>
-    <Mark lean={figure.lean}/>
-  </g>
 }

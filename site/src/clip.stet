@@ -1,6 +1,6 @@
 // Turns a roll into moving pictures. Times are in seconds, and positions are in squares.
 import math { pi }
-import ./art/shopper { Pose }
+import ./art/shopper { Pose, pose_of }
 import ./rules/roll { Roll }
 import ./rules/scene { Lean, Scene, Shopper }
 
@@ -29,8 +29,12 @@ pub fn still(scene: Scene) -> Frame {
 }
 
 fn at_rest(shopper: Shopper) -> Figure {
-  pose: Pose = if shopper.is_seated() { :seated(shopper.rest) } else { :standing }
-  Figure { x: F64(shopper.square.x), y: F64(shopper.square.y), lean: shopper.lean, pose }
+  Figure {
+    x: F64(shopper.square.x),
+    y: F64(shopper.square.y),
+    lean: shopper.lean,
+    pose: pose_of(shopper),
+  }
 }
 
 pub data Clip { before: Scene, roll: Roll }

@@ -2,13 +2,18 @@
 import browser
 import icons { Icon }
 import widgets/toasts
+import ./help { HelpDialog }
 import ./markets { MarketsDialog }
 
 pub view Masthead() {
   var shows_markets = false
+  var shows_help = false
 
   <header class="masthead">
     <h1>"The Runaway Cheese"</h1>
+    <button aria-label="How to play" on.click={@shows_help = true}>
+      <Icon name={icons.circle_question_mark}/><span>"How to play"</span>
+    </button>
     <button aria-label="More markets" on.click={@shows_markets = true}>
       <Icon name={icons.store}/><span>"More markets"</span>
     </button>
@@ -20,6 +25,7 @@ pub view Masthead() {
       <Icon name={icons.link}/>
     </button>
   </header>
+  if @shows_help { <HelpDialog on.close={@shows_help = false}/> }
   if @shows_markets { <MarketsDialog on.close={@shows_markets = false}/> }
 }
 

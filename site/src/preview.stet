@@ -1,6 +1,6 @@
 // What's drawn over the market to show what a roll would do.
 import ./art/cheese { Cheese }
-import ./art/shopper { Person }
+import ./art/shopper { Person, pose_of }
 import ./art/units { move_to_square, square_size }
 import ./rules/game { Game }
 import ./rules/grid { Direction, Square, opposite }
@@ -21,13 +21,15 @@ pub view Preview(before: Scene, roll: Roll) {
     <Arrow from={before.cheese} to={roll.after.cheese} is_lane={true}/>
     <g class="ghost landing" transform={move_to_square(roll.after.cheese)}><Cheese/></g>
     for i, shopper in before.shoppers key i {
-      landing = roll.after.shoppers[i].square
-      if roll.fells(before, i) {
-        <g class="ghost diver" transform={move_to_square(landing)}>
-          <Person number={i} pose={:seated(roll.after.shoppers[i].rest)}/>
+      after = roll.after.shoppers[i]
+
+      // A ghost on top of someone else would only be a muddle, so there the arrow has to do.
+      if not before.is_taken(after.square) {
+        <g class="ghost mover" transform={move_to_square(after.square)}>
+          <Person number={i} pose={pose_of(after)}/>
         </g>
       }
-      <Arrow from={shopper.square} to={landing} is_lane={false}/>
+      <Arrow from={shopper.square} to={after.square} is_lane={false}/>
     }
     for i, shopper in before.shoppers if roll.fells(before, i) key i {
       marked = shopper.lean.side(roll.direction)

@@ -17,8 +17,23 @@ pub view Ground(market: Market) {
     fill="url(#bricks)"
   />
   <rect class="coping" x="-9" y="-9" width={width + 18.0} height={height + 18.0} rx="14"/>
+  <Floor market={market}/>
+  <rect width={width} height={height} fill="url(#cobbles)"/>
+  <g class="stalls">
+    for i, square in market.squares().filter(it => not market.is_open(it)) key i {
+      <g class="stall" transform={move_to_square(square)}><Stall number={i + market.width}/></g>
+    }
+  </g>
+}
+
+pub view Floor(market: Market) {
   <g class="floor" class.wet={market.weather == :rainy}>
-    <rect class="mortar" width={width} height={height} rx="6"/>
+    <rect
+      class="mortar"
+      width={F64(market.width) * square_size}
+      height={F64(market.height()) * square_size}
+      rx="6"
+    />
     for i, square in market.squares() key i {
       <g transform={move_to_square(square)}>
         <rect
@@ -32,12 +47,6 @@ pub view Ground(market: Market) {
         />
         if market.weather == :rainy and (square.x * 3 + square.y * 5) % 7 < 2 { <Puddle/> }
       </g>
-    }
-    <rect width={width} height={height} fill="url(#cobbles)"/>
-  </g>
-  <g class="stalls">
-    for i, square in market.squares().filter(it => not market.is_open(it)) key i {
-      <g class="stall" transform={move_to_square(square)}><Stall number={i + market.width}/></g>
     }
   </g>
 }

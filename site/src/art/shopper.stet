@@ -1,7 +1,11 @@
 // A shopper. Their number picks their clothes, so they look the same wherever they go.
-import ../rules/scene { Lean }
+import ../rules/scene { Lean, Shopper }
 
 pub type Pose = standing | diving | seated(rest: Int)
+
+pub fn pose_of(shopper: Shopper) -> Pose {
+  if shopper.is_seated() { :seated(shopper.rest) } else { :standing }
+}
 
 type Hat = cap | bonnet | bun | bowler | curls
 
