@@ -77,3 +77,17 @@ test "the picture is described in words, which follow the game" {
     == "A dry market from A1 at the top left to E5. Cheese: E4. Scale: C3. Stalls: C1, A2, E2. "
       + "Shoppers: B1, standing, prefers down or left; B3, seated for 2 rolls, prefers down or right."
 }
+
+test "the sound stays off once it has been turned off" {
+  tab = open_market()
+  expect tab.attribute("Sound", "aria-pressed") == "true"
+  tab.click("Sound")
+  expect open_market().attribute("Sound", "aria-pressed") == "false"
+}
+
+test "someone who has asked for less motion sees each roll's end at once" {
+  tab = open_market()
+  tab.set_reduced_motion(true)
+  tab.press("right")
+  expect drawn(tab) == after_right
+}

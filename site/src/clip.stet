@@ -1,6 +1,7 @@
 // Turns a roll into moving pictures. Times are in seconds, and positions are in squares.
 import math { pi }
 import ./art/shopper { Pose, pose_of }
+import ./noises { Sound }
 import ./rules/roll { Roll }
 import ./rules/scene { Lean, Scene, Shopper }
 
@@ -43,7 +44,7 @@ fn Clip.distance(self) -> F64 {
   F64(@before.cheese.lead(@roll.after.cheese, @roll.direction))
 }
 
-pub fn Clip.impact_time(self) -> F64 { warning_time + @distance() * time_per_square }
+fn Clip.impact_time(self) -> F64 { warning_time + @distance() * time_per_square }
 
 pub fn Clip.length(self) -> F64 {
   var end = @impact_time() + bounce_time
@@ -54,6 +55,21 @@ pub fn Clip.length(self) -> F64 {
   }
 
   end
+}
+
+// The sounds that start at or after `from`, and before `to`.
+pub fn Clip.sounds(self, from: F64, to: F64) -> List<Sound> {
+  var sounds = List<Sound>()
+  for index in 0..@before.shoppers.size {
+    if @roll.fells(@before, index) and from <= @dive_time(index) < to { sounds.push(:yelp(index)) }
+  }
+
+  if from <= @impact_time() < to { sounds.push(@impact_sound()) }
+  sounds
+}
+
+pub fn Clip.impact_sound(self) -> Sound {
+  if @roll.stop == :stall_or_wall { :thud } else { :oof }
 }
 
 pub fn Clip.frame(self, time: F64) -> Frame {
@@ -99,7 +115,7 @@ fn Clip.lead(self, index: Int) -> Int {
 }
 
 // When the cheese is about to cross the line that this shopper is on.
-pub fn Clip.dive_time(self, index: Int) -> F64 { F64(@lead(index) - 1) * time_per_square }
+fn Clip.dive_time(self, index: Int) -> F64 { F64(@lead(index) - 1) * time_per_square }
 
 fn Clip.travel(self, index: Int) -> F64 {
   (from, to) = (@before.shoppers[index].square, @roll.after.shoppers[index].square)

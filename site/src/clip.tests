@@ -35,3 +35,15 @@ test "nobody is drawn passing through anyone else" (weather: Weather) {
     }
   }
 }
+
+test "each sound is made once, however the frames fall" (weather: Weather) {
+  clip = busy_clip(weather)
+  frames = each(1, 7, 60)
+  frame_length = clip.length() / F64(frames)
+  var heard = List<Sound>()
+  for i in 0..frames {
+    heard.append(clip.sounds(F64(i) * frame_length, F64(i + 1) * frame_length))
+  }
+
+  expect heard == [:yelp(2), :yelp(3), :yelp(4), :oof]
+}

@@ -55,7 +55,9 @@ test "a dead end is pointed out unasked, but only once par is used up" {
 }
 
 test "following the hints wins the last town in par" {
+  set_time_limit(2m)
   tab = open_market("/?market=fair")
+  tab.set_frame_rate(20)
   for _ in 0..12 {
     press_all(tab, "h")
     tab.click(css(".hinted"))

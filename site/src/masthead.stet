@@ -4,6 +4,7 @@ import icons { Icon }
 import widgets/toasts
 import ./help { HelpDialog }
 import ./markets { MarketsDialog }
+import ./noises
 
 pub view Masthead() {
   var shows_markets = false
@@ -23,6 +24,14 @@ pub view Masthead() {
       on.click={copy_link()}
     >
       <Icon name={icons.link}/>
+    </button>
+    <button
+      aria-label="Sound"
+      aria-pressed={noises.is_on}
+      data-tip="Sound"
+      on.click={noises.toggle()}
+    >
+      <Icon name={if noises.is_on { icons.volume_2 } else { icons.volume_x }}/>
     </button>
   </header>
   if @shows_help { <HelpDialog on.close={@shows_help = false}/> }

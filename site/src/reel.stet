@@ -1,5 +1,6 @@
 // Shows each roll in turn. The game never waits for this, so quick presses are all heard.
 import ./clip { Clip, Frame }
+import ./noises
 
 var clips: List<Clip> = []
 var seconds = 0.0
@@ -8,7 +9,12 @@ pub live is_playing = not @clips.is_empty()
 pub live frame: Frame? = @clips.first().map(clip => clip.frame(@seconds))
 
 pub fn add(take clip: Clip) {
-  if not Window.matches_media("(prefers-reduced-motion: reduce)") { @clips.push(clip) }
+  noises.wake()
+  if Window.matches_media("(prefers-reduced-motion: reduce)") {
+    noises.make(clip.impact_sound())
+  } else {
+    @clips.push(clip)
+  }
 }
 
 pub fn clear() {
@@ -31,9 +37,11 @@ task project {
 
 // The more rolls are waiting, the faster they go by.
 fn advance(elapsed: F64) {
-  length = (@clips.first() else return).length()
-  @seconds += elapsed * F64(@clips.size)
-  if @seconds >= length {
+  clip = @clips.first() else return
+  next = @seconds + elapsed * F64(@clips.size)
+  for sound in clip.sounds(@seconds, next) { noises.make(sound) }
+  @seconds = next
+  if next >= clip.length() {
     _ = @clips.remove(0)
     @seconds = 0.0
   }

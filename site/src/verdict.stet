@@ -1,12 +1,15 @@
 // What takes the place of the controls once the cheese is on the scale.
 import icons { Icon }
 import ./art/ribbon { Ribbon }
+import ./noises
 import ./play
 import ./rules/rosettes { Rosette }
 import ./rules/venue { Venue }
 import ./travel
 
 pub view Verdict(venue: Venue, rosette: Rosette) {
+  task celebrate { noises.make(:fanfare) }
+
   <div class="verdict">
     <div class="prize"><Ribbon rosette={rosette}/></div>
     <div class="next">
