@@ -34,3 +34,9 @@
 
 .tools { display: grid; flex: 0 1 8.5rem; gap: 0.3rem; }
 .tools button { justify-content: start; touch-action: manipulation; }
+
+.tip { margin: 0; font-size: 0.8rem; color: #7a6448; }
+
+@media (width < 47rem), (height < 42rem), (orientation: portrait) {
+  .tip { display: none; }
+}

@@ -36,4 +36,5 @@ pub view Controls(game: Game) {
       <button on.click={play.ask_for_hint()}><Icon name={icons.lightbulb}/>"Hint"</button>
     </div>
   </div>
+  <p class="tip">"You can also use the arrow keys, swipe, or click along the cheese's row or column."</p>
 }

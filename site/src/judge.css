@@ -25,3 +25,9 @@
   border-width: 0 0 2px 2px;
   rotate: 45deg;
 }
+
+@media (width < 47rem), (height < 32rem), (orientation: portrait) {
+  .judge { min-height: 6.25rem; }
+  .portrait { flex-basis: 3.75rem; }
+  .speech { padding: 0.45rem 0.7rem; font-size: 0.95rem; line-height: 1.25; }
+}

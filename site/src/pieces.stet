@@ -1,6 +1,6 @@
 // The things in a market that move.
 import ./art/cheese { Cheese }
-import ./art/shopper { Mark, Person }
+import ./art/shopper { Blockade, Mark, Person }
 import ./art/units { move_to, square_size }
 import ./clip { Figure, Frame, Wheel }
 
@@ -21,6 +21,7 @@ view RollingCheese(wheel: Wheel, is_won: Bool) {
 
 view Shopper(number: Int, figure: Figure) {
   <g class="shopper" transform={move_to(figure.x, figure.y)}>
+    if figure.pose is :seated(_) { <Blockade/> }
     <g transform="translate(0 {-figure.hop * square_size}) rotate({figure.tilt})">
       <Person number={number} pose={figure.pose}/>
     </g>

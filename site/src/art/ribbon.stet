@@ -13,11 +13,11 @@ pub view Ribbon(rosette: Rosette) {
   </svg>
 }
 
-// It bursts from the origin. Steps of about the golden angle spread the pieces evenly.
+// It bursts from the origin. Steps of the golden angle spread the pieces evenly.
 pub view Confetti() {
   <g class="confetti">
     for i in 0..48 {
-      <g transform="rotate({i * 137}) scale({0.5 + F64(i % 7) / 7.0})">
+      <g transform="rotate({F64(i) * 137.5}) scale({0.4 + F64(i) / 50.0})">
         <rect x="-6" y="-4" width="12" height="8" rx="2" fill="hsl({i * 47} 85% 58%)"/>
       </g>
     }

@@ -13,3 +13,4 @@
 .rest { fill: #b3261e; font: 800 23px var(--font-sans); text-anchor: middle; }
 .shaft { fill: none; stroke: var(--ink); stroke-width: 3.5; stroke-linejoin: round; }
 .tips { fill: var(--ink); }
+.blockade { fill: #f4a9938c; stroke: #c2412f; stroke-width: 3; stroke-dasharray: 9 6; }

@@ -89,3 +89,9 @@ pub view Mark(lean: Lean) {
     <path class="tips" d="M36 23l8 5-8 5zM23 36l5 8 5-8z"/>
   </g>
 }
+
+// This goes under someone who's seated, so that their square reads as one that the cheese can't
+// enter.
+pub view Blockade() {
+  <rect class="blockade" x="-46" y="-46" width="92" height="92" rx="9"/>
+}
