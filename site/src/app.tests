@@ -107,3 +107,11 @@ test "nothing that's clicked or typed at random makes the page panic" {
   set_time_limit(2m)
   open_market().run_random_steps(80)
 }
+
+test "the keys still work after a button has run out of things to do" {
+  tab = open_market()
+  press_all(tab, "right")
+  tab.click(each("Undo", "Restart"))
+  press_all(tab, "right")
+  expect drawn(tab) == after_right
+}

@@ -35,7 +35,8 @@ pub fn press(event: KeyEvent) {
   order = @listener.press(event, listed + unlisted) else return
   aim.look_away()
   match order {
-    :push(direction) => play.push(direction)
+    // A key that's held a little too long shouldn't have the judge complain of a second push.
+    :push(direction) => if not event.repeat { play.push(direction) }
     :look(direction) => aim.look(direction)
     :hint => play.ask_for_hint()
     :undo => play.take_back()

@@ -27,14 +27,17 @@ pub view Controls(game: Game) {
       }
     </div>
     <div class="tools">
-      <button disabled={not play.can_undo} on.click={play.take_back()}>
+      // These keep the focus when they run out of work, so that the keys go on being heard.
+      <button aria-disabled={not play.can_undo} on.click={play.take_back()}>
         <Icon name={icons.undo_2}/>"Undo"
       </button>
-      <button disabled={game.rolls.is_empty()} on.click={play.restart()}>
+      <button aria-disabled={game.rolls.is_empty()} on.click={play.restart()}>
         <Icon name={icons.rotate_ccw}/>"Restart"
       </button>
       <button on.click={play.ask_for_hint()}><Icon name={icons.lightbulb}/>"Hint"</button>
     </div>
   </div>
-  <p class="tip">"You can also use the arrow keys, swipe, or click along the cheese's row or column."</p>
+  <p class="tip">
+    "You can also use the arrow keys, swipe, or click along the cheese's row or column."
+  </p>
 }

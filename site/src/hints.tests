@@ -49,7 +49,7 @@ test "being told of a dead end costs nothing" {
 test "a dead end is pointed out unasked, but only once par is used up" {
   tab = open_market()
   press_all(tab, "down right")
-  expect speech(tab) == "Thud."
+  expect speech(tab) == "Thud. Everyone is on their feet."
   press_all(tab, "left")
   expect speech(tab) == dead_end
 }

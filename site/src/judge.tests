@@ -14,7 +14,7 @@ test "the judge says who is down, and for how long" {
   press_all(tab, "left")
   expect speech(tab) == "Thud. 1 shopper gets up after the next roll."
   press_all(tab, "down")
-  expect speech(tab) == "Thud."
+  expect speech(tab) == "Thud. Everyone is on their feet."
 }
 
 test "the judge explains a push that came to nothing, until the next one" {
@@ -22,13 +22,13 @@ test "the judge explains a push that came to nothing, until the next one" {
   press_all(tab, "left")
   expect speech(tab) == "The cheese can't roll left from here."
   press_all(tab, "down")
-  expect speech(tab) == "Thud."
+  expect speech(tab) == "Thud. Everyone is on their feet."
 }
 
 test "rolling over the scale doesn't count" {
   tab = open_market()
   press_all(tab, "up right")
-  expect speech(tab) == "Straight over my scale! It has to stop there."
+  expect speech(tab) == "Straight over my scale! It has to stop there. Everyone is on their feet."
 }
 
 test "the judge notices a shopper who's used as a brake" {
@@ -36,4 +36,12 @@ test "the judge notices a shopper who's used as a brake" {
   press_all(tab, "up right")
   expect speech(tab)
     == "Oof! A seated shopper makes a fine brake. 1 shopper gets up after the next roll."
+}
+
+test "holding a key down is one push" {
+  tab = open_market()
+  tab.key_down("right")
+  tab.key_repeat("right")
+  tab.key_up("right")
+  expect speech(tab) == "Look out! 1 shopper is down for two rolls."
 }

@@ -72,13 +72,13 @@ pub fn on_game(venue: Venue, game: Game) -> Remark {
   distance = before.cheese.lead(roll.after.cheese, roll.direction)
   if before.cheese.sees(game.puzzle.scale, roll.direction, 1, distance - 1) {
     return Remark {
-      words: "Straight over my scale! It has to stop there. {sitting(roll.after)}".trim(),
+      words: "Straight over my scale! It has to stop there. {sitting(roll.after)}",
       mood: :alarmed,
     }
   }
 
   has_felled = any index in 0..before.shoppers.size { roll.fells(before, index) }
-  words = "{exclamation(roll, has_felled)} {sitting(roll.after)}".trim()
+  words = "{exclamation(roll, has_felled)} {sitting(roll.after)}"
   Remark { words, mood: if has_felled { :alarmed } else { :calm } }
 }
 
@@ -102,5 +102,5 @@ fn sitting(scene: Scene) -> Text {
     sentences.push("{rising.with_noun("shopper gets", "shoppers get")} up after the next roll.")
   }
 
-  sentences.join(" ")
+  if sentences.is_empty() { "Everyone is on their feet." } else { sentences.join(" ") }
 }
