@@ -1,5 +1,5 @@
 // One roll of the cheese.
-import ./grid { Direction, Square }
+import ./grid { Direction, Square, max_span }
 import ./roll_laws as laws
 import ./scene { Scene, same_room }
 
@@ -16,6 +16,8 @@ pub fn Roll.fells(self, before: Scene, index: Int) -> Bool {
 // Returns none if the cheese can't move even one square. That's no roll, so nobody can be waited
 // out by pushing at a wall.
 pub fn roll(before: Scene, direction: Direction) -> Roll? {
+  claim never panics
+  claim terminates
   claim (result is none) == laws.blocks(before, before.cheese.step(direction), direction)
   claim if result is some(done) {
     done.direction == direction
@@ -30,6 +32,7 @@ pub fn roll(before: Scene, direction: Direction) -> Roll? {
   var scene = before
   scene.count_down()
   loop {
+    decreases max_span - before.cheese.lead(scene.cheese, direction)
     invariant laws.has_clear_lane(before, scene, direction)
     invariant laws.has_right_dives(before, scene, direction)
     invariant laws.has_right_rests(before, scene, direction, scene.cheese)
@@ -52,7 +55,7 @@ pub fn roll(before: Scene, direction: Direction) -> Roll? {
 
 // Why the cheese can't enter this square of its lane, or none if it can. A dive only moves people
 // across the lane, so this can be told from the scene as it was before the roll.
-pub fn stop_at(scene: Scene, square: Square, direction: Direction) -> Stop? {
+fn stop_at(scene: Scene, square: Square, direction: Direction) -> Stop? {
   claim (result is not none) == laws.blocks(scene, square, direction)
   claim (result == :stall_or_wall) == not scene.market.is_open(square)
   claim (result == :seated_shopper)

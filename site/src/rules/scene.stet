@@ -161,6 +161,8 @@ pub fn Scene.dive(edit self, index: Int, side: Direction) {
 
   _ = @shove(@shoppers[index].square, side)
   while @market.weather == :rainy {
+    decreases max_span - from.lead(@shoppers[index].square, side)
+
     if not @shove(@shoppers[index].square, side) { return }
   }
 }

@@ -23,8 +23,7 @@ pub type Venue = town(Town) | daily(Date) | fresh(level: Level, weather: Weather
 pub fn Venue.puzzle(self) -> Puzzle {
   match self {
     :town(town) => generate(town.recipe(), town.seed)
-    // These seeds are negative, so that no fresh market is the same as a day's.
-    :daily(date) => generate(Level.mature.recipe(weather_on(date)), -1 - date.day_number())
+    :daily(date) => generate(Level.mature.recipe(weather_on(date)), date.day_number())
     :fresh(level, weather, seed) => generate(level.recipe(weather), seed)
   }
 }
