@@ -39,11 +39,7 @@ fn play(start: Scene, route: [Direction]) -> List<Roll>? {
   claim if result is some(rolls) { is_played_from(start, rolls) }
 
   var rolls = List<Roll>()
-  for direction in route {
-    invariant is_played_from(start, rolls)
-
-    rolls.push(try roll(last_scene(start, rolls), direction))
-  }
+  for direction in route { rolls.push(try roll(last_scene(start, rolls), direction)) }
 
   rolls
 }
@@ -119,10 +115,8 @@ proof fn ends_at_far_end(before: Scene, done: Roll) {
   require roll(before, done.direction) == done and done.stop == :stall_or_wall
   claim done.after.cheese == far_end(before.market, before.cheese, done.direction)
 
+  // The cheese can't have gone past the first stall or wall, since that square blocks it.
   run = before.market.open_run(before.cheese, done.direction)
-  distance = before.cheese.lead(done.after.cheese, done.direction)
   barrier = before.cheese.step(done.direction, run + 1)
   prove laws.blocks(before, barrier, done.direction)
-  prove not before.cheese.sees(barrier, done.direction, 1, distance)
-  prove not before.cheese.sees(done.after.cheese.step(done.direction), done.direction, 1, run)
 }

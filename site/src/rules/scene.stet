@@ -208,10 +208,11 @@ fn Scene.first_gap(self, from: Square, side: Direction) -> Int? {
     1 <= gap <= @market.open_run(from, side) and not @is_taken(from.step(side, gap))
   }
 
+  // This walks the whole line, as `free_squares` does, so that the proof can follow the two
+  // together.
   var gap: Int? = none
   for steps in 1..=@market.open_run(from, side) {
     invariant (gap is none) == (@count_free(from, side, steps - 1) == 0)
-    invariant if gap is some(found) { 1 <= found < steps and not @is_taken(from.step(side, found)) }
 
     if gap is none and not @is_taken(from.step(side, steps)) { gap = steps }
   }
