@@ -75,3 +75,37 @@ test "a second finger calls a swipe off" {
   tab.finger_up(finger: 2)
   expect tab.count(css(".preview")) == 0 and tally(tab)[0] == "0"
 }
+
+fn centre(tab: BrowserTab, selector: Str) -> (F64, F64) {
+  box = tab.bounding_box(css(selector))
+  (box.x + box.width / 2.0, box.y + box.height / 2.0)
+}
+
+// The column and row in which something appears on the screen, after all of its transforms.
+fn seen_in(tab: BrowserTab, selector: Str) -> (F64, F64) {
+  floor = tab.bounding_box(css(".board .mortar"))
+  (x, y) = centre(tab, selector)
+  (((x - floor.x) / floor.width * 5.0).floor(), ((y - floor.y) / floor.height * 5.0).floor())
+}
+
+test "a preview's arrows end where things land, and each count is on its own side" {
+  tab = open_market()
+  tab.press("shift+right")
+  expect seen_in(tab, ".arrow.lane .tip") == (4.0, 3.0)
+  expect seen_in(tab, ".arrow:not(.lane) .tip") == (1.0, 2.0)
+  expect centre(tab, ".room.side-up").1 < centre(tab, ".room.side-down").1
+}
+
+test "only the ways that are open are marked, on the market and on the buttons" {
+  tab = open_market()
+  ways = [1, 2, 3].map(n => seen_in(tab, ".way:nth-child({n})"))
+  expect ways == [(0.0, 2.0), (1.0, 3.0), (0.0, 4.0)]
+  expect tab.attribute(css(".shut"), "aria-label") == "Roll left"
+}
+
+test "the cheese's row is picked out right up to its edges" {
+  tab = open_market()
+  (y, previews) = each((295.0, 0), (305.0, 1), (395.0, 1), (405.0, 0))
+  tab.point_at(css(".board"), 250.0, y)
+  expect tab.count(css(".preview")) == previews
+}

@@ -1,5 +1,5 @@
 import test_tabs { css, wait }
-import ./screen { open_market, press_all, speech, square_of }
+import ./screen { follow_hints, open_market, press_all, speech, square_of }
 
 with test_tabs
 
@@ -57,12 +57,6 @@ test "a dead end is pointed out unasked, but only once par is used up" {
 test "following the hints wins the last town in par" {
   set_time_limit(2m)
   tab = open_market("/?market=fair")
-  tab.set_frame_rate(20)
-  for _ in 0..12 {
-    press_all(tab, "h")
-    tab.click(css(".hinted"))
-  }
-
-  wait(3s)
+  follow_hints(tab, 12)
   expect speech(tab) == "Weighed at last, in 12 rolls and with a little help from me."
 }

@@ -1,6 +1,6 @@
 import test_tabs { css, wait }
 import time
-import ./screen { drawn, open_market, press_all, speech, tally }
+import ./screen { drawn, follow_hints, open_market, press_all, speech, tally }
 
 with test_tabs
 
@@ -45,14 +45,21 @@ test "the keys don't roll the cheese behind a dialog" {
 
 test "winning a fresh market leads to another of its kind" {
   tab = open_market("/?market=mild-rainy-4711")
-  for _ in 0..5 {
-    press_all(tab, "h")
-    tab.click(css(".hinted"))
-  }
-
-  wait(3s)
+  follow_hints(tab, 5)
   tab.click("A fresh market")
   wait(1s)
   expect tab.is_visible("Mild and rainy") and tally(tab) == ["0", "5"]
   expect tab.address() != "/?market=mild-rainy-4711"
+}
+
+test "the market of the day shows its own rosette" {
+  tab = open_market()
+  press_all(tab, "right up left")
+  tab.click("More markets")
+  expect tab.count(css("dialog .ribbon")) == 0
+  tab.click(css("dialog > .choice"))
+  wait(1s)
+  follow_hints(tab, 8)
+  tab.click("More markets")
+  expect tab.count(css("dialog .ribbon.bronze")) == 1
 }

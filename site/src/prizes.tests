@@ -19,6 +19,8 @@ test "one roll over par wins silver, which gold replaces but not the other way r
   press_all(tab, "down up right down")
   expect speech(tab) == "A fine cheese, if a little dented after 4 rolls. Do it in 3 for gold."
   expect tab.is_visible("Silver rosette") and tab.is_visible("5. Puddleby, silver rosette")
+  expect tab.count(css(".verdict .ribbon.silver")) == 1
+    and tab.count(css(".tour .ribbon.silver")) == 1
 
   tab.click("Play again")
   expect tally(tab) == ["0", "3"]

@@ -75,3 +75,14 @@ pub fn open_market(address: Str = "/") -> BrowserTab {
 }
 
 pub fn speech(tab: BrowserTab) -> Text { tab.texts(css(".speech")).join("") }
+
+// Asks for a hint before each roll, and takes it.
+pub fn follow_hints(tab: BrowserTab, rolls: Int) {
+  for _ in 0..rolls {
+    tab.press("h")
+    wait(50ms)
+    tab.click(css(".hinted"))
+  }
+
+  wait(3s)
+}
