@@ -60,3 +60,11 @@ test "following the hints wins the last town in par" {
   follow_hints(tab, 12)
   expect speech(tab) == "Weighed at last, in 12 rolls and with a little help from me."
 }
+
+test "a hint's preview takes the place of one that the player had asked for" {
+  tab = open_market()
+  tab.press("shift+down")
+  tab.click("Hint")
+  wait(1s)
+  expect square_of(tab, ".ghost.landing") == (4, 3)
+}
