@@ -34,7 +34,14 @@ pub view Controls(game: Game) {
       <button aria-disabled={game.rolls.is_empty()} on.click={play.restart()}>
         <Icon name={icons.rotate_ccw}/>"Restart"
       </button>
-      <button on.click={aim.look_away(); play.ask_for_hint()}><Icon name={icons.lightbulb}/>"Hint"</button>
+      <button
+        on.click={
+          aim.look_away()
+          play.ask_for_hint()
+        }
+      >
+        <Icon name={icons.lightbulb}/>"Hint"
+      </button>
     </div>
   </div>
   <p class="tip">
