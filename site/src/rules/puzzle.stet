@@ -60,15 +60,32 @@ fn find_plain_stops(start: Scene) -> List<Square> {
 
   var stops: List<Square> = [start.cheese], done = 0
   while done < stops.size {
-    for direction in Direction.all {
-      end = far_end(start.market, stops[done], direction)
-      if not stops.has(end) { stops.push(end) }
+    // Every roll from a square that's done ends on a square in the list.
+    invariant 0 <= done <= stops.size and every i in 0..done {
+      every direction: Direction { stops.has(far_end(start.market, stops[i], direction)) }
     }
 
+    stops = with_far_ends(stops, start.market, stops[done])
     done += 1
   }
 
   stops
+}
+
+// Adds the squares where a roll from `from` can end, unless they're listed already.
+fn with_far_ends(stops: [Square], market: Market, from: Square) -> List<Square> {
+  require market.is_open(from)
+  claim result.size >= stops.size and every i, square in stops { result[i] == square }
+  claim every direction: Direction { result.has(far_end(market, from, direction)) }
+  claim every square in result { stops.has(square) or market.is_open(square) }
+
+  var longer = stops.list()
+  for direction in Direction.all {
+    end = far_end(market, from, direction)
+    if not longer.has(end) { longer.push(end) }
+  }
+
+  longer
 }
 
 // Whether the cheese starts on one of these squares, and can't get off them without a shopper.
