@@ -1,4 +1,5 @@
 import test_tabs { css, open_tab, wait }
+import ./rules/links { pinned }
 import ./screen { drawn, first_market, open_market, press_all, tally, wait_for_market }
 
 with test_tabs
@@ -9,6 +10,15 @@ test "a link opens its own market" {
   expect tab.count(css(".board .rain")) == 1
   press_all(tab, "up right down")
   expect drawn(tab) == ". . . . ↘\n. . . O .\n. ↖ . # .\n. . . # .\n# . . . ."
+}
+
+// The other pins are tried on native code, and this tries the JavaScript that the page ships.
+test "the page draws the very market that's pinned for a link" {
+  set_time_limit(2m)
+  link = each("fair", "2027-01-08", "2027-01-09", "vintage-dry-31", "vintage-rainy-4294967295")
+  tab = open_market("/?market={link}")
+  weather = if tab.count(css(".board .rain")) == 0 { "dry" } else { "rainy" }
+  expect "{link}: {weather}, par {tally(tab)[1]}\n{drawn(tab)}" == pinned(link)
 }
 
 test "a damaged link says so, and opens the tour" {

@@ -2,6 +2,7 @@
 // standing shopper with that mark, and a digit is one who'll sit through that many more rolls.
 import ./grid { Square }
 import ./market { Market, Tile, Weather }
+import ./puzzle { Puzzle }
 import ./scene { Lean, Scene, Shopper }
 
 table arrow(lean: Lean) -> Str {
@@ -30,9 +31,16 @@ pub fn sketched(picture: Str, weather: Weather = :dry) -> Scene {
   Scene.of(market, cheese, shoppers) else panic("the sketch has no cheese")
 }
 
-pub fn sketch(scene: Scene) -> Text {
-  symbols = scene.market.squares().map(square => symbol_at(scene, square))
-  symbols.chunks(scene.market.width).list().map(row => row.join(" ")).join("\n")
+pub fn sketch(scene: Scene) -> Text { draw(scene.market, square => symbol_at(scene, square)) }
+
+// A puzzle's start, with an `S` for its scale.
+pub fn sketch_puzzle(puzzle: Puzzle) -> Text {
+  start = puzzle.start
+  draw(start.market, square => if square == puzzle.scale { "S" } else { symbol_at(start, square) })
+}
+
+fn draw(market: Market, symbol: fn(Square) -> Text) -> Text {
+  market.squares().map(symbol).chunks(market.width).list().map(row => row.join(" ")).join("\n")
 }
 
 fn symbol_at(scene: Scene, square: Square) -> Text {
