@@ -2,7 +2,7 @@
 // before the roll with one during or after it.
 import ./grid { Direction, Square, max_span }
 import ./roll { Roll }
-import ./scene { Scene }
+import ./scene { Scene, Shopper }
 
 // Whether the cheese has to stop short of this square.
 pub spec fn blocks(scene: Scene, square: Square, direction: Direction) -> Bool {
@@ -32,23 +32,44 @@ pub spec fn has_true_stop(before: Scene, done: Roll) -> Bool {
       == before.shoppers.any(it => it.square == ahead and it.rest > 0)
 }
 
-// Each shopper whose square the cheese has crossed has gone to the side that `dive_side` gives.
-// Others move only across the lane, and only beside the part of it that the cheese has covered.
+// Where everyone is. Only those who are in or beside the part of the lane that the cheese has
+// covered can have moved, and each of them is just where `is_right_landing` says.
 pub spec fn has_right_dives(before: Scene, now: Scene, direction: Direction) -> Bool {
   distance = before.cheese.lead(now.cheese, direction)
-  reach = if before.market.weather == :dry { 1 } else { max_span }
   now.shoppers.size == before.shoppers.size and every i, shopper in before.shoppers {
     landing = now.shoppers[i].square
     now.shoppers[i].lean == shopper.lean
-      and if before.cheese.sees(shopper.square, direction, 1, distance) {
-        before.dive_side(shopper, direction) is some(side)
-          and shopper.square.sees(landing, side, 1, reach)
-      } else if 1 <= before.cheese.lead(shopper.square, direction) <= distance {
+      and if 1 <= before.cheese.lead(shopper.square, direction) <= distance {
         shopper.square.lead(landing, direction) == 0
+          and is_right_landing(before, direction, shopper.square, landing)
       } else {
         landing == shopper.square
       }
   }
+}
+
+// Where whoever was on `square` is, once the cheese has drawn level with it. If somebody stood in
+// the lane there, they've dived to the side that `dive_side` gives, and `bump` says how far that
+// has moved them and anyone else. Otherwise nobody there has moved.
+pub spec fn is_right_landing(
+  before: Scene,
+  direction: Direction,
+  square: Square,
+  landing: Square,
+) -> Bool {
+  opaque
+
+  diver = diver_level_with(before, direction, square) else return landing == square
+  side = before.dive_side(diver, direction) else return false
+  distance = before.bump(diver.square, side, before.dive_length(diver.square, side), square)
+  square.sees(landing, side, distance, distance)
+}
+
+// The shopper in the lane who's as far along it as this square is.
+pub spec fn diver_level_with(before: Scene, direction: Direction, square: Square) -> Shopper? {
+  before.shoppers.first_where(it => {
+    before.cheese.is_in_line(it.square, direction) and it.square.lead(square, direction) == 0
+  })
 }
 
 // Those who stood in the lane, as far as the square `last`, now sit for two rolls. Everyone else

@@ -1,6 +1,8 @@
 // Where the cheese and the shoppers are, and how one shopper dives.
 import ./grid { Direction, Square, max_span, opposite }
-import ./market { Market }
+import ./market { Market, run_shortens }
+
+part scene_proofs
 
 // The mark that a shopper wears. It gives one side for a roll across, and one for a roll up or
 // down.
@@ -97,26 +99,13 @@ pub fn Scene.free_squares(self, from: Square, side: Direction) -> Int {
   free
 }
 
-spec fn Scene.count_free(self, from: Square, side: Direction, reach: Int) -> Int {
+// How many of the next `reach` squares on this side have no shopper on them.
+pub spec fn Scene.count_free(self, from: Square, side: Direction, reach: Int) -> Int {
   claim result >= 0
 
   if reach <= 0 { return 0 }
   @count_free(from, side, reach - 1)
     + if @shoppers.any(shopper => from.sees(shopper.square, side, reach, reach)) { 0 } else { 1 }
-}
-
-// The room on one side of a square depends only on who is on that line.
-pub proof fn same_room(one: Scene, other: Scene, from: Square, side: Direction, reach: Int) {
-  require one.shoppers.size == other.shoppers.size
-  require every i, shopper in one.shoppers {
-    shopper.square == other.shoppers[i].square
-      or not (from.is_in_line(shopper.square, side)
-        or from.is_in_line(other.shoppers[i].square, side))
-  }
-
-  claim one.count_free(from, side, reach) == other.count_free(from, side, reach)
-
-  if reach > 0 { same_room(one, other, from, side, reach - 1) }
 }
 
 // The side that a shopper dives to, or none if they're wedged in with no room on either.
@@ -151,32 +140,50 @@ pub fn Scene.dive(edit self, index: Int, side: Direction) {
   require not @shoppers[index].square.is_in_line(@cheese, side)
   spec from = old @shoppers[index].square
   claim @market == old @market and @cheese == old @cheese
-  claim from.sees(
-    @shoppers[index].square,
-    side,
-    1,
-    if @market.weather == :dry { 1 } else { max_span },
-  )
-  claim are_bumped(old @shoppers, @shoppers, from, side)
+  claim are_bumped(old self, self, from, side, old @dive_length(from, side))
 
   _ = @shove(@shoppers[index].square, side)
   while @market.weather == :rainy {
     decreases max_span - from.lead(@shoppers[index].square, side)
+    invariant @market == old @market and @cheese == old @cheese
+    invariant @shoppers.size == (old @shoppers).size
+    invariant from.sees(@shoppers[index].square, side, 1, max_span)
+    invariant has_slid(old self, self, from, @shoppers[index].square, side)
 
-    if not @shove(@shoppers[index].square, side) { return }
+    spec midway = self
+    here = @shoppers[index].square
+    if not @shove(here, side) { return }
+    proof slides_add_up(old self, midway, self, from, here, side)
   }
 }
 
-// Whether the only change is that some of those on one side of `from` have gone further that way.
-pub spec fn are_bumped(before: [Shopper], after: [Shopper], from: Square, side: Direction) -> Bool {
-  after.size == before.size and every i, shopper in before {
-    after[i].lean == shopper.lean
-      and after[i].rest == shopper.rest
-      and if from.sees(shopper.square, side, 0, max_span) {
-        shopper.square.sees(after[i].square, side, 0, max_span)
-      } else {
-        after[i].square == shopper.square
-      }
+// How many squares a diver moves: one in dry weather, and in the rain all that are free.
+pub spec fn Scene.dive_length(self, from: Square, side: Direction) -> Int {
+  require @market.is_open(from)
+
+  if @market.weather == :dry { 1 } else { @free_squares(from, side) }
+}
+
+// How far a dive of this length moves whoever is on `square`. Each free square between them and the
+// diver takes up one square of it, and anyone who isn't on that side of the diver stays put.
+pub spec fn Scene.bump(self, from: Square, side: Direction, length: Int, square: Square) -> Int {
+  if not from.sees(square, side, 0, max_span) { return 0 }
+  max(length - @count_free(from, side, from.lead(square, side)), 0)
+}
+
+// Whether the only change to the shoppers is that each has gone as far as `bump` says.
+pub spec fn are_bumped(
+  before: Scene,
+  after: Scene,
+  from: Square,
+  side: Direction,
+  length: Int,
+) -> Bool {
+  after.shoppers.size == before.shoppers.size and every i, shopper in before.shoppers {
+    distance = before.bump(from, side, length, shopper.square)
+    after.shoppers[i].lean == shopper.lean
+      and after.shoppers[i].rest == shopper.rest
+      and shopper.square.sees(after.shoppers[i].square, side, distance, distance)
   }
 }
 
@@ -186,9 +193,10 @@ fn Scene.shove(edit self, from: Square, side: Direction) -> Bool {
   proved require @market.is_open(from) and not from.is_in_line(@cheese, side)
   claim result == (old @free_squares(from, side) > 0)
   claim @market == old @market and @cheese == old @cheese
-  claim are_bumped(old @shoppers, @shoppers, from, side)
-  claim every i, shopper in old @shoppers {
-    if result and shopper.square == from { @shoppers[i].square == from.step(side) }
+  claim if result {
+    has_slid(old self, self, from, from.step(side), side)
+  } else {
+    self == old self
   }
 
   gap = @first_gap(from, side) else return false
@@ -197,6 +205,7 @@ fn Scene.shove(edit self, from: Square, side: Direction) -> Bool {
     Shopper { ..shopper, square: shopper.square.step(side) }
   })
 
+  proof closing_a_gap_is_a_slide(old self, self, from, side, gap)
   true
 }
 
@@ -205,7 +214,9 @@ fn Scene.first_gap(self, from: Square, side: Direction) -> Int? {
   proved require @market.is_open(from)
   claim (result is none) == (@free_squares(from, side) == 0)
   claim if result is some(gap) {
-    1 <= gap <= @market.open_run(from, side) and not @is_taken(from.step(side, gap))
+    1 <= gap <= @market.open_run(from, side)
+      and not @is_taken(from.step(side, gap))
+      and @count_free(from, side, gap - 1) == 0
   }
 
   // This walks the whole line, as `free_squares` does, so that the proof can follow the two
@@ -213,6 +224,7 @@ fn Scene.first_gap(self, from: Square, side: Direction) -> Int? {
   var gap: Int? = none
   for steps in 1..=@market.open_run(from, side) {
     invariant (gap is none) == (@count_free(from, side, steps - 1) == 0)
+    invariant if gap is some(found) { @count_free(from, side, found - 1) == 0 }
 
     if gap is none and not @is_taken(from.step(side, steps)) { gap = steps }
   }
