@@ -22,6 +22,11 @@ pub data Recipe {
 // The same recipe and seed always give the same puzzle. This tries layouts until one will do, so a
 // recipe has to ask for something that turns up.
 pub fn generate(recipe: Recipe, seed: Int) -> Puzzle {
+  claim result.par() == recipe.par
+  claim result.solution.count(done => done.stop == :seated_shopper) >= recipe.stops
+  claim every done in result.solution { done.stop != :wedged_shopper }
+  claim every shopper in result.start.shoppers { shopper.square != result.scale }
+
   var rng = random.new(seed)
   loop {
     if best_puzzle(scatter(recipe, edit rng), recipe) is some(puzzle) { return puzzle }
@@ -43,13 +48,20 @@ fn scatter(recipe: Recipe, edit rng: Rng) -> Scene {
 
 // The scale makes no difference to how anything moves, so one search tries every place for it.
 fn best_puzzle(start: Scene, recipe: Recipe) -> Puzzle? {
+  claim if result is some(puzzle) { puzzle.par() == recipe.par and suits(puzzle, recipe) }
+
   var search = Search(start)
-  for _ in 0..recipe.par { search.deepen() }
+  for _ in 0..recipe.par {
+    invariant search.start == start
+
+    search.deepen()
+  }
 
   routes = search.routes.values().filter(route => route.size == recipe.par)
-  puzzles =
-    routes.filter_map(route => Puzzle.of(start, route)).filter(puzzle => suits(puzzle, recipe))
-  puzzles.max_by(seated_stops)
+  puzzles = routes.filter_map(route => Puzzle.of(start, route))
+  prove every route in routes { route.size == recipe.par }
+  prove every puzzle in puzzles { puzzle.par() == recipe.par }
+  puzzles.filter(puzzle => suits(puzzle, recipe)).max_by(seated_stops)
 }
 
 // Nobody may hide the scale at the start, and nobody should need to know about wedging to make par.

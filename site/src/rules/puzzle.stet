@@ -3,6 +3,7 @@ import ./grid { Direction, Square }
 import ./market { Market }
 import ./roll { Roll, roll }
 import ./roll_laws as laws
+import ./routes { Route, leads_to, needs_at_least, is_shortest, scene_after }
 import ./scene { Scene }
 
 pub type Puzzle {
@@ -13,6 +14,8 @@ pub type Puzzle {
 }
   // The solution is played by the rules, and leaves the cheese at rest on the scale.
   claim is_played_from(@start, @solution) and last_scene(@start, @solution).cheese == @scale
+  // No way to the scale is shorter, so par is the fewest rolls that will do.
+  claim needs_at_least(@start, @scale, @solution.size)
   // One of its rolls is stopped by a seated shopper, and nobody is seated until the cheese fells
   // them.
   claim @solution.any(done => done.stop == :seated_shopper)
@@ -20,9 +23,15 @@ pub type Puzzle {
   // Stalls and walls alone can't bring the cheese to the scale.
   claim holds_plain_stops(@start, @plain_stops) and not @plain_stops.has(@scale)
 
-// Returns none unless the route makes a puzzle that keeps the claims above. The scale goes wherever
-// the route ends.
+// Returns none unless this shortest route makes a puzzle that keeps the claims above. The scale
+// goes wherever the route ends.
 pub fn Puzzle.of(start: Scene, route: [Direction]) -> Puzzle? {
+  proved require if scene_after(start, route) is some(end) {
+    needs_at_least(start, end.cheese, route.size)
+  }
+
+  claim if result is some(puzzle) { puzzle.start == start and puzzle.par() == route.size }
+
   solution = try play(start, route)
   scale = (try solution.last()).after.cheese
   if start.shoppers.any(shopper => shopper.is_seated()) { return none }
@@ -36,10 +45,19 @@ pub fn Puzzle.par(self) -> Int { @solution.size }
 
 // Returns none if one of the rolls is blocked.
 fn play(start: Scene, route: [Direction]) -> List<Roll>? {
-  claim if result is some(rolls) { is_played_from(start, rolls) }
+  claim if result is some(rolls) {
+    is_played_from(start, rolls)
+      and rolls.size == route.size
+      and scene_after(start, route) == last_scene(start, rolls)
+  }
 
   var rolls = List<Roll>()
-  for direction in route { rolls.push(try roll(last_scene(start, rolls), direction)) }
+  for at, direction in route {
+    invariant is_played_from(start, rolls) and rolls.size == at
+    invariant scene_after(start, route[..at]) == last_scene(start, rolls)
+
+    rolls.push(try roll(last_scene(start, rolls), direction))
+  }
 
   rolls
 }
@@ -100,6 +118,20 @@ fn far_end(market: Market, from: Square, direction: Direction) -> Square {
   require market.is_open(from)
 
   from.step(direction, market.open_run(from, direction))
+}
+
+// However a player wins, it takes at least as many rolls as par.
+pub proof fn no_win_beats_par(puzzle: Puzzle, rolls: [Roll]) {
+  require is_played_from(puzzle.start, rolls)
+  require last_scene(puzzle.start, rolls).cheese == puzzle.scale
+  claim rolls.size >= puzzle.par()
+
+  route = rolls.map(done => done.direction)
+  prove every count in 0..=rolls.size {
+    scene_after(puzzle.start, route[..count]) == last_scene(puzzle.start, rolls[..count])
+  }
+
+  prove leads_to(puzzle.start, route, puzzle.scale)
 }
 
 // However a player wins, and not just in the solution that's kept, a shopper has stopped a roll.
