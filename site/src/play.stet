@@ -22,14 +22,7 @@ pub live can_undo = @history.can_undo()
 // It's none until the cheese has been seen to stop on the scale.
 pub live rosette: Rosette? = if reel.is_playing { none } else { earned() }
 
-fn earned() -> Rosette? {
-  played = try @game
-  if played.is_won() {
-    award(played.rolls.size, played.puzzle.par(), hints.has_helped)
-  } else {
-    none
-  }
-}
+fn earned() -> Rosette? { award(try @game, hints.has_helped) }
 
 pub fn begin(take puzzle: Puzzle) { show(Game(puzzle)) }
 

@@ -6,7 +6,4 @@ import ./rules/venue { Venue }
 live saved = storage.slot("runaway-cheese.rosettes", Cabinet {})
 pub live cabinet = @saved.value
 
-pub fn keep(venue: Venue, rosette: Rosette) {
-  code = venue.code()
-  @saved.change(it => it.add(code, rosette))
-}
+pub fn keep(venue: Venue, rosette: Rosette) { @saved.change(it => it.add(venue, rosette)) }

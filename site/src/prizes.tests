@@ -60,3 +60,35 @@ test "damaged saved rosettes don't stop the game" {
   press_all(tab, "right up left")
   expect tab.is_visible("1. Little Curd, gold rosette")
 }
+
+test "rosettes that were saved on an earlier visit are read, and added to in the same form" {
+  tab = open_market()
+  tab.store(:local, "runaway-cheese.rosettes", `{"best":{"whey":"silver","2027-01-08":"gold"}}`)
+  tab.visit("/")
+  wait_for_market(tab)
+  press_all(tab, "right up left")
+  expect tab.is_visible("2. Whey Cross, silver rosette")
+  expect tab.stored(:local, "runaway-cheese.rosettes")
+    == `{"best":{"whey":"silver","2027-01-08":"gold","curd":"gold"}}`
+}
+
+test "tabs that are played at the same time keep each other's rosettes" {
+  at_par = open_market("/?market=curd")
+  elsewhere = open_market("/?market=puddleby")
+  hinted = open_market("/?market=curd")
+  press_all(hinted, "h")
+  press_all(hinted, "right up")
+  press_all(elsewhere, "down up right")
+  press_all(at_par, "right up")
+
+  // The three winning rolls come with no time between them.
+  at_par.press("left")
+  elsewhere.press("down")
+  hinted.press("left")
+  wait(3s)
+  expect hinted.is_visible("Bronze rosette")
+  for tab in [at_par, elsewhere, hinted, open_market()] {
+    expect tab.is_visible("1. Little Curd, gold rosette")
+    expect tab.is_visible("5. Puddleby, silver rosette") and tab.count(css(".tour .ribbon")) == 2
+  }
+}

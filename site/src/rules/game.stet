@@ -7,8 +7,14 @@ import ./scene { Scene }
 pub type Game { pub readonly puzzle: Puzzle, pub readonly rolls: List<Roll> }
   // So every scene in a game comes from the puzzle's start, by the rules.
   claim is_played_from(@puzzle.start, @rolls)
+  // Once the cheese is on the scale, it stays there.
+  claim every i in 1..@rolls.size { @rolls[i - 1].after.cheese != @puzzle.scale }
 
-pub fn Game.new(take puzzle: Puzzle) -> Game { Game { puzzle, rolls: [] } }
+pub fn Game.new(take puzzle: Puzzle) -> Game {
+  claim result.rolls.is_empty() and not result.is_won()
+
+  Game { puzzle, rolls: [] }
+}
 
 pub fn Game.scene(self) -> Scene { last_scene(@puzzle.start, @rolls) }
 
@@ -26,6 +32,10 @@ pub fn Game.try_out(self, direction: Direction) -> Roll? {
 
 // Returns none, and changes nothing, if the cheese can't roll that way.
 pub fn Game.push(edit self, direction: Direction) -> Roll? {
+  claim result == if old @is_won() { none } else { roll(old @scene(), direction) }
+  claim @puzzle == old @puzzle
+  claim if result is some(done) { @rolls == old @rolls + [done] } else { @rolls == old @rolls }
+
   done = try @try_out(direction)
   @rolls.push(done)
   done

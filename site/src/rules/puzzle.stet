@@ -3,7 +3,7 @@ import ./grid { Direction, Square }
 import ./market { Market }
 import ./roll { Roll, roll }
 import ./roll_laws as laws
-import ./routes { Route, leads_to, needs_at_least, is_shortest, scene_after }
+import ./routes { leads_to, needs_at_least, scene_after }
 import ./scene { Scene }
 
 pub type Puzzle {
@@ -120,18 +120,31 @@ fn far_end(market: Market, from: Square, direction: Direction) -> Square {
   from.step(direction, market.open_run(from, direction))
 }
 
-// However a player wins, it takes at least as many rolls as par.
-pub proof fn no_win_beats_par(puzzle: Puzzle, rolls: [Roll]) {
+// However a player wins, it takes at least as many rolls as par, and par can be made.
+pub proof fn par_is_the_fewest(puzzle: Puzzle, rolls: [Roll]) {
   require is_played_from(puzzle.start, rolls)
   require last_scene(puzzle.start, rolls).cheese == puzzle.scale
   claim rolls.size >= puzzle.par()
+  claim not needs_at_least(puzzle.start, puzzle.scale, puzzle.par() + 1)
 
-  route = rolls.map(done => done.direction)
-  prove every count in 0..=rolls.size {
-    scene_after(puzzle.start, route[..count]) == last_scene(puzzle.start, rolls[..count])
+  prove leads_to(puzzle.start, route_of(rolls), puzzle.scale) by {
+    rolls_make_a_route(puzzle.start, rolls)
   }
 
-  prove leads_to(puzzle.start, route, puzzle.scale)
+  prove leads_to(puzzle.start, route_of(puzzle.solution), puzzle.scale) by {
+    rolls_make_a_route(puzzle.start, puzzle.solution)
+  }
+}
+
+spec fn route_of(rolls: [Roll]) -> [Direction] { rolls.map(done => done.direction) }
+
+proof fn rolls_make_a_route(start: Scene, rolls: [Roll]) {
+  require is_played_from(start, rolls)
+  claim scene_after(start, route_of(rolls)) == last_scene(start, rolls)
+
+  prove every count in 0..=rolls.size {
+    scene_after(start, route_of(rolls)[..count]) == last_scene(start, rolls[..count])
+  }
 }
 
 // However a player wins, and not just in the solution that's kept, a shopper has stopped a roll.

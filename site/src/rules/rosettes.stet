@@ -1,5 +1,8 @@
 // The prizes, and the best that the player has won in each market.
 import json { Json }
+import ./game { Game }
+import ./puzzle { last_scene, par_is_the_fewest }
+import ./routes { needs_at_least }
 import ./tour { Town }
 import ./venue { Venue }
 
@@ -12,8 +15,19 @@ pub table Rosette | title: Str {
 
 Rosette is Json
 
-pub fn award(rolls: Int, par: Int, has_had_hint: Bool) -> Rosette {
-  if has_had_hint { :bronze } else if rolls > par { :silver } else { :gold }
+// The rosette that a game has earned, which is none until the cheese is at rest on the scale.
+pub fn award(game: Game, has_had_hint: Bool) -> Rosette? {
+  spec is_won = last_scene(game.puzzle.start, game.rolls).cheese == game.puzzle.scale
+  spec is_unbeatable = needs_at_least(game.puzzle.start, game.puzzle.scale, game.rolls.size)
+  claim (result == :bronze) == (is_won and has_had_hint)
+
+  // The judge says of a gold that it can't be done in fewer, and of a silver that it can.
+  claim (result == :gold) == (is_won and not has_had_hint and is_unbeatable)
+  claim (result == :silver) == (is_won and not has_had_hint and not is_unbeatable)
+
+  if not game.is_won() { return none }
+  proof par_is_the_fewest(game.puzzle, game.rolls)
+  if has_had_hint { :bronze } else if game.rolls.size > game.puzzle.par() { :silver } else { :gold }
 }
 
 // The keys are venues' codes.
@@ -23,14 +37,25 @@ Cabinet is Json
 
 pub fn Cabinet.best_at(self, venue: Venue) -> Rosette? { @best.get(venue.code()) }
 
-pub fn Cabinet.add(edit self, code: Str, rosette: Rosette) {
-  claim @best.get(code) is some(kept) and Int(kept) >= Int(rosette)
+pub fn Cabinet.add(edit self, venue: Venue, rosette: Rosette) {
+  claim @best_at(venue)
+    == if old @best_at(venue) is some(had) { better(had, rosette) } else { rosette }
+
+  // No other market gains a rosette, loses one or has it changed.
+  claim every other: Text {
+    other == venue.code() or @best.get(other) == (old @best).get(other)
+  }
 
   // Playing again never loses a rosette, or swaps it for a worse one.
   claim every market, had in old @best { @best.get(market) is some(kept) and Int(kept) >= Int(had) }
 
-  if @best.get(code) is some(had) and Int(had) >= Int(rosette) { return }
-  @best[code] = rosette
+  if @best_at(venue) is some(had) and Int(had) >= Int(rosette) { return }
+  @best[venue.code()] = rosette
+}
+
+// This doesn't rely on the order of the table, as the code does.
+spec fn better(one: Rosette, other: Rosette) -> Rosette {
+  if one == :gold or other == :bronze { one } else { other }
 }
 
 pub fn Cabinet.first_unwon(self) -> Town? {

@@ -60,3 +60,11 @@ pub fn Venue.parse(code: Str) -> Venue? {
   [level, weather, seed] = code.split('-').list() else return none
   :fresh(try Level.from_name(level), try Weather.from_name(weather), try u32.of(try seed.to_int()))
 }
+
+// So a link names one market, and a rosette that's kept under it belongs to no other.
+pub proof fn codes_differ(one: Venue, other: Venue) {
+  require one.code() == other.code()
+  claim one == other
+}
+
+pub proof fn code_reads_back(venue: Venue) { claim Venue.parse(venue.code()) == venue }
