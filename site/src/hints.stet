@@ -1,14 +1,8 @@
 // The judge's advice on the scene that's showing.
 import worker
+import ./rules/advice { Advice, advise, glance_patience, hint_patience }
 import ./rules/game { Game }
 import ./rules/grid { Direction }
-import ./rules/solver { solve }
-
-pub type Advice = thinking | roll(direction: Direction, rolls_left: Int) | dead_end | stumped
-
-// These are numbers of scenes. A look that nobody asked for shouldn't keep a phone busy.
-const hint_patience = 40_000
-const glance_patience = 3_000
 
 pub var advice: Advice? = none
 
@@ -51,10 +45,6 @@ pub fn forget() {
 
 fn consult(game: Game, patience: Int) -> Advice {
   (scene, scale) = (game.scene(), game.puzzle.scale)
-  answer = await worker.run(() => solve(scene, scale, patience))
-  match answer else solve(scene, scale, patience) {
-    :route(route) => :roll(route[0], route.size)
-    :impossible => :dead_end
-    :too_far => :stumped
-  }
+  found = await worker.run(() => advise(scene, scale, patience))
+  found else advise(scene, scale, patience)
 }

@@ -54,6 +54,34 @@ test "a dead end is pointed out unasked, but only once par is used up" {
   expect speech(tab) == dead_end
 }
 
+test "a search that gives up isn't called a dead end, and costs nothing" {
+  set_time_limit(2m)
+  tab = open_market("/?market=fair")
+  tab.set_reduced_motion(true)
+  press_all(tab, "down right up right left down up right up down up left")
+  expect speech(tab) == "Look out! 3 shoppers are down for two rolls."
+  press_all(tab, "h")
+  expect speech(tab) == "If there's a way from here, it's a long one. I'd undo a roll or two."
+
+  // There is one, of 27 rolls.
+  press_all(tab, "down right down right up left down right down left up left down up down")
+  press_all(tab, "right up down up left down up right down left up right")
+  expect speech(tab) == "A fine cheese, if a little dented after 39 rolls. Do it in 12 for gold."
+}
+
+test "word of a dead end goes with the scene that it was about, even if it's still on its way" {
+  set_time_limit(2m)
+  tab = open_market()
+  tab.set_frame_rate(4)
+  for key in ["down", "right", "left"] { tab.press(key) }
+  if each(true, false) { tab.press("h") }
+  if each(true, false) { wait(3s) }
+  if each(true, false) { tab.click("Restart") } else { tab.click("5. Puddleby") }
+  wait(3s)
+  expect speech(tab)
+    .starts_with(if tab.address() == "/?market=curd" { "Bring the" } else { "Rain!" })
+}
+
 test "following the hints wins the last town in par" {
   set_time_limit(2m)
   tab = open_market("/?market=fair")

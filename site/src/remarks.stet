@@ -1,7 +1,7 @@
 // What the judge says. It teaches the rules as they come up, and tells a screen reader what
 // happened.
 import ./art/judge { Mood }
-import ./hints { Advice }
+import ./rules/advice { Advice }
 import ./rules/game { Game }
 import ./rules/grid { Direction }
 import ./rules/roll { Roll }
