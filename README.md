@@ -15,6 +15,8 @@ Roll with the arrow keys, the buttons or a swipe, or click along the cheese's ro
 
 There's a tour of twelve towns, a market of the day, and fresh markets at three levels. The page generates and solves each one from a seed, and its address is a link to that same market. Par is the fewest rolls that will do. It wins a gold rosette, a longer way wins silver, and a win after a hint is bronze. The browser keeps your best rosettes, but not a game that's half played.
 
+A hint counts against you only for that visit to the market, in that tab. It outlasts Undo, Restart and Play again. It's forgotten when you go to another market or reload the page, so you can take the hints, come back, and win gold with what you've learned. Only a hint that names a roll counts, and not word of a dead end or that the judge is stumped.
+
 ## The rules
 
 1. The cheese rolls straight until it meets a stall, the wall or a seated shopper. It has to stop on the scale, and not just cross it.

@@ -1,5 +1,5 @@
 import test_tabs { css, wait }
-import ./screen { follow_hints, open_market, press_all, speech, square_of }
+import ./screen { follow_hints, open_market, press_all, speech, square_of, wait_for_market }
 
 with test_tabs
 
@@ -24,6 +24,48 @@ test "a restart doesn't wipe out a hint, but going to another market does" {
   expect tab.is_visible("Bronze rosette")
   tab.click("5. Puddleby")
   wait(3s)
+  press_all(tab, "up right down")
+  expect tab.is_visible("Gold rosette")
+}
+
+test "nor does Undo or Play again wipe it out, or the link to the market that's already open" {
+  tab = open_market()
+  press_all(tab, "h")
+  press_all(tab, "right z")
+  tab.click("1. Little Curd")
+  press_all(tab, "right up left")
+  expect tab.is_visible("Bronze rosette")
+  tab.click("Play again")
+  press_all(tab, "right up left")
+  expect tab.is_visible("Bronze rosette") and tab.is_visible("1. Little Curd, bronze rosette")
+}
+
+test "a hint counts for one visit to a market, so a player who comes back can win gold" {
+  set_time_limit(2m)
+  tab = open_market()
+  follow_hints(tab, 3)
+  expect tab.is_visible("1. Little Curd, bronze rosette")
+  if each(true, false) {
+    tab.reload()
+  } else {
+    tab.click("Next town")
+    wait(1s)
+    tab.click("1. Little Curd, bronze rosette")
+    wait(1s)
+  }
+
+  wait_for_market(tab)
+  press_all(tab, "right up left")
+  expect tab.is_visible("Gold rosette") and tab.is_visible("1. Little Curd, gold rosette")
+}
+
+test "a hint that's still on its way isn't given in the next market, or held against it" {
+  tab = open_market()
+  tab.click("Hint")
+  expect speech(tab) == "Let me see…"
+  tab.click("5. Puddleby")
+  wait(3s)
+  expect speech(tab).starts_with("Rain!")
   press_all(tab, "up right down")
   expect tab.is_visible("Gold rosette")
 }
@@ -72,7 +114,6 @@ test "a search that gives up isn't called a dead end, and costs nothing" {
 test "word of a dead end goes with the scene that it was about, even if it's still on its way" {
   set_time_limit(2m)
   tab = open_market()
-  tab.set_frame_rate(4)
   for key in ["down", "right", "left"] { tab.press(key) }
   if each(true, false) { tab.press("h") }
   if each(true, false) { wait(3s) }

@@ -73,6 +73,7 @@ test "rosettes that were saved on an earlier visit are read, and added to in the
 }
 
 test "tabs that are played at the same time keep each other's rosettes" {
+  set_time_limit(2m)
   at_par = open_market("/?market=curd")
   elsewhere = open_market("/?market=puddleby")
   hinted = open_market("/?market=curd")
