@@ -57,3 +57,21 @@ pub fn Square.sees(self, other: Square, direction: Direction, nearest: Int, furt
 pub fn Square.direction_to(self, other: Square) -> Direction? {
   Direction.all.first_where(direction => @sees(other, direction, 1, max_span + 1))
 }
+
+// The other claims use these helpers, so a slip in one would be in the code and its claim alike.
+// This ties each to the table of directions, which the drawings use.
+pub proof fn helpers_follow_the_table(
+  from: Square,
+  other: Square,
+  direction: Direction,
+  steps: Int,
+) {
+  spec dx = other.x - from.x
+  spec dy = other.y - from.y
+  spec is_there = dx == direction.dx * steps and dy == direction.dy * steps
+  claim from.sees(other, direction, steps, steps) == is_there
+  claim if is_there { from.step(direction, steps) == other }
+  claim from.lead(other, direction) == dx * direction.dx + dy * direction.dy
+  claim direction.is_vertical() == (direction.dx == 0)
+  claim opposite(direction).dx == -direction.dx and opposite(direction).dy == -direction.dy
+}

@@ -17,6 +17,11 @@ pub fn Market.contains(self, square: Square) -> Bool {
 
 // Whether the square is inside the wall, and has no stall on it.
 pub fn Market.is_open(self, square: Square) -> Bool {
+  // "Nobody leaves the market" rests on this.
+  claim if result {
+    0 <= square.x < @width and 0 <= square.y < @rows.size and @rows[square.y][square.x] != :stall
+  }
+
   @contains(square) and @rows[square.y].get(square.x) == :cobbles
 }
 
