@@ -27,6 +27,7 @@ pub fn advise(scene: Scene, scale: Square, patience: Int) -> Advice {
   // "If there's a way from here, it's a long one."
   claim if result == :stumped and patience == hint_patience { needs_at_least(scene, scale, 9) }
 
+  // A hint has the patience for every route of seven rolls, so it finds any of eight.
   prove routes_within(7) < hint_patience
   match solve(scene, scale, patience) {
     :route(route) => :roll(route[0], route.size)

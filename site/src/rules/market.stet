@@ -38,26 +38,6 @@ pub fn Market.open_run(self, from: Square, direction: Direction) -> Int {
   length
 }
 
-// One step along a run leaves the rest of it.
-pub proof fn run_shortens(market: Market, from: Square, direction: Direction) {
-  require market.is_open(from) and market.open_run(from, direction) > 0
-
-  spec next = from.step(direction)
-  claim market.is_open(next)
-    and market.open_run(next, direction) == market.open_run(from, direction) - 1
-
-  // Neither run can go past the stall or wall that ends the other.
-  prove market.is_open(next)
-  (run, rest) = (market.open_run(from, direction), market.open_run(next, direction))
-  prove rest >= run - 1 by {
-    prove from.sees(next.step(direction, rest + 1), direction, rest + 2, rest + 2)
-  }
-
-  prove rest <= run - 1 by {
-    prove next.sees(from.step(direction, run + 1), direction, run, run)
-  }
-}
-
 // Every square inside the wall, in reading order.
 pub fn Market.squares(self) -> List<Square> {
   List.filled_by(@width * @rows.size, i => Square { x: i % @width, y: i / @width })

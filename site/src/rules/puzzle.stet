@@ -53,7 +53,6 @@ fn play(start: Scene, route: [Direction]) -> List<Roll>? {
 
   var rolls = List<Roll>()
   for at, direction in route {
-    invariant is_played_from(start, rolls) and rolls.size == at
     invariant scene_after(start, route[..at]) == last_scene(start, rolls)
 
     rolls.push(try roll(last_scene(start, rolls), direction))
@@ -127,13 +126,11 @@ pub proof fn par_is_the_fewest(puzzle: Puzzle, rolls: [Roll]) {
   claim rolls.size >= puzzle.par()
   claim not needs_at_least(puzzle.start, puzzle.scale, puzzle.par() + 1)
 
-  prove leads_to(puzzle.start, route_of(rolls), puzzle.scale) by {
-    rolls_make_a_route(puzzle.start, rolls)
-  }
-
-  prove leads_to(puzzle.start, route_of(puzzle.solution), puzzle.scale) by {
-    rolls_make_a_route(puzzle.start, puzzle.solution)
-  }
+  // The player's rolls and the solution's are both routes to the scale.
+  rolls_make_a_route(puzzle.start, rolls)
+  rolls_make_a_route(puzzle.start, puzzle.solution)
+  prove leads_to(puzzle.start, route_of(rolls), puzzle.scale)
+  prove leads_to(puzzle.start, route_of(puzzle.solution), puzzle.scale)
 }
 
 spec fn route_of(rolls: [Roll]) -> [Direction] { rolls.map(done => done.direction) }
@@ -141,10 +138,6 @@ spec fn route_of(rolls: [Roll]) -> [Direction] { rolls.map(done => done.directio
 proof fn rolls_make_a_route(start: Scene, rolls: [Roll]) {
   require is_played_from(start, rolls)
   claim scene_after(start, route_of(rolls)) == last_scene(start, rolls)
-
-  prove every count in 0..=rolls.size {
-    scene_after(start, route_of(rolls)[..count]) == last_scene(start, rolls[..count])
-  }
 }
 
 // However a player wins, and not just in the solution that's kept, a shopper has stopped a roll.
@@ -168,6 +161,8 @@ proof fn stays_on_plain_stops(puzzle: Puzzle, rolls: [Roll], count: Int) {
   if count > 0 {
     stays_on_plain_stops(puzzle, rolls, count - 1)
     before = if count == 1 { puzzle.start } else { rolls[count - 2].after }
+
+    // So this roll goes from one plain stop to another.
     ends_at_far_end(before, rolls[count - 1])
   }
 }

@@ -33,7 +33,6 @@ proof fn dive_lands_right(
   }
 
   same_room(before, midway, from, side, before.market.open_run(from, side))
-  prove midway.dive_length(from, side) == before.dive_length(from, side)
   prove every i, shopper in before.shoppers {
     if from.lead(shopper.square, direction) == 0 {
       laws.is_right_landing(before, direction, shopper.square, now.shoppers[i].square)
@@ -62,14 +61,7 @@ proof fn bump_stays_clear(scene: Scene, from: Square, side: Direction, index: In
     <= scene.market.open_run(square, side)
 
   (steps, run) = (from.lead(square, side), scene.market.open_run(from, side))
-  if from.sees(square, side, 0, run) {
-    room_grows(scene, from, side, steps, run)
-    rest = scene.market.open_run(square, side)
-    prove from.sees(square.step(side, rest + 1), side, steps + rest + 1, steps + rest + 1)
-    prove steps + rest >= run
-  } else if steps > run {
-    room_grows(scene, from, side, run, steps)
-  }
+  if from.sees(square, side, 0, run) { room_grows(scene, from, side, steps, run) }
 }
 
 proof fn bumps_keep_order(scene: Scene, from: Square, side: Direction, near: Int, far: Int) {

@@ -1,6 +1,6 @@
 // Where the cheese and the shoppers are, and how one shopper dives.
 import ./grid { Direction, Square, max_span, opposite }
-import ./market { Market, run_shortens }
+import ./market { Market }
 
 part scene_proofs
 
@@ -145,9 +145,6 @@ pub fn Scene.dive(edit self, index: Int, side: Direction) {
   _ = @shove(@shoppers[index].square, side)
   while @market.weather == :rainy {
     decreases max_span - from.lead(@shoppers[index].square, side)
-    invariant @market == old @market and @cheese == old @cheese
-    invariant @shoppers.size == (old @shoppers).size
-    invariant from.sees(@shoppers[index].square, side, 1, max_span)
     invariant has_slid(old self, self, from, @shoppers[index].square, side)
 
     spec midway = self
@@ -224,7 +221,6 @@ fn Scene.first_gap(self, from: Square, side: Direction) -> Int? {
   var gap: Int? = none
   for steps in 1..=@market.open_run(from, side) {
     invariant (gap is none) == (@count_free(from, side, steps - 1) == 0)
-    invariant if gap is some(found) { @count_free(from, side, found - 1) == 0 }
 
     if gap is none and not @is_taken(from.step(side, steps)) { gap = steps }
   }

@@ -88,20 +88,13 @@ proof fn closing_a_gap_is_a_slide(
 
   to = from.step(side)
   run = before.market.open_run(from, side)
-  run_shortens(before.market, from, side)
   one_less_free(before, after, from, side, gap, run - 1)
-  prove after.free_squares(to, side) == before.free_squares(from, side) - 1
   prove every reach in 0..=max_span + 1 {
     (before.count_free(from, side, reach) == 0) == (reach < gap)
   } by {
-    if reach < gap {
-      room_grows(before, from, side, reach, gap - 1)
-    } else {
-      room_grows(before, from, side, gap, reach)
-    }
+    if reach < gap { room_grows(before, from, side, reach, gap - 1) }
   }
 
-  prove are_bumped(before, after, from, side, 1)
   prove every reach in 0..=max_span {
     after.count_free(to, side, reach) == max(before.count_free(from, side, reach + 1) - 1, 0)
   } by {
@@ -126,12 +119,8 @@ proof fn one_less_free(
     one_less_free(before, after, from, side, gap, reach - 1)
     if reach < gap {
       room_grows(before, from, side, reach, gap - 1)
-      prove before.shoppers.any(it => from.sees(it.square, side, reach, reach))
-      prove after.shoppers.any(it => to.sees(it.square, side, reach, reach))
     } else {
       room_grows(before, from, side, gap, reach)
-      prove after.shoppers.any(it => to.sees(it.square, side, reach, reach))
-        == before.shoppers.any(it => from.sees(it.square, side, reach + 1, reach + 1))
     }
   }
 }

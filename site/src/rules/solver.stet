@@ -38,7 +38,6 @@ pub fn Search.new(start: Scene) -> Search {
   var routes = Map<Square, Route>(), seen = Set<Position>()
   routes[start.cheese] = []
   seen.add(position_of(start))
-  prove leads_to(start, [], start.cheese)
   Search {
     start: proof_only(start),
     depth: 0,
@@ -108,8 +107,6 @@ pub fn solve(start: Scene, goal: Square, patience: Int) -> Answer {
 
   var search = Search(start)
   loop {
-    invariant search.start == start
-
     if search.routes.get(goal) is some(route) { return :route(route) }
     if search.frontier.is_empty() {
       prove is_out_of_reach(start, goal) by {

@@ -59,12 +59,6 @@ proof fn one_more_roll(start: Scene, route: [Direction], scene: Scene, direction
 proof fn unseen_is_further(start: Scene, depth: Int, seen: Set<Position>, goal: Square) {
   require has_seen_all_within(start, seen, depth) and every position in seen { position.0 != goal }
   claim needs_at_least(start, goal, depth + 1)
-
-  prove every route: Route {
-    if leads_to(start, route, goal) { route.size > depth }
-  } by {
-    prove not has_seen_end_of(start, route, seen)
-  }
 }
 
 proof fn one_roll_further(
