@@ -37,28 +37,54 @@ SPEC.md leaves these open, so they were decided here:
 
 ## What's proved
 
-These hold for every market of up to 12 by 12 squares, and every roll.
+These hold for every market of up to 12 by 12 squares. They're about the functions in site/src/rules, and apart from a roll's, about calls that finish. No proof covers what the page passes to those functions, or what it draws and says.
+
+**Rolls**
 
 - No shopper is ever outside the market, in a stall, or on a square with the cheese or another shopper (`Scene`).
 - The cheese goes straight, passes through nothing that should stop it, and stops only when it has to. A roll always ends, and never panics (`roll`).
-- Each shopper whose square it crosses goes to the side with more free squares, or to their marked side in a tie. In dry weather that's exactly one square. Others move only across the lane. Just who is bumped and how far, and the length of a skid, are only tested.
+- Each shopper whose square it crosses goes to the side with more free squares, or to their marked side in a tie. They go one square in dry weather, and in the rain as many as are free on that side.
+- Anyone on that side is bumped just as far as the dive goes, less one square for each that was free between them and the diver. Nobody else moves, and nobody goes through a stall or past another shopper (`nobody_goes_through_anything`).
 - Those in the lane sit for exactly two more rolls, and nobody else sits down.
+- A push adds one roll to the game, unless the way is blocked or the cheese is already on the scale (`Game`).
+
+**Markets**
+
 - A puzzle's solution follows the rules, ends on the scale, and is stopped at least once by a shopper who fell in an earlier roll. This is checked for each market as it's generated, and the proof is that no `Puzzle` can exist without passing.
-- However you win, a shopper has stopped one of your rolls. Stalls and walls are never enough (`every_win_needs_a_shopper`).
-- Adding a rosette to your collection never loses one, or swaps it for a worse one. Saving the collection is only tested.
+- However you win, a shopper has stopped one of your rolls, though it may be one who had no room to dive. Stalls and walls are never enough (`every_win_needs_a_shopper`). This too rests on a check of each market as it's generated.
+- Par can be made, and no win takes fewer rolls (`par_is_the_fewest`).
+- A generated market has its recipe's par, and nobody starts on its scale. Its solution has at least the recipe's number of stops by seated shoppers, and none by a shopper with no room to dive. The generator checks these, and throws away a layout that fails.
+- The code in a market's link reads back as that market, and no two markets have the same code (`code_reads_back`, `codes_differ`). That a code keeps its layout from one version of the page to the next is only tested.
+
+**The judge**
+
+- A hint is the first roll of a shortest way to the scale, and gives that way's length (`advise`).
+- The judge finds a dead end only if no rolls at all, however many, reach the scale.
+- A hint's search gives up once it has seen 40,000 positions, and the judge is then stumped. That never happens within eight rolls of the scale. The look for a dead end that's made unasked stops at 3,000, so it can miss one. That a dead end is ever found is only tested.
+
+**Rosettes**
+
+- Only a win earns a rosette. It's bronze after a hint, and otherwise gold if it can't be done in fewer rolls, and silver if it can (`award`). Remembering that there was a hint is only tested.
+- Adding a rosette keeps the better of it and the one that you had for that market, and changes nothing for any other (`Cabinet.add`). Saving the collection is only tested.
 
 ## What's only tested
 
-- Whole rolls, with their bumps and skids, are compared with a separate plain model on random crowds.
-- That par and the hints are shortest routes is compared with a brute-force search on a small market. The hint's search gives up after about 40,000 positions, and says so.
-- That the generator finishes is tried on every town, and on 20 seeds for each level and weather.
-- Page tests play by keys, pointer and touch, and read back the market, the preview, the counts, the judge's words and the rosettes. The times of the sounds are tested, but not how they sound.
+- That a link opens the same market for good. The layout, scale, weather and par are pinned for every town, for 27 days, and for at least 20 seeds of each level and weather, and five links are read back from the page itself. If a test in rules/links.tests fails, undo the change and leave the pin, since people's links and rosettes depend on it.
+- That the generator finishes is tried on those same markets. That a market has its recipe's size, weather, stalls and shoppers is tried on random seeds of a small recipe.
+- Which sides a badge stands for, and that it's drawn that way.
+- That the judge's words match the advice and the rosette, that advice on an earlier scene or market is never shown, and how long a hint counts.
+- That the rosette which was won is saved for the market that was played, that earlier saves are read, and that several tabs keep each other's.
+- Page tests play by keys, pointer and touch, and read back the market, the preview, the counts, Undo and Restart. The times of the sounds are tested, but not how they sound.
+
+In case a claim itself is wrong, whole rolls are also compared with a separate plain model on random crowds, and routes with a brute-force search on a small market.
+
+Nothing tests the page in a browser that can't start a worker, where it generates and solves on its own thread.
 
 ## The code
 
 | In site/src | What it has |
 |-|-|
-| rules/ | The rules, the solver and the generator, with no vars or views. Start at scene.stet and roll.stet |
+| rules/ | The rules, the solver, the generator, advice and rosettes, with no vars or views. Start at scene.stet and roll.stet. roll_laws.stet and routes.stet define the claims' terms, and the files named *_proofs.stet have their lemmas |
 | play, aim, hints, travel, prizes, reel | The state: the game, the pointer, advice, the address, rosettes and the animation |
 | clip, remarks, description | Plain functions that turn a roll into frames, the judge's words, and words for a screen reader |
 | art/ | The SVG drawings |
