@@ -109,3 +109,23 @@ test "the cheese's row is picked out right up to its edges" {
   tab.point_at(css(".board"), 250.0, y)
   expect tab.count(css(".preview")) == previews
 }
+
+// The pause is a person's, and is long enough for a market to be set up.
+fn double_click(tab: BrowserTab) {
+  click(tab)
+  wait(200ms)
+  click(tab)
+  wait(1s)
+}
+
+test "a double click on a level doesn't roll the cheese in the market that it opens" {
+  tab = open_market()
+  tab.click("More markets")
+  tab.point_at(css("dialog .levels button:nth-child(1)"), 110.0, 20.0)
+  double_click(tab)
+  expect tally(tab) == ["0", "5"]
+
+  // The pointer is in the cheese's row, so a click that's meant for the market does roll it.
+  click(tab)
+  expect tally(tab) == ["1", "5"]
+}
