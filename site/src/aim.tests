@@ -129,3 +129,22 @@ test "a double click on a level doesn't roll the cheese in the market that it op
   click(tab)
   expect tally(tab) == ["1", "5"]
 }
+
+// In a market of five squares by five, where the middle of a square is in the window.
+fn place_of(tab: BrowserTab, x: Int, y: Int) -> (F64, F64) {
+  floor = tab.bounding_box(css(".board .mortar"))
+  (floor.x + floor.width * (F64(x) + 0.5) / 5.0, floor.y + floor.height * (F64(y) + 0.5) / 5.0)
+}
+
+test "a double click that begins on a dialog, or beside it, never rolls the cheese" {
+  set_time_limit(2m)
+  tab = open_market()
+  (column, row) = each((0, 2), (0, 4), (1, 3), (2, 3), (3, 3), (4, 3))
+  (x, y) = place_of(tab, column, row)
+  tab.click(each("How to play", "More markets"))
+  wait(1s)
+  dialog = tab.bounding_box(css("dialog"))
+  tab.point_at(css("dialog"), x - dialog.x, y - dialog.y)
+  double_click(tab)
+  expect tally(tab)[0] == "0"
+}
