@@ -35,6 +35,14 @@ pub fn look(way: Direction) { @aim = :toward(way) }
 
 pub fn look_away() { @aim = :nowhere }
 
+// Call this on uncovering the market. The click that did so may be half of a double click, and
+// `taps` won't have seen it.
+pub action hold_off_taps() {
+  restart if running
+
+  await sleep(500ms)
+}
+
 pub fn press(event: PointerEvent) {
   if event.button != 0 { return }
   @pointers.press(event)
@@ -57,7 +65,7 @@ pub fn lift(event: PointerEvent) {
   if swiped is some(way) { play.push(way) }
 
   // The second half of a double click would send the cheese straight back again.
-  if is_tap and not @taps.is_double(event) {
+  if is_tap and not @taps.is_double(event) and not hold_off_taps.running {
     if square_under(event) is some(square) and way_to(square) is some(way) { play.push(way) }
   }
 }

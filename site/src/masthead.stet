@@ -2,6 +2,7 @@
 import browser
 import icons { Icon }
 import widgets/toasts
+import ./aim
 import ./help { HelpDialog }
 import ./markets { MarketsDialog }
 import ./noises
@@ -9,6 +10,12 @@ import ./noises
 pub view Masthead() {
   var shows_markets = false
   var shows_help = false
+
+  fn close_dialog() {
+    @shows_markets = false
+    @shows_help = false
+    aim.hold_off_taps()
+  }
 
   <header class="masthead">
     <h1>"The Runaway Cheese"</h1>
@@ -34,8 +41,8 @@ pub view Masthead() {
       <Icon name={if noises.is_on { icons.volume_2 } else { icons.volume_x }}/>
     </button>
   </header>
-  if @shows_help { <HelpDialog on.close={@shows_help = false}/> }
-  if @shows_markets { <MarketsDialog on.close={@shows_markets = false}/> }
+  if @shows_help { <HelpDialog on.close={close_dialog()}/> }
+  if @shows_markets { <MarketsDialog on.close={close_dialog()}/> }
 }
 
 action copy_link() {
