@@ -76,6 +76,19 @@ test "a second finger calls a swipe off" {
   expect tab.count(css(".preview")) == 0 and tally(tab)[0] == "0"
 }
 
+test "a pinch doesn't roll the cheese when one finger leaves before the other" {
+  tab = open_market()
+  board = css(".board")
+  tab.finger_down(board, 250.0, 250.0)
+  tab.finger_down(board, 200.0, 250.0, finger: 2)
+  tab.finger_move(board, 150.0, 250.0, finger: 2)
+  tab.finger_move(board, 300.0, 250.0)
+  tab.finger_up(finger: 2)
+  tab.finger_move(board, 350.0, 250.0)
+  tab.finger_up()
+  expect tally(tab)[0] == "0"
+}
+
 fn centre(tab: BrowserTab, selector: Str) -> (F64, F64) {
   box = tab.bounding_box(css(selector))
   (box.x + box.width / 2.0, box.y + box.height / 2.0)
