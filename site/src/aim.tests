@@ -89,6 +89,31 @@ test "a pinch doesn't roll the cheese when one finger leaves before the other" {
   expect tally(tab)[0] == "0"
 }
 
+test "no gesture that has had two fingers rolls the cheese, and the next swipe does" {
+  set_time_limit(2m)
+  tab = open_market()
+  board = css(".board")
+  (leaver, stayer) = each((1, 2), (2, 1))
+
+  // Each bit says whether there's a slide: before the second finger, with it, and after one lifts.
+  for slides in 0..8 {
+    tab.finger_down(board, 150.0, 350.0)
+    if slides & 1 != 0 { tab.finger_move(board, 220.0, 350.0) }
+    tab.finger_down(board, 50.0, 350.0, finger: 2)
+    if slides & 2 != 0 { tab.finger_move(board, 300.0, 350.0, finger: stayer) }
+    tab.finger_up(finger: leaver)
+    if slides & 4 != 0 { tab.finger_move(board, 400.0, 350.0, finger: stayer) }
+    expect tab.count(css(".preview")) == 0
+    tab.finger_up(finger: stayer)
+    expect tally(tab)[0] == "0"
+  }
+
+  tab.finger_down(board, 150.0, 350.0)
+  tab.finger_move(board, 220.0, 350.0)
+  tab.finger_up()
+  expect tally(tab)[0] == "1"
+}
+
 fn centre(tab: BrowserTab, selector: Str) -> (F64, F64) {
   box = tab.bounding_box(css(selector))
   (box.x + box.width / 2.0, box.y + box.height / 2.0)
