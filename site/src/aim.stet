@@ -13,6 +13,9 @@ var aim = Aim.nowhere
 var pointers = gestures.Pointers.new()
 var taps = gestures.Taps.new()
 
+// A second finger makes it a pinch until both have lifted, and not just while both are down.
+var is_pinch = false
+
 pub live direction: Direction? = match @aim {
   :nowhere => none
   :toward(way) => way
@@ -46,13 +49,14 @@ pub action hold_off_taps() {
 pub fn press(event: PointerEvent) {
   if event.button != 0 { return }
   @pointers.press(event)
-  if @pointers.count() > 1 { look_away() }
+  @is_pinch = @pointers.count() > 1
+  if @is_pinch { look_away() }
 }
 
 pub fn move(event: PointerEvent) {
   if @pointers.move(event) is some(motion) {
     (dx, dy) = if @aim is :swipe(x, y) { (x, y) } else { (0.0, 0.0) }
-    if motion.pointer_count == 1 { @aim = :swipe(dx + motion.dx, dy + motion.dy) }
+    if not @is_pinch { @aim = :swipe(dx + motion.dx, dy + motion.dy) }
   } else if not event.touch {
     @aim = if square_under(event) is some(square) { :over(square) } else { :nowhere }
   }
