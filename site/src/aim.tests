@@ -186,3 +186,24 @@ test "a double click that begins on a dialog, or beside it, never rolls the chee
   double_click(tab)
   expect tally(tab)[0] == "0"
 }
+
+test "a swipe that began in one market doesn't roll the cheese in the next" {
+  tab = open_market()
+  tab.click("5. Puddleby")
+  wait(1s)
+  point(tab, 1, 1)
+  tab.pointer_down()
+  point(tab, 3, 1)
+  tab.back()
+  wait(1s)
+  tab.pointer_up()
+  expect tally(tab) == ["0", "3"] and drawn(tab) == first_market
+}
+
+test "a preview isn't carried into the next market" {
+  tab = open_market()
+  tab.press("shift+right")
+  tab.click("2. Whey Cross")
+  wait(1s)
+  expect tally(tab) == ["0", "4"] and tab.count(css(".preview")) == 0
+}
