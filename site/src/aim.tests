@@ -207,3 +207,33 @@ test "a preview isn't carried into the next market" {
   wait(1s)
   expect tally(tab) == ["0", "4"] and tab.count(css(".preview")) == 0
 }
+
+type Unfinished = preview | press | swipe | roll | blocked_push | hint
+
+test "a market opens as it does from a link, whatever was left unfinished in the last" {
+  set_time_limit(2m)
+  tab = open_market()
+  as_new = tab.screen()
+  tab.click("5. Puddleby")
+  wait(1s)
+
+  // This is in the cheese's row in both markets.
+  point(tab, 1, 3)
+  unfinished = each(Unfinished.all)
+  is_held = unfinished is :press | :swipe
+  if is_held { tab.pointer_down() }
+  match unfinished {
+    :preview => tab.press("shift+up")
+    :press => {}
+    :swipe => point(tab, 3, 3)
+    :roll => tab.press("up")
+    :blocked_push => tab.press("right")
+    :hint => tab.press("h")
+  }
+
+  tab.back()
+  wait(1s)
+  expect tab.count(css(".preview")) == 0
+  if is_held { tab.pointer_up() }
+  expect tab.screen() == as_new
+}
