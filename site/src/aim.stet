@@ -38,6 +38,12 @@ pub fn look(way: Direction) { @aim = :toward(way) }
 
 pub fn look_away() { @aim = :nowhere }
 
+// A pointer that's still down counts for nothing until it's pressed again.
+pub fn forget() {
+  @pointers = gestures.Pointers.new()
+  look_away()
+}
+
 // Call this on uncovering the market. The click that did so may be half of a double click, and
 // `taps` won't have seen it.
 pub action hold_off_taps() {

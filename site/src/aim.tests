@@ -217,6 +217,9 @@ test "a market opens as it does from a link, whatever was left unfinished in the
   tab.click("5. Puddleby")
   wait(1s)
 
+  // The link would show its tooltip if it kept the focus.
+  tab.focus("Hint")
+
   // This is in the cheese's row in both markets.
   point(tab, 1, 3)
   unfinished = each(Unfinished.all)

@@ -1,5 +1,6 @@
 // The game that's being played, and what the player can do to it.
 import extra/undo
+import ./aim
 import ./clip { Clip }
 import ./hints
 import ./prizes
@@ -31,6 +32,7 @@ pub fn leave() {
   @history.clear()
   reel.clear()
   hints.forget()
+  aim.forget()
 }
 
 pub fn push(direction: Direction) {
