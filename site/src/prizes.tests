@@ -29,6 +29,19 @@ test "one roll over par wins silver, which gold replaces but not the other way r
   expect tab.count(css(".tour .ribbon")) == 1
 }
 
+test "a win that Undo brings back keeps its rosette, though a hint was taken since" {
+  tab = open_market()
+  press_all(tab, "right up left")
+  press_all(tab, "r h")
+  press_all(tab, "z")
+  expect speech(tab) == "Magnificent! 3 rolls, and it can't be done in fewer."
+  expect tab.is_visible("Gold rosette")
+
+  // This win does come after the hint.
+  press_all(tab, "z left")
+  expect tab.is_visible("Bronze rosette") and tab.is_visible("1. Little Curd, gold rosette")
+}
+
 test "the page opens at the first town that hasn't been won" {
   tab = open_market()
   press_all(tab, "right up left")
