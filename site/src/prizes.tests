@@ -1,4 +1,4 @@
-import test_tabs { css, wait }
+import test_tabs { BrowserTab, css, wait }
 import ./screen { drawn, first_market, open_market, press_all, speech, tally, wait_for_market }
 
 with test_tabs
@@ -40,6 +40,41 @@ test "a win that Undo brings back keeps its rosette, though a hint was taken sin
   // This win does come after the hint.
   press_all(tab, "z left")
   expect tab.is_visible("Bronze rosette") and tab.is_visible("1. Little Curd, gold rosette")
+}
+
+// These are for Puddleby.
+table Step     | keys: Str {
+  win_at_par   | "r up right down"
+  win_over_par | "r down up right down"
+  hint         | "r h"
+  roll         | "up"
+}
+
+type Steps = List<Step> where 2 <= it.size <= 4
+
+fn position(tab: BrowserTab) -> List<Text> {
+  tally(tab) + [tab.name_of(css(".board"))] + tab.texts(css(".verdict h3"))
+}
+
+test "Undo brings back each position and verdict just as it was" (steps: Steps) {
+  set_time_limit(2m)
+  tab = open_market("/?market=puddleby")
+
+  // Without sound this needs no Chromium, and so has time for more games.
+  tab.click("Sound")
+  var earlier = List<List<Text>>()
+  for step in steps {
+    for key in step.keys.words() {
+      before = position(tab)
+      press_all(tab, key)
+      if position(tab) != before { earlier.push(before) }
+    }
+  }
+
+  for before in reverse earlier {
+    tab.press("z")
+    expect position(tab) == before
+  }
 }
 
 test "the page opens at the first town that hasn't been won" {
