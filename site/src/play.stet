@@ -11,9 +11,14 @@ import ./rules/puzzle { Puzzle }
 import ./rules/rosettes { Rosette, award }
 import ./travel
 
+// The rosette is settled by the winning roll, so that a later hint can't change it.
+data Attempt { game: Game, rosette: Rosette? = none }
+
 // It's none while a market is being generated.
-pub var game: Game? = none
-var history = undo.History<Game>.new()
+var attempt: Attempt? = none
+var history = undo.History<Attempt>.new()
+
+pub live game: Game? = @attempt?.game
 
 // The last push, if it came to nothing.
 pub var blocked: Direction? = none
@@ -21,14 +26,12 @@ pub var blocked: Direction? = none
 pub live can_undo = @history.can_undo()
 
 // It's none until the cheese has been seen to stop on the scale.
-pub live rosette: Rosette? = if reel.is_playing { none } else { earned() }
+pub live rosette: Rosette? = if reel.is_playing { none } else { @attempt?.rosette }
 
-fn earned() -> Rosette? { award(try @game, hints.has_helped) }
-
-pub fn begin(take puzzle: Puzzle) { show(Game(puzzle)) }
+pub fn begin(take puzzle: Puzzle) { show(Attempt { game: Game(puzzle) }) }
 
 pub fn leave() {
-  @game = none
+  @attempt = none
   @history.clear()
   reel.clear()
   hints.forget()
@@ -36,28 +39,32 @@ pub fn leave() {
 }
 
 pub fn push(direction: Direction) {
-  before = @game else return
-  if before.is_won() { return }
-  var after = before
+  before = @attempt else return
+  if before.game.is_won() { return }
+  var after = before.game
   if after.push(direction) is some(roll) {
     @history.record(before)
-    reel.add(Clip { before: before.scene(), roll })
-    show(after)
-    if earned() is some(won) and travel.venue is some(venue) { prizes.keep(venue, won) }
+    reel.add(Clip { before: before.game.scene(), roll })
+    earned = award(after, hints.has_helped)
+    show(Attempt { game: after, rosette: earned })
+    if earned is some(won) and travel.venue is some(venue) { prizes.keep(venue, won) }
   } else {
     @blocked = direction
   }
 }
 
 pub fn take_back() {
-  var earlier = @game else return
+  var earlier = @attempt else return
   if @history.undo(edit earlier) { cut_to(earlier) }
 }
 
 // This is a step like any other, so Undo brings the rolls back.
 pub fn restart() {
-  var fresh = @game else return
-  @history.change(edit fresh, it => it.restart())
+  var fresh = @attempt else return
+  @history.change(edit fresh, it => {
+    it.game.restart()
+    it.rosette = none
+  })
   cut_to(fresh)
 }
 
@@ -66,13 +73,13 @@ pub fn ask_for_hint() {
   hints.ask(@game else return)
 }
 
-fn cut_to(take next: Game) {
+fn cut_to(take next: Attempt) {
   reel.clear()
   show(next)
 }
 
-fn show(take next: Game) {
-  hints.follow(next)
-  @game = next
+fn show(take next: Attempt) {
+  hints.follow(next.game)
+  @attempt = next
   @blocked = none
 }
