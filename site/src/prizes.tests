@@ -50,20 +50,19 @@ table Step     | keys: Str {
   roll         | "up"
 }
 
-type Steps = List<Step> where 2 <= it.size <= 4
-
 fn position(tab: BrowserTab) -> List<Text> {
   tally(tab) + [tab.name_of(css(".board"))] + tab.texts(css(".verdict h3"))
 }
 
-test "Undo brings back each position and verdict just as it was" (steps: Steps) {
+test "Undo brings back each position and verdict just as it was" {
   set_time_limit(2m)
   tab = open_market("/?market=puddleby")
 
-  // Without sound this needs no Chromium, and so has time for more games.
+  // With no sound this needs no Chromium, and with fewer frames it's quicker still.
   tab.click("Sound")
+  tab.set_frame_rate(20)
   var earlier = List<List<Text>>()
-  for step in steps {
+  for step in [each(Step.all), each(Step.all), each(Step.all)] {
     for key in step.keys.words() {
       before = position(tab)
       press_all(tab, key)
