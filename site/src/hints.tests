@@ -80,6 +80,14 @@ test "a hint that's overtaken by a roll is never given, and costs nothing" {
   expect tab.is_visible("Gold rosette")
 }
 
+test "a push at the wall doesn't silence a hint that's on its way" {
+  tab = open_market()
+  tab.click("Hint")
+  expect speech(tab) == "Let me see…"
+  press_all(tab, "left")
+  expect speech(tab) == "Between ourselves: roll right. It's 3 rolls from here."
+}
+
 test "being told of a dead end costs nothing" {
   tab = open_market()
   press_all(tab, "down h")
