@@ -88,6 +88,20 @@ test "a push at the wall doesn't silence a hint that's on its way" {
   expect speech(tab) == "Between ourselves: roll right. It's 3 rolls from here."
 }
 
+test "whatever is pressed while the judge thinks, a hint counts only if it's spoken" {
+  set_time_limit(2m)
+  tab = open_market()
+  tab.click("Sound")
+  tab.click("Hint")
+  expect speech(tab) == "Let me see…"
+  keys = ["left", "right", "shift+up", "z", "r", "h"]
+  press_all(tab, "{each(keys)} {each(keys)}")
+  was_spoken = speech(tab).starts_with("Between ourselves")
+  press_all(tab, "r right up left")
+  expect tab.texts(css(".verdict h3"))
+    == [if was_spoken { "Bronze rosette" } else { "Gold rosette" }]
+}
+
 test "being told of a dead end costs nothing" {
   tab = open_market()
   press_all(tab, "down h")
