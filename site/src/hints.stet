@@ -1,5 +1,6 @@
 // The judge's advice on the scene that's showing.
 import worker
+import ./play
 import ./rules/advice { Advice, advise, glance_patience, hint_patience }
 import ./rules/game { Game }
 import ./rules/grid { Direction }
@@ -15,8 +16,8 @@ pub action ask(game: Game) {
   restart if running
 
   if game.is_won() { return }
-  @advice = :thinking
-  @advice = await consult(game, hint_patience)
+  give(:thinking)
+  give(await consult(game, hint_patience))
   if @direction is not none { @has_helped = true }
 }
 
@@ -26,7 +27,13 @@ action glance(game: Game) {
 
   if game.is_won() or game.rolls.size < game.puzzle.par() { return }
   found = await consult(game, glance_patience)
-  if found == :dead_end { @advice = found }
+  if found == :dead_end { give(found) }
+}
+
+// New advice takes the place of any complaint about a blocked push, which would hide it.
+fn give(latest: Advice) {
+  @advice = latest
+  play.forget_blocked()
 }
 
 // Call this whenever the scene changes, since advice on the old one would be wrong.

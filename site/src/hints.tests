@@ -118,6 +118,12 @@ test "a dead end is pointed out unasked, but only once par is used up" {
   expect speech(tab) == dead_end
 }
 
+test "a blocked push doesn't silence word of a dead end that's on its way" {
+  tab = open_market()
+  press_all(tab, "down right left left")
+  expect speech(tab) == dead_end
+}
+
 test "a search that gives up isn't called a dead end, and costs nothing" {
   set_time_limit(2m)
   tab = open_market("/?market=fair")

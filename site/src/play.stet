@@ -68,10 +68,9 @@ pub fn restart() {
   cut_to(fresh)
 }
 
-pub fn ask_for_hint() {
-  @blocked = none
-  hints.ask(@game else return)
-}
+pub fn ask_for_hint() { hints.ask(@game else return) }
+
+pub fn forget_blocked() { @blocked = none }
 
 fn cut_to(take next: Attempt) {
   reel.clear()
