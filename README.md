@@ -9,13 +9,22 @@ A sliding puzzle in a web page. Roll a giant cheese through a market, and bring 
 
 It's written in Stet, whose pages are experimental. It has only been tried in Chromium.
 
+## Open questions for the owner
+
+1. **Does a shopper with no room to dive count as fallen?** SPEC.md says that every generated solution uses a fallen shopper as a stop, and the one that sets par always does. But about one fresh market in twenty can also be won with no stop but a shopper who sits down on the spot, and a hint can lead that way. In `?market=mature-dry-3`, left, down, right, left, right, up, left, down wins gold like that. Throwing such markets away would change what their links open.
+2. **Should a hint count for good?** A player can take every hint, reload, and win gold. Saving the hint would stop that, but one hint would then rule out gold in that market for ever.
+3. **Should a half-played game be kept?** A reload, or one stray click on a town, loses it without warning, and Back starts the market afresh.
+4. **Should the market shrink on a short phone?** Now the page scrolls. On a touch screen, the buttons end 10 pixels below a window of 360 by 740, and about 100 below one of 375 by 667. At 568 by 320 they also stick out at the side.
+
 ## How to play
 
 Roll with the arrow keys, the buttons or a swipe, or click along the cheese's row or column. To see what a roll would do, point there, hold the swipe, or press Shift and an arrow. Z undoes, R restarts and H asks for a hint.
 
+A gesture with two fingers never rolls. Nor does the second half of a double click, or a click on the market within half a second of closing a dialog.
+
 There's a tour of twelve towns, a market of the day, and fresh markets at three levels. The page generates and solves each one from a seed, and its address is a link to that same market. Par is the fewest rolls that will do. It wins a gold rosette, a longer way wins silver, and a win after a hint is bronze. The browser keeps your best rosettes, but not a game that's half played.
 
-A hint counts against you only for that visit to the market, in that tab. It outlasts Undo, Restart and Play again. It's forgotten when you go to another market or reload the page, so you can take the hints, come back, and win gold with what you've learned. Only a hint that names a roll counts, and not word of a dead end or that the judge is stumped.
+A hint counts against you only for that visit to the market, in that tab. It outlasts Undo, Restart and Play again, but doesn't change a win that came before it. It's forgotten when you go to another market or reload the page, so you can take the hints, come back, and win gold with what you've learned. Only a hint that names a roll counts, and not word of a dead end or that the judge is stumped.
 
 ## The rules
 
@@ -60,7 +69,7 @@ These hold for every market of up to 12 by 12 squares. They're about the functio
 
 - A hint is the first roll of a shortest way to the scale, and gives that way's length (`advise`).
 - The judge finds a dead end only if no rolls at all, however many, reach the scale.
-- A hint's search gives up once it has seen 40,000 positions, and the judge is then stumped. That never happens within eight rolls of the scale. The look for a dead end that's made unasked stops at 3,000, so it can miss one. That a dead end is ever found is only tested.
+- Asked for a hint, the judge is never stumped within eight rolls of the scale. Further off, the search may give up, and no proof limits how long it takes first. The look for a dead end that's made unasked gives up sooner, so it can miss one. That a dead end is ever found is only tested.
 
 **Rosettes**
 
@@ -72,13 +81,15 @@ These hold for every market of up to 12 by 12 squares. They're about the functio
 - That a link opens the same market for good. The layout, scale, weather and par are pinned for every town, for 27 days, and for at least 20 seeds of each level and weather, and five links are read back from the page itself. If a test in rules/links.tests fails, undo the change and leave the pin, since people's links and rosettes depend on it.
 - That the generator finishes is tried on those same markets. That a market has its recipe's size, weather, stalls and shoppers is tried on random seeds of a small recipe.
 - Which sides a badge stands for, and that it's drawn that way.
-- That the judge's words match the advice and the rosette, that advice on an earlier scene or market is never shown, and how long a hint counts.
+- That the judge's words match the advice and the rosette, that advice on an earlier scene or market is never shown, that a hint counts only if it's spoken, and for how long.
+- That Undo brings back each position and rosette as it was.
+- That a pinch, or a double click on a dialog, makes no roll, and that no preview or swipe is carried into the next market.
 - That the rosette which was won is saved for the market that was played, that earlier saves are read, and that several tabs keep each other's.
 - Page tests play by keys, pointer and touch, and read back the market, the preview, the counts, Undo and Restart. The times of the sounds are tested, but not how they sound.
 
 In case a claim itself is wrong, whole rolls are also compared with a separate plain model on random crowds, and routes with a brute-force search on a small market.
 
-Nothing tests the page in a browser that can't start a worker, where it generates and solves on its own thread.
+In a browser that can't start a worker, the page generates and solves on its own thread. That has been tried by hand, and has no test.
 
 ## The code
 
