@@ -65,6 +65,7 @@ pub fn restart() {
     it.game.restart()
     it.rosette = none
   })
+
   cut_to(fresh)
 }
 
