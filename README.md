@@ -11,10 +11,8 @@ It's written in Stet, whose pages are experimental. It has only been tried in Ch
 
 ## Open questions for the owner
 
-1. **Does a shopper with no room to dive count as fallen?** SPEC.md says that every generated solution uses a fallen shopper as a stop, and the one that sets par always does. But about one fresh market in twenty can also be won with no stop but a shopper who sits down on the spot, and a hint can lead that way. In `?market=mature-dry-3`, left, down, right, left, right, up, left, down wins gold like that. Throwing such markets away would change what their links open.
-2. **Should a hint count for good?** A player can take every hint, reload, and win gold. Saving the hint would stop that, but one hint would then rule out gold in that market for ever.
-3. **Should a half-played game be kept?** A reload, or one stray click on a town, loses it without warning, and Back starts the market afresh.
-4. **Should the market shrink on a short phone?** Now the page scrolls. On a touch screen, the buttons end 10 pixels below a window of 360 by 740, and about 100 below one of 375 by 667. At 568 by 320 they also stick out at the side.
+1. **Should a half-played game be kept?** A reload, or one stray click on a town, loses it without warning, and Back starts the market afresh.
+2. **Should the market shrink on a short phone?** Now the page scrolls. On a touch screen, the buttons end 10 pixels below a window of 360 by 740, and about 100 below one of 375 by 667. At 568 by 320 they also stick out at the side.
 
 ## How to play
 
@@ -33,7 +31,8 @@ A hint counts against you only for that visit to the market, in that tab. It out
 3. A diver bumps along anyone who's in the way.
 4. Seated people get up after two more rolls.
 5. Nobody leaves the market or shares a square.
-6. Every generated solution uses a fallen shopper as a stop.
+6. Every generated solution uses a fallen shopper as a stop. One who sits down on the spot has fallen too, so markets like `?market=mature-dry-3`, which can be won with no other stop, stay.
+7. A hint doesn't count for good. A player may come back, and win gold from the start.
 
 SPEC.md leaves these open, so they were decided here:
 
