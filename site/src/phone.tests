@@ -1,5 +1,6 @@
 import test_tabs { BrowserTab, css, open_blank_tab }
-import ./screen { press_all, wait_for_market }
+import ./rules/tour { Town }
+import ./screen { follow_hints, press_all, wait_for_market }
 
 with test_tabs
 
@@ -41,4 +42,70 @@ test "on a short touch screen, nothing for playing has to be scrolled to, after 
   press_all(tab, "right up left")
   expect tab.texts(css(".desk button")) == ["Next town", "Play again"]
   expect out_of_sight(tab, width, height) == []
+}
+
+// What's wrong with the layout in a window of this size.
+fn faults_at(tab: BrowserTab, width: Int, height: Int) -> List<Text> {
+  tab.resize(width, height)
+  var faults = out_of_sight(tab, width, height).map(part => "{part} is out of sight")
+  if tab.bounding_box(css(".board")).width < if width > height { 250.0 } else { 300.0 } {
+    faults.push("the market is too small")
+  }
+
+  if tab.bounding_boxes(css("button, .tour a")).any(box => min(box.width, box.height) < 40.0) {
+    faults.push("a button is too small")
+  }
+
+  if tab.overflows_horizontally(css(".masthead, .heading, .desk, .speech, .desk button")) {
+    faults.push("something spills out of its box")
+  }
+
+  boxes = tab.bounding_boxes(css("{on_show.join(", ")}, hgroup, h1, h3, .masthead button"))
+  if any i in 0..boxes.size { boxes[..i].any(other => other.overlaps(boxes[i])) } {
+    faults.push("two things overlap")
+  }
+
+  faults.map(fault => "{width} by {height}: {fault}")
+}
+
+// Common phones and tablets, and both sides of each size at which the style sheets change.
+const upright_widths = [360, 412, 640, 768]
+const upright_heights = [640, 667, 740, 799, 800, 850, 1024]
+const sideways_widths = [568, 667, 751, 752, 932, 1366]
+const sideways_heights = [320, 375, 430, 511, 512, 560, 575, 576, 671, 672, 740]
+
+test "every touch screen from the smallest up shows a whole game, with room for a finger" {
+  set_time_limit(2m)
+  (market, keys) = each(("curd", ""), ("gloucester", "h"), ("puddleby", "down up right down"))
+  tab = open_on_phone(market, 360, 640)
+  press_all(tab, keys)
+  for width in upright_widths {
+    for height in upright_heights.filter(it => it >= width) {
+      expect faults_at(tab, width, height) == []
+    }
+  }
+
+  for width in sideways_widths {
+    for height in sideways_heights.filter(it => it < width) {
+      expect faults_at(tab, width, height) == []
+    }
+  }
+}
+
+// Each of these has the least room of all that share its layout.
+const tightest = [(360, 640), (360, 800), (568, 320), (752, 576)]
+
+test "the tightest screens have room for every town's words, and for the longest names" {
+  set_time_limit(2m)
+  market = each(Town.all.map(town => Text(town.name)) + ["2027-09-30", "vintage-rainy-4294967295"])
+  tab = open_on_phone(market, 360, 640)
+  for (width, height) in tightest { expect faults_at(tab, width, height) == [] }
+}
+
+test "and for the verdict whose button has the longest label" {
+  set_time_limit(2m)
+  tab = open_on_phone("mild-rainy-4711", 1280, 800)
+  follow_hints(tab, 5)
+  expect tab.is_visible("A fresh market")
+  for (width, height) in tightest { expect faults_at(tab, width, height) == [] }
 }
