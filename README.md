@@ -12,7 +12,6 @@ It's written in Stet, whose pages are experimental. It has only been tried in Ch
 ## Open questions for the owner
 
 1. **Should a half-played game be kept?** A reload, or one stray click on a town, loses it without warning, and Back starts the market afresh.
-2. **Should the market shrink on a short phone?** Now the page scrolls. On a touch screen, the buttons end 10 pixels below a window of 360 by 740, and about 100 below one of 375 by 667. At 568 by 320 they also stick out at the side.
 
 ## How to play
 
@@ -23,6 +22,8 @@ A gesture with two fingers never rolls. Nor does the second half of a double cli
 There's a tour of twelve towns, a market of the day, and fresh markets at three levels. The page generates and solves each one from a seed, and its address is a link to that same market. Par is the fewest rolls that will do. It wins a gold rosette, a longer way wins silver, and a win after a hint is bronze. The browser keeps your best rosettes, but not a game that's half played.
 
 A hint counts against you only for that visit to the market, in that tab. It outlasts Undo, Restart and Play again, but doesn't change a win that came before it. It's forgotten when you go to another market or reload the page, so you can take the hints, come back, and win gold with what you've learned. Only a hint that names a roll counts, and not word of a dead end or that the judge is stumped.
+
+On a touch screen from 360 by 640 upright, or from 568 by 320 sideways, the market, the counts, the judge's words and every button for playing show without scrolling. The market is at least 300 pixels upright and 250 sideways, and a button at least 40 each way. The towns may need scrolling.
 
 ## The rules
 
@@ -84,6 +85,7 @@ These hold for every market of up to 12 by 12 squares. They're about the functio
 - That Undo brings back each position and rosette as it was.
 - That a pinch, or a double click on a dialog, makes no roll, and that no preview or swipe is carried into the next market.
 - That the rosette which was won is saved for the market that was played, that earlier saves are read, and that several tabs keep each other's.
+- That the page fits a touch screen is tried at some 80 sizes, in this Chromium's fonts.
 - Page tests play by keys, pointer and touch, and read back the market, the preview, the counts, Undo and Restart. The times of the sounds are tested, but not how they sound.
 
 In case a claim itself is wrong, whole rolls are also compared with a separate plain model on random crowds, and routes with a brute-force search on a small market.

@@ -53,24 +53,33 @@ main {
 .heading { grid-area: heading; display: flex; gap: 0.75rem; align-items: center; justify-content: space-between; border-radius: 1.25rem 1.25rem 0 0; border-bottom: 2px dashed #e3d3b0; }
 .desk { grid-area: desk; display: flex; flex-direction: column; gap: 1rem; justify-content: space-evenly; border-radius: 0 0 1.25rem 1.25rem; }
 
-/* In a narrow or upright window, the panel wraps round the market. */
+/* In a narrow or upright window, the panel wraps round the market, which gets the height that's left. */
 @media (width < 47rem), (orientation: portrait) {
   .masthead, main { max-width: clamp(25rem, 100dvh - 28rem, 44rem); padding-inline: 0.5rem; }
-  main { grid-template: "heading" "stage" "desk" "tour" / minmax(0, 1fr); row-gap: 0.5rem; }
+  main { --board-size: calc(100dvh - 28rem); grid-template: "heading" "stage" "desk" "tour" / minmax(0, 1fr); row-gap: 0.5rem; }
+  .stage { justify-self: center; width: clamp(min(19rem, 100%), var(--board-size), 100%); }
   .heading, .desk { padding: 0.5rem 0.9rem; border: 0; border-radius: 0.9rem; }
   .board { box-shadow: none; }
   .heading { min-height: 3.75rem; }
   .desk { gap: 0.25rem; min-height: 14rem; padding-bottom: 0.8rem; }
 }
 
+/* A short screen has a tighter panel. The sheets of the views in it have this same query. */
+@media (height < 36rem), (width < 47rem) and (height < 50rem) {
+  main { --board-size: calc(100dvh - 21rem); row-gap: 0.4rem; }
+  .heading { min-height: 3.25rem; padding: 0.3rem 0.6rem; }
+  .desk { gap: 0.25rem; min-height: 0; padding: 0.4rem 0.5rem 0.5rem; }
+}
+
 /* A phone on its side has no height to spare. */
-@media (height < 32rem) and (orientation: landscape) {
+@media (orientation: landscape) and (width >= 35.5rem) and ((height < 36rem) or (width < 47rem)) {
   .page::before { display: none; }
-  .masthead, main { --board-size: calc(100dvh - 3.75rem); max-width: calc(var(--board-size) + 24.5rem); }
-  main { grid-template: "stage heading" auto "stage desk" 1fr "tour tour" auto / var(--board-size) minmax(0, 1fr); gap: 0 0.75rem; }
-  .heading, .desk { padding-block: 0.5rem; }
+  .masthead, main { --board-size: min(100dvh - 3.75rem, 100vw - 19.5rem); max-width: calc(var(--board-size) + 24.5rem); }
+  main { grid-template: "stage heading" auto "stage desk" 1fr "tour tour" auto / var(--board-size) minmax(0, 1fr); gap: 0 0.5rem; }
+  .stage { width: 100%; }
+  .board { box-shadow: none; }
   .heading { border-radius: 0.9rem 0.9rem 0 0; }
-  .desk { gap: 0.25rem; border-radius: 0 0 0.9rem 0.9rem; }
+  .desk { border-radius: 0 0 0.9rem 0.9rem; }
 }
 
 .setting-up { display: grid; place-content: center; justify-items: center; height: 100%; color: var(--paper); background: #0002; border-radius: 3.5%; }

@@ -40,3 +40,12 @@
 @media (width < 47rem), (height < 42rem), (orientation: portrait) {
   .tip { display: none; }
 }
+
+@media (height < 36rem), (width < 47rem) and (height < 50rem) {
+  .controls { gap: 0.6rem; }
+  .pad { flex: 0 1 10.5rem; grid-template: ". up ." 2.5rem "left down right" 2.5rem / 1fr 1fr 1fr; gap: 0.35rem 0.25rem; }
+  .pad button { min-height: 0; border-radius: 0.7rem; }
+  .tools { flex: 0 1 9rem; grid-template: 2.5rem 2.5rem / 1fr 1fr; gap: 0.35rem 0.25rem; }
+  .tools button { flex-direction: column; justify-content: center; gap: 0; height: auto; min-height: 0; padding: 0; font-size: 0.8rem; line-height: 1.2; }
+  .tools button:last-child { grid-column: span 2; }
+}

@@ -26,8 +26,14 @@
   rotate: 45deg;
 }
 
-@media (width < 47rem), (height < 32rem), (orientation: portrait) {
+@media (width < 47rem), (height < 36rem), (orientation: portrait) {
   .judge { min-height: 6.25rem; }
   .portrait { flex-basis: 3.75rem; }
   .speech { padding: 0.45rem 0.7rem; font-size: 0.95rem; line-height: 1.25; }
+}
+
+@media (height < 36rem), (width < 47rem) and (height < 50rem) {
+  .judge { gap: 0.6rem; min-height: 5.25rem; }
+  .portrait { flex-basis: 2.75rem; }
+  .speech { padding: 0.3rem 0.5rem; font-size: 0.875rem; line-height: 1.2; border-radius: 0.75rem; }
 }

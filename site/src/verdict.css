@@ -8,3 +8,11 @@ h3 { margin: 0; font: 700 1.35rem/1.3 var(--font-heading); }
 }
 
 @keyframes pin-on { from { scale: 0; rotate: -60deg; } }
+
+@media (height < 36rem), (width < 47rem) and (height < 50rem) {
+  .verdict { display: grid; grid-template: "prize ." 2.5rem "prize ." 2.5rem / auto minmax(0, 1fr); gap: 0.35rem 0.6rem; align-items: stretch; min-height: 0; }
+  .prize { grid-area: prize; place-self: start center; width: 2.9rem; }
+  .next { display: contents; }
+  h3 { grid-area: prize; align-self: end; font-size: 0.95rem; }
+  button { height: auto; min-height: 0; }
+}
