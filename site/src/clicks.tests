@@ -49,3 +49,79 @@ test "a triple click or a slow double click rolls once, and two separate clicks 
 
   expect outcome(tab) == (Text(rolls), square)
 }
+
+// Presses at the first place, slides through the others, and lets go.
+fn trace_out(tab: BrowserTab, is_finger: Bool, places: [(F64, F64)]) {
+  for i, (x, y) in places {
+    if not is_finger {
+      point(tab, (x, y))
+      if i == 0 { tab.pointer_down() }
+    } else if i == 0 {
+      tab.finger_down(css(".stage"), x, y)
+    } else {
+      tab.finger_move(css(".stage"), x, y)
+    }
+  }
+
+  if is_finger { tab.finger_up() } else { tab.pointer_up() }
+}
+
+fn start_again(tab: BrowserTab) {
+  tab.press("r")
+  wait(600ms)
+}
+
+test "a press is a click where it began until it strays 24 pixels, and from then on a swipe" {
+  set_time_limit(2m)
+  tab = open_market()
+  tab.set_reduced_motion(true)
+  is_finger = each(false, true)
+
+  // Each start is just beside an edge of the cheese's row, which the press then crosses.
+  (row, dx, dy, clicked, swiped) =
+    each((3.02, 0.0, -1.0, "E4", "A3"), (2.98, 0.0, 1.0, "A4", "A5"), (3.98, -1.0, 1.0, "E4", "A5"))
+  start = place(tab, 2.5, row)
+  for reach in [3.0, 12.0, 23.0, 24.0, 60.0] {
+    for is_brought_back in [false, true] {
+      furthest = (start.0 + dx * reach, start.1 + dy * reach)
+      trace_out(tab, is_finger, [start, furthest, if is_brought_back { start } else { furthest }])
+      square = if reach < 24.0 { clicked } else if is_brought_back { "A4" } else { swiped }
+      expect tab.name_of(css(".board")).contains("Cheese: {square}")
+      expect tally(tab)[0] == if square == "A4" { "0" } else { "1" }
+      start_again(tab)
+    }
+  }
+}
+
+// How a click follows the one before it.
+table Sequel     | pause: Duration | dx: F64 | dy: F64 | is_roll: Bool {
+  quick          | 50ms            | 0.0     | 0.0     | false
+  just_in_time   | 480ms           | 0.0     | 0.0     | false
+  just_too_late  | 520ms           | 0.0     | 0.0     | true
+  just_in_reach  | 300ms           | 24.0    | 0.0     | false
+  just_too_far   | 300ms           | -25.0   | 0.0     | true
+  too_far_aslant | 100ms           | 18.0    | 18.0    | true
+}
+
+test "a click rolls unless it's within half a second and 24 pixels of the one before" {
+  set_time_limit(2m)
+  tab = open_market()
+  tab.set_reduced_motion(true)
+  is_finger = each(false, true)
+  for second in Sequel.all {
+    for third in Sequel.all {
+      // Wherever the cheese is in its row, a click here sends it to the other end.
+      var at = place(tab, 2.5, 3.5), rolls = 1
+      trace_out(tab, is_finger, [at])
+      for sequel in [second, third] {
+        wait(sequel.pause)
+        at = (at.0 + sequel.dx, at.1 + sequel.dy)
+        trace_out(tab, is_finger, [at])
+        if sequel.is_roll { rolls += 1 }
+        expect tally(tab)[0] == "{rolls}"
+      }
+
+      start_again(tab)
+    }
+  }
+}
