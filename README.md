@@ -17,7 +17,7 @@ It's written in Stet, whose pages are experimental. It has only been tried in Ch
 
 Roll with the arrow keys, the buttons or a swipe, or click along the cheese's row or column. To see what a roll would do, point there, hold the swipe, or press Shift and an arrow. Z undoes, R restarts and H asks for a hint.
 
-A gesture with two fingers never rolls. Nor does the second half of a double click, or a click on the market within half a second of closing a dialog.
+A press that never strays 24 pixels across or down is a click on the square where it began. One that does is a swipe, and does nothing if it's brought back. A click on the market makes no roll within half a second and 24 pixels of the click before it, even if that one made none, or within half a second of closing a dialog. A gesture with two fingers never rolls.
 
 There's a tour of twelve towns, a market of the day, and fresh markets at three levels. The page generates and solves each one from a seed, and its address is a link to that same market. Par is the fewest rolls that will do. It wins a gold rosette, a longer way wins silver, and a win after a hint is bronze. The browser keeps your best rosettes, but not a game that's half played.
 
@@ -83,6 +83,7 @@ These hold for every market of up to 12 by 12 squares. They're about the functio
 - Which sides a badge stands for, and that it's drawn that way.
 - That the judge's words match the advice and the rosette, that advice on an earlier scene or market is never shown, that a hint counts only if it's spoken, and for how long.
 - That Undo brings back each position and rosette as it was.
+- What counts as a click, a repeated click and a swipe, on both sides of each limit.
 - That a pinch, or a double click on a dialog, makes no roll, and that no preview or swipe is carried into the next market.
 - That the rosette which was won is saved for the market that was played, that earlier saves are read, and that several tabs keep each other's.
 - That the page fits a touch screen is tried at some 80 sizes, in this Chromium's fonts.

@@ -7,11 +7,22 @@ import ./rules/grid { Direction, Square }
 // In screen pixels. A swipe that's brought back to within this of its start is called off.
 const shortest_swipe = 24.0
 
+// A click that's this close to the one before it, in pixels and milliseconds, makes no roll.
+const repeat_reach = 24.0
+const repeat_time = 500.0
+
 type Aim = nowhere | toward(Direction) | over(Square) | swipe(dx: F64, dy: F64)
+
+// Where a pointer went down, in the window and in the market.
+data Spot { x: F64, y: F64, square: Square? }
+data Click { spot: Spot, time: F64 }
 
 var aim = Aim.nowhere
 var pointers = gestures.Pointers.new()
-var taps = gestures.Taps.new()
+var last_click: Click? = none
+
+// Where the press began, for as long as it may still be a click.
+var pressed: Spot? = none
 
 // A second finger makes it a pinch until both have lifted, and not just while both are down.
 var is_pinch = false
@@ -41,11 +52,12 @@ pub fn look_away() { @aim = :nowhere }
 // A pointer that's still down counts for nothing until it's pressed again.
 pub fn forget() {
   @pointers = gestures.Pointers.new()
+  @pressed = none
   look_away()
 }
 
 // Call this on uncovering the market. The click that did so may be half of a double click, and
-// `taps` won't have seen it.
+// it won't be `last_click`.
 pub action hold_off_taps() {
   restart if running
 
@@ -56,13 +68,18 @@ pub fn press(event: PointerEvent) {
   if event.button != 0 { return }
   @pointers.press(event)
   @is_pinch = @pointers.count() > 1
-  if @is_pinch { look_away() }
+  @pressed = Spot { x: event.client_x, y: event.client_y, square: square_under(event) }
+  if @is_pinch {
+    @pressed = none
+    look_away()
+  }
 }
 
 pub fn move(event: PointerEvent) {
   if @pointers.move(event) is some(motion) {
     (dx, dy) = if @aim is :swipe(x, y) { (x, y) } else { (0.0, 0.0) }
     if not @is_pinch { @aim = :swipe(dx + motion.dx, dy + motion.dy) }
+    if @direction is not none { @pressed = none }
   } else if not event.touch {
     @aim = if square_under(event) is some(square) { :over(square) } else { :nowhere }
   }
@@ -70,18 +87,28 @@ pub fn move(event: PointerEvent) {
 
 pub fn lift(event: PointerEvent) {
   swiped = if @aim is :swipe(_, _) { @direction } else { none }
-  is_tap = @pointers.lift(event)
+  @pointers.lift(event)
   look_away()
   if swiped is some(way) { play.push(way) }
+  if @pressed.take() is some(spot) { follow_click(Click { spot, time: event.time_stamp }) }
+}
 
-  // The second half of a double click would send the cheese straight back again.
-  if is_tap and not @taps.is_double(event) and not hold_off_taps.running {
-    if square_under(event) is some(square) and way_to(square) is some(way) { play.push(way) }
-  }
+// The rest of a double or triple click would send the cheese there and back.
+fn follow_click(click: Click) {
+  is_repeat = @last_click is some(last) and click.repeats(last)
+  @last_click = click
+  if is_repeat or hold_off_taps.running { return }
+  if click.spot.square is some(square) and way_to(square) is some(way) { play.push(way) }
+}
+
+fn Click.repeats(self, last: Click) -> Bool {
+  distance = (@spot.x - last.spot.x).hypot(@spot.y - last.spot.y)
+  distance <= repeat_reach and @time - last.time <= repeat_time
 }
 
 pub fn cancel(event: PointerEvent) {
   @pointers.cancel(event)
+  @pressed = none
   look_away()
 }
 

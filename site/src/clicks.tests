@@ -108,20 +108,40 @@ test "a click rolls unless it's within half a second and 24 pixels of the one be
   tab = open_market()
   tab.set_reduced_motion(true)
   is_finger = each(false, true)
-  for second in Sequel.all {
-    for third in Sequel.all {
-      // Wherever the cheese is in its row, a click here sends it to the other end.
-      var at = place(tab, 2.5, 3.5), rolls = 1
+  second = each(Sequel.all)
+  for third in Sequel.all {
+    // Wherever the cheese is in its row, a click here sends it to the other end.
+    var at = place(tab, 2.5, 3.5), rolls = 1
+    trace_out(tab, is_finger, [at])
+    for sequel in [second, third] {
+      wait(sequel.pause)
+      at = (at.0 + sequel.dx, at.1 + sequel.dy)
       trace_out(tab, is_finger, [at])
-      for sequel in [second, third] {
-        wait(sequel.pause)
-        at = (at.0 + sequel.dx, at.1 + sequel.dy)
-        trace_out(tab, is_finger, [at])
-        if sequel.is_roll { rolls += 1 }
-        expect tally(tab)[0] == "{rolls}"
-      }
-
-      start_again(tab)
+      if sequel.is_roll { rolls += 1 }
+      expect tally(tab)[0] == "{rolls}"
     }
+
+    start_again(tab)
   }
+}
+
+test "a touch that's interrupted, or joined by a second finger, is no click" {
+  tab = open_market()
+  (x, y) = place(tab, 2.5, 3.5)
+  tab.finger_down(css(".stage"), x, y)
+  if each(true, false) {
+    tab.cancel_touch()
+
+    // This press begins off the market, so all that the market hears is its end.
+    tab.point_at(css(".heading"), 10.0, 10.0)
+    tab.pointer_down()
+    point(tab, (x, y))
+    tab.pointer_up()
+  } else {
+    tab.finger_down(css(".stage"), x + 60.0, y, finger: 2)
+    tab.finger_up(finger: 2)
+    tab.finger_up()
+  }
+
+  expect outcome(tab) == ("0", a4)
 }
