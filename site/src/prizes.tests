@@ -108,6 +108,19 @@ test "damaged saved rosettes don't stop the game" {
   expect tab.is_visible("1. Little Curd, gold rosette")
 }
 
+test "one rosette that can't be read doesn't hide the others, or lose them" {
+  tab = open_market()
+  tab.store(:local, "runaway-cheese.rosettes", `{"best":{"whey":"silver","rind":"golden"}}`)
+  tab.reload()
+  wait_for_market(tab)
+  expect tab.is_visible("2. Whey Cross, silver rosette") and tab.is_visible("9. Old Rind")
+  press_all(tab, "right up left")
+  tab.reload()
+  wait_for_market(tab)
+  expect tab.is_visible("1. Little Curd, gold rosette")
+  expect tab.is_visible("2. Whey Cross, silver rosette") and tab.count(css(".tour .ribbon")) == 2
+}
+
 test "rosettes that were saved on an earlier visit are read, and added to in the same form" {
   tab = open_market()
   tab.store(:local, "runaway-cheese.rosettes", `{"best":{"whey":"silver","2027-01-08":"gold"}}`)
