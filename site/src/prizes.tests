@@ -1,4 +1,4 @@
-import test_tabs { BrowserTab, css, wait }
+import test_tabs { BrowserTab, css, open_blank_tab, wait }
 import ./screen { drawn, first_market, open_market, press_all, speech, tally, wait_for_market }
 
 with test_tabs
@@ -119,6 +119,47 @@ test "one rosette that can't be read doesn't hide the others, or lose them" {
   wait_for_market(tab)
   expect tab.is_visible("1. Little Curd, gold rosette")
   expect tab.is_visible("2. Whey Cross, silver rosette") and tab.count(css(".tour .ribbon")) == 2
+}
+
+// What may be saved for a town, and the rosette that it stands for, where 0 is none and 3 gold.
+table Entry | text: Str             | rank: Int {
+  gold      | `"gold"`              | 3
+  silver    | `"silver"`            | 2
+  bronze    | `"bronze"`            | 1
+  unknown   | `"golden"`            | 0
+  broken    | `"\ud800"`            | 0
+  number    | `1e999`               | 0
+  nothing   | `null`                | 0
+  list      | `["gold"]`            | 0
+  object    | `{"gold":1,"gold":2}` | 0
+}
+
+type Place = whey | rind | fair
+type Entries = List<(Place, Entry)> where it.size <= 6
+
+test "each town shows the best that can be read for it, whatever else is saved" (entries: Entries) {
+  set_time_limit(2m)
+  tab = open_blank_tab()
+  members = entries.map(((place, entry)) => "\"{place.name}\":{entry.text}").join(",")
+  tab.store(:local, "runaway-cheese.rosettes", "\{\"best\":\{{members}}}")
+  tab.store(:local, "runaway-cheese.sound", "false")
+  tab.set_frame_rate(20)
+
+  // The first win saves the collection, and the second visit reads that back.
+  for _ in 0..2 {
+    tab.visit("/?market=curd")
+    wait_for_market(tab)
+    for place in Place.all {
+      best = entries.filter(it => it.0 == place).map(it => it.1.rank).max() else 0
+      for rank, name in ["bronze", "silver", "gold"] {
+        shown = tab.count(css("a[href$={place.name}] .ribbon.{name}"))
+        expect shown == if best == rank + 1 { 1 } else { 0 }
+      }
+    }
+
+    press_all(tab, "right up left")
+    expect tab.is_visible("1. Little Curd, gold rosette")
+  }
 }
 
 test "rosettes that were saved on an earlier visit are read, and added to in the same form" {
