@@ -19,7 +19,7 @@ Roll with the arrow keys, the buttons or a swipe, or click along the cheese's ro
 
 A press that never strays 24 pixels across or down is a click on the square where it began. One that does is a swipe, and does nothing if it's brought back. A click on the market makes no roll within half a second and 24 pixels of the click before it, even if that one made none, or within half a second of closing a dialog. A gesture with two fingers never rolls.
 
-There's a tour of twelve towns, a market of the day, and fresh markets at three levels. The page generates and solves each one from a seed, and its address is a link to that same market. Par is the fewest rolls that will do. It wins a gold rosette, a longer way wins silver, and a win after a hint is bronze. The browser keeps your best rosettes, but not a game that's half played.
+There's a tour of twelve towns, a market of the day, and fresh markets at three levels. The page generates and solves each one from a seed, and its address is a link to that same market. Par is the fewest rolls that will do. It wins a gold rosette, a longer way wins silver, and a win after a hint is bronze. The browser keeps your best rosettes, but not a game that's half played. If a saved rosette can't be read, the rest are still shown and kept.
 
 A hint counts against you only for that visit to the market, in that tab. It outlasts Undo, Restart and Play again, but doesn't change a win that came before it. It's forgotten when you go to another market or reload the page, so you can take the hints, come back, and win gold with what you've learned. Only a hint that names a roll counts, and not word of a dead end or that the judge is stumped.
 
@@ -85,7 +85,7 @@ These hold for every market of up to 12 by 12 squares. They're about the functio
 - That Undo brings back each position and rosette as it was.
 - What counts as a click, a repeated click and a swipe, on both sides of each limit.
 - That a pinch, or a double click on a dialog, makes no roll, and that no preview or swipe is carried into the next market.
-- That the rosette which was won is saved for the market that was played, that earlier saves are read, and that several tabs keep each other's.
+- That the rosette which was won is saved for the market that was played, that earlier saves are read, even with bad entries among them, and that several tabs keep each other's.
 - That the page fits a touch screen is tried at some 80 sizes, in this Chromium's fonts.
 - Page tests play by keys, pointer and touch, and read back the market, the preview, the counts, Undo and Restart. The times of the sounds are tested, but not how they sound.
 

@@ -35,6 +35,21 @@ pub data Cabinet { best: Map<Text, Rosette> = Map() }
 
 Cabinet is Json
 
+// Reads a saved collection, without any entries that aren't rosettes. It's none if the text isn't a
+// collection at all.
+pub fn Cabinet.read(text: Str) -> Cabinet? {
+  if json.try_decode<Cabinet>(text) is some(whole) { return whole }
+  options = json.Options { allow_duplicates: true, keep_deeper_raw: true }
+  document = json.parse_with(text, options) catch _ { return none }
+  var cabinet = Cabinet {}
+  for entry in try document.at("best").as_object() {
+    rosette = Rosette.from_name(entry.value.as_text() else continue) else continue
+    cabinet.add_by_code(entry.name, rosette)
+  }
+
+  cabinet
+}
+
 pub fn Cabinet.best_at(self, venue: Venue) -> Rosette? { @best.get(venue.code()) }
 
 pub fn Cabinet.add(edit self, venue: Venue, rosette: Rosette) {
@@ -49,8 +64,12 @@ pub fn Cabinet.add(edit self, venue: Venue, rosette: Rosette) {
   // Playing again never loses a rosette, or swaps it for a worse one.
   claim every market, had in old @best { @best.get(market) is some(kept) and Int(kept) >= Int(had) }
 
-  if @best_at(venue) is some(had) and Int(had) >= Int(rosette) { return }
-  @best[venue.code()] = rosette
+  @add_by_code(venue.code(), rosette)
+}
+
+fn Cabinet.add_by_code(edit self, code: Str, rosette: Rosette) {
+  if @best.get(code) is some(had) and Int(had) >= Int(rosette) { return }
+  @best[code] = rosette
 }
 
 // This doesn't rely on the order of the table, as the code does.
