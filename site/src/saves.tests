@@ -1,0 +1,52 @@
+import test_tabs { BrowserTab, css, open_blank_tab, wait }
+import ./screen { press_all, speech, tally, wait_for_market }
+
+with test_tabs
+
+// With no sound a test needs no Chromium, and with fewer frames it's quicker still.
+fn open_quietly(market: Str, browser: Str = "tab") -> BrowserTab {
+  tab = open_blank_tab(browser: browser)
+  tab.store(:local, "runaway-cheese.sound", "false")
+  tab.set_frame_rate(20)
+  go_to(tab, market)
+  tab
+}
+
+fn go_to(tab: BrowserTab, market: Str) {
+  tab.visit("/?market={market}")
+  wait_for_market(tab)
+}
+
+fn reload(tab: BrowserTab) {
+  tab.reload()
+  wait_for_market(tab)
+}
+
+fn rolls(tab: BrowserTab) -> Text { tally(tab)[0] }
+
+fn position(tab: BrowserTab) -> Text { tab.name_of(css(".board")) }
+
+fn has_all(text: Str, parts: [Str]) -> Bool { parts.all(part => text.contains(part)) }
+
+test "a half-played game outlasts a reload and a visit to another town, and can still win gold" {
+  tab = open_quietly("rennet")
+  press_all(tab, "down right down")
+  reload(tab)
+  expect rolls(tab) == "3"
+  left = position(tab)
+  expect has_all(left, ["Cheese: F5", "C1, seated for 1 roll,", "E3, seated for 1 roll,"])
+  tab.click("1. Little Curd")
+  wait(1s)
+  tab.back()
+  wait(1s)
+  expect rolls(tab) == "3" and position(tab) == left
+
+  tab.click("Undo")
+  expect rolls(tab) == "2"
+  expect has_all(position(tab), ["Cheese: F2", "C1, seated for 2 rolls", "E3, seated for 2 rolls"])
+  press_all(tab, "down left down right")
+  expect rolls(tab) == "6" and tab.is_visible("Gold rosette")
+  reload(tab)
+  expect rolls(tab) == "0" and position(tab).contains("Cheese: A1")
+  expect tab.is_visible("4. Rennet Green, gold rosette")
+}
