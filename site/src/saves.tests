@@ -50,3 +50,67 @@ test "a half-played game outlasts a reload and a visit to another town, and can 
   expect rolls(tab) == "0" and position(tab).contains("Cheese: A1")
   expect tab.is_visible("4. Rennet Green, gold rosette")
 }
+
+type Way = by_reload | by_back | by_link
+
+table Move  | key: Str {
+  up        | "up"
+  right     | "right"
+  down      | "down"
+  left      | "left"
+  hint      | "h"
+  take_back | "z"
+}
+
+type Step = make(Move) | come_back(Way)
+type Steps = List<Step> where it.size <= 10
+
+// The other market is played too, so that its game would show if it were kept in the wrong place.
+fn come_back(tab: BrowserTab, way: Way) {
+  if way == :by_reload { return reload(tab) }
+  tab.click("1. Little Curd")
+  wait(100ms)
+  press_all(tab, "r right")
+  if way == :by_back { tab.back() } else { tab.click(css("a[href$=puddleby]")) }
+  wait(100ms)
+}
+
+fn standing(tab: BrowserTab) -> List<Text> {
+  [position(tab)] + tab.texts(css(".heading, .verdict h3, .tools [aria-disabled=true]"))
+}
+
+test "a player who comes and goes has the same game and rosette as one who stays" (steps: Steps) {
+  set_time_limit(2m)
+  goer = open_quietly("puddleby")
+  stayer = open_quietly("puddleby", browser: "another")
+  for step in [Step.make(:up)] + steps + [Step.come_back(:by_reload)] {
+    match step {
+      :make(move) => {
+        goer.press(move.key)
+        press_all(stayer, move.key)
+      }
+      :come_back(way) => {
+        come_back(goer, way)
+
+        // Here the one who left begins again with no hint, as anyone new to the market would.
+        if rolls(stayer) == "0" or stayer.count(css(".verdict")) == 1 {
+          for key in stayer.stored_keys(:local).filter(it => not it.ends_with(".sound")) {
+            stayer.store(:local, key, none)
+          }
+
+          reload(stayer)
+        }
+      }
+    }
+
+    expect standing(goer) == standing(stayer)
+  }
+
+  while rolls(stayer) != "0" {
+    for tab in [goer, stayer] { tab.press("z") }
+    expect standing(goer) == standing(stayer)
+  }
+
+  for tab in [goer, stayer] { press_all(tab, "up right down") }
+  expect standing(goer) == standing(stayer) and goer.count(css(".verdict")) == 1
+}
