@@ -41,4 +41,12 @@ pub fn Game.push(edit self, direction: Direction) -> Roll? {
   done
 }
 
+pub fn Game.take_back(edit self) {
+  require not @rolls.is_empty()
+  claim @puzzle == old @puzzle and @rolls == (old @rolls)[..old @rolls.size - 1]
+  claim not @is_won()
+
+  _ = @rolls.pop()
+}
+
 pub fn Game.restart(edit self) { @rolls.clear() }

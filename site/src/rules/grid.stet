@@ -1,4 +1,5 @@
 // Squares and directions. x grows to the right and y grows downward, as they do on the screen.
+import json { Json }
 
 pub table Direction | dx: Int | dy: Int {
   up                | 0       | -1
@@ -6,6 +7,8 @@ pub table Direction | dx: Int | dy: Int {
   down              | 0       | 1
   left              | -1      | 0
 }
+
+Direction is Json
 
 pub fn Direction.is_vertical(self) -> Bool { self is :up | :down }
 
