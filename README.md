@@ -9,19 +9,22 @@ A sliding puzzle in a web page. Roll a giant cheese through a market, and bring 
 
 It's written in Stet, whose pages are experimental. It has only been tried in Chromium.
 
-## Open questions for the owner
-
-1. **Should a half-played game be kept?** A reload, or one stray click on a town, loses it without warning, and Back starts the market afresh.
-
 ## How to play
 
 Roll with the arrow keys, the buttons or a swipe, or click along the cheese's row or column. To see what a roll would do, point there, hold the swipe, or press Shift and an arrow. Z undoes, R restarts and H asks for a hint.
 
 A press that never strays 24 pixels across or down is a click on the square where it began. One that does is a swipe, and does nothing if it's brought back. A click on the market makes no roll within half a second and 24 pixels of the click before it, even if that one made none, or within half a second of closing a dialog. A gesture with two fingers never rolls.
 
-There's a tour of twelve towns, a market of the day, and fresh markets at three levels. The page generates and solves each one from a seed, and its address is a link to that same market. Par is the fewest rolls that will do. It wins a gold rosette, a longer way wins silver, and a win after a hint is bronze. The browser keeps your best rosettes, but not a game that's half played. If a saved rosette can't be read, the rest are still shown and kept.
+There's a tour of twelve towns, a market of the day, and fresh markets at three levels. The page generates and solves each one from a seed, and its address is a link to that same market. Par is the fewest rolls that will do. It wins a gold rosette, a longer way wins silver, and a win after a hint is bronze. The browser keeps your best rosettes. If a saved one can't be read, the rest are still shown and kept.
 
-A hint counts against you only for that visit to the market, in that tab. It outlasts Undo, Restart and Play again, but doesn't change a win that came before it. It's forgotten when you go to another market or reload the page, so you can take the hints, come back, and win gold with what you've learned. Only a hint that names a roll counts, and not word of a dead end or that the judge is stumped.
+The browser also keeps half-played games. However you come back, you get the same position and count of rolls, and Undo goes back roll by roll to the start.
+
+- A market that you left won, or at its start, opens at its start. So Undo can only take back a Restart until you leave.
+- If two tabs play one market, the later change is kept, and neither tab's open game moves. A change is a roll, an Undo or Restart that does something, or the hint that starts to count.
+- A kept game that can't be read, or that the rules don't allow, is dropped alone.
+- With storage full or blocked you can still play. A game that couldn't be saved opens at its start, and never at an earlier position. There's no notice of that, since it would cover a phone's buttons at each roll.
+
+A hint is kept with its game. It outlasts Undo, Restart and Play again, but doesn't change a win that came before it. A market that opens at its start has no hint against it. Only a hint that names a roll counts, and not word of a dead end or that the judge is stumped.
 
 On a touch screen from 360 by 640 upright, or from 568 by 320 sideways, the market, the counts, the judge's words and every button for playing show without scrolling. The market is at least 300 pixels upright and 250 sideways, and a button at least 40 each way. The towns may need scrolling.
 
@@ -71,6 +74,11 @@ These hold for every market of up to 12 by 12 squares. They're about the functio
 - The judge finds a dead end only if no rolls at all, however many, reach the scale.
 - Asked for a hint, the judge is never stumped within eight rolls of the scale. Further off, the search may give up, and no proof limits how long it takes first. The look for a dead end that's made unasked gives up sooner, so it can miss one. That a dead end is ever found is only tested.
 
+**Kept games**
+
+- A game gets a bookmark just when it's half played, and that holds its rolls and the hint that it's given (`Bookmark.of`).
+- In the same puzzle, a bookmark brings back exactly the game that it was made from. Whatever else a bookmark holds, it gives a half-played game with just those rolls, played by the rules, or nothing (`Bookmark.resume`). Writing it to the browser at each change, and reading it for the right market, are only tested.
+
 **Rosettes**
 
 - Only a win earns a rosette. It's bronze after a hint, and otherwise gold if it can't be done in fewer rolls, and silver if it can (`award`). Remembering that there was a hint is only tested.
@@ -82,6 +90,7 @@ These hold for every market of up to 12 by 12 squares. They're about the functio
 - That the generator finishes is tried on those same markets. That a market has its recipe's size, weather, stalls and shoppers is tried on random seeds of a small recipe.
 - Which sides a badge stands for, and that it's drawn that way.
 - That the judge's words match the advice and the rosette, that advice on an earlier scene or market is never shown, that a hint counts only if it's spoken, and for how long.
+- That a player who leaves and comes back sees the same game, and wins the same rosette, as one who stays, on generated games. Two tabs, damaged games and full storage each have a test.
 - That Undo brings back each position and rosette as it was.
 - What counts as a click, a repeated click and a swipe, on both sides of each limit.
 - That a pinch, or a double click on a dialog, makes no roll, and that no preview or swipe is carried into the next market.
@@ -97,8 +106,8 @@ In a browser that can't start a worker, the page generates and solves on its own
 
 | In site/src | What it has |
 |-|-|
-| rules/ | The rules, the solver, the generator, advice and rosettes, with no vars or views. Start at scene.stet and roll.stet. roll_laws.stet and routes.stet define the claims' terms, and the files named *_proofs.stet have their lemmas |
-| play, aim, hints, travel, prizes, reel | The state: the game, the pointer, advice, the address, rosettes and the animation |
+| rules/ | The rules, the solver, the generator, advice, bookmarks and rosettes, with no vars or views. Start at scene.stet and roll.stet. roll_laws.stet and routes.stet define the claims' terms, and the files named *_proofs.stet have their lemmas |
+| play, aim, hints, travel, saves, prizes, reel | The state: the game, the pointer, advice, the address, kept games, rosettes and the animation |
 | clip, remarks, description | Plain functions that turn a roll into frames, the judge's words, and words for a screen reader |
 | art/ | The SVG drawings |
 | The rest | The views, each with its style sheet, and the keys and sounds |

@@ -7,9 +7,6 @@ import ./rules/grid { Direction }
 
 pub var advice: Advice? = none
 
-// Restart leaves this as it is, or one could learn the way from hints and then claim gold.
-pub var has_helped = false
-
 pub live direction: Direction? = if @advice is some(:roll(way, _)) { way } else { none }
 
 pub action ask(game: Game) {
@@ -18,7 +15,7 @@ pub action ask(game: Game) {
   if game.is_won() { return }
   give(:thinking)
   give(await consult(game, hint_patience))
-  if @direction is not none { @has_helped = true }
+  if @direction is not none { play.count_hint() }
 }
 
 // Once par has been used up, a player who can no longer win is told so, and it costs them nothing.
@@ -47,7 +44,6 @@ pub fn forget() {
   ask.stop()
   glance.stop()
   @advice = none
-  @has_helped = false
 }
 
 fn consult(game: Game, patience: Int) -> Advice {

@@ -5,14 +5,16 @@ import ./clip { Clip }
 import ./hints
 import ./prizes
 import ./reel
+import ./rules/bookmark { Bookmark }
 import ./rules/game { Game }
 import ./rules/grid { Direction }
 import ./rules/puzzle { Puzzle }
 import ./rules/rosettes { Rosette, award }
-import ./travel
+import ./rules/venue { Venue }
+import ./saves
 
 // The rosette is settled by the winning roll, so that a later hint can't change it.
-data Attempt { game: Game, rosette: Rosette? = none }
+data Attempt { venue: Venue, game: Game, rosette: Rosette? = none }
 
 // It's none while a market is being generated.
 var attempt: Attempt? = none
@@ -20,18 +22,30 @@ var history = undo.History<Attempt>.new()
 
 pub live game: Game? = @attempt?.game
 
+// Restart leaves this as it is, or one could learn the way from hints and then claim gold.
+pub var has_had_hint = false
+
 // The last push, if it came to nothing.
 pub var blocked: Direction? = none
 
-pub live can_undo = @history.can_undo()
+pub live can_undo = @history.can_undo() or (@game is some(played) and not played.rolls.is_empty())
 
 // It's none until the cheese has been seen to stop on the scale.
 pub live rosette: Rosette? = if reel.is_playing { none } else { @attempt?.rosette }
 
-pub fn begin(take puzzle: Puzzle) { show(Attempt { game: Game(puzzle) }) }
+// This is the only time that a kept game is read, so another tab's play can't move this one.
+pub fn begin(venue: Venue, take puzzle: Puzzle) {
+  if saves.recall(venue) is some(bookmark) and bookmark.resume(puzzle) is some(resumed) {
+    @has_had_hint = bookmark.has_had_hint
+    show(Attempt { venue, game: resumed })
+  } else {
+    show(Attempt { venue, game: Game(puzzle) })
+  }
+}
 
 pub fn leave() {
   @attempt = none
+  @has_had_hint = false
   @history.clear()
   reel.clear()
   hints.forget()
@@ -45,17 +59,26 @@ pub fn push(direction: Direction) {
   if after.push(direction) is some(roll) {
     @history.record(before)
     reel.add(Clip { before: before.game.scene(), roll })
-    earned = award(after, hints.has_helped)
-    show(Attempt { game: after, rosette: earned })
-    if earned is some(won) and travel.venue is some(venue) { prizes.keep(venue, won) }
+    earned = award(after, @has_had_hint)
+    show(Attempt { venue: before.venue, game: after, rosette: earned })
+    save()
+    if earned is some(won) { prizes.keep(before.venue, won) }
   } else {
     @blocked = direction
   }
 }
 
 pub fn take_back() {
+  if not @can_undo { return }
   var earlier = @attempt else return
-  if @history.undo(edit earlier) { cut_to(earlier) }
+
+  // The history only goes back as far as this visit, but the game has all of its rolls.
+  if not @history.undo(edit earlier) {
+    earlier.game.take_back()
+    earlier.rosette = none
+  }
+
+  cut_to(earlier)
 }
 
 // This is a step like any other, so Undo brings the rolls back.
@@ -71,11 +94,25 @@ pub fn restart() {
 
 pub fn ask_for_hint() { hints.ask(@game else return) }
 
+pub fn count_hint() {
+  if @has_had_hint { return }
+  @has_had_hint = true
+  save()
+}
+
 pub fn forget_blocked() { @blocked = none }
 
 fn cut_to(take next: Attempt) {
+  is_change = @attempt != next
   reel.clear()
   show(next)
+  if is_change { save() }
+}
+
+// Call this only for a real change, since it replaces whatever another tab has kept.
+fn save() {
+  now = @attempt else return
+  saves.keep(now.venue, Bookmark.of(now.game, @has_had_hint))
 }
 
 fn show(take next: Attempt) {

@@ -1,5 +1,5 @@
 import test_tabs { BrowserTab, css, open_blank_tab, wait }
-import ./screen { press_all, speech, tally, wait_for_market }
+import ./screen { open_market, press_all, speech, tally, wait_for_market }
 
 with test_tabs
 
@@ -113,4 +113,94 @@ test "a player who comes and goes has the same game and rosette as one who stays
 
   for tab in [goer, stayer] { press_all(tab, "up right down") }
   expect standing(goer) == standing(stayer) and goer.count(css(".verdict")) == 1
+}
+
+test "Restart is kept, and so is the Undo that takes it back" {
+  tab = open_quietly("rennet")
+  press_all(tab, "down right")
+  reload(tab)
+  press_all(tab, "r")
+  expect rolls(open_quietly("rennet")) == "0"
+  press_all(tab, "z")
+  expect rolls(open_quietly("rennet")) == "2"
+  press_all(tab, "z")
+  expect rolls(open_quietly("rennet")) == "1"
+}
+
+test "a hint is kept with its game, and with no game that opens at its start" {
+  tab = open_quietly("whey")
+  press_all(tab, "down h")
+  expect speech(tab).starts_with("Between ourselves: roll right.")
+  reload(tab)
+  expect rolls(tab) == "1"
+  press_all(tab, "right up left")
+  expect tab.is_visible("Bronze rosette")
+  tab.click("Play again")
+  reload(tab)
+  expect rolls(tab) == "0"
+  press_all(tab, "down right up left")
+  expect tab.is_visible("Gold rosette")
+}
+
+test "of two tabs in one market, the later change is kept, and neither's game jumps" {
+  first = open_quietly("rennet")
+  second = open_quietly("rennet")
+  idle = open_quietly("rennet")
+  press_all(first, "down right down")
+  press_all(second, "down")
+  expect rolls(open_quietly("rennet")) == "1"
+  expect [first, second, idle].map(rolls) == ["3", "1", "0"]
+  press_all(first, "z")
+
+  // None of this changes a game.
+  press_all(idle, "r z up shift+down")
+  idle.click("1. Little Curd")
+  second.close()
+  expect rolls(open_quietly("rennet")) == "2"
+}
+
+test "tabs that roll at the same time in different markets keep each other's games" {
+  markets = ["rennet", "whey", "curd"]
+  for tab in markets.map(market => open_quietly(market)) { tab.press("down") }
+  expect markets.map(market => rolls(open_quietly(market))) == ["1", "1", "1"]
+}
+
+test "a kept game that can't be read, or that the rules don't allow, is dropped alone" {
+  set_time_limit(2m)
+  tab = open_quietly("rennet")
+  press_all(tab, "down right")
+  go_to(tab, "whey")
+  press_all(tab, "down")
+  key = "runaway-cheese.game.whey"
+  expect tab.stored(:local, key) == `{"route":["down"],"has_had_hint":false}`
+  damaged = each(
+    `{"route":["left","down"],"has_had_hint":true}`,
+    `{"route":["down","right","up","left"],"has_had_hint":true}`,
+    `{"route":[],"has_had_hint":true}`,
+    `{"route":["down","sideways"],"has_had_hint":true}`,
+    `{"route":["down"]}`,
+    `{"route":["do`,
+  )
+
+  tab.store(:local, key, damaged)
+  reload(tab)
+  expect rolls(tab) == "0"
+  press_all(tab, "down right up left")
+  expect tab.is_visible("Gold rosette")
+  go_to(tab, "rennet")
+  expect rolls(tab) == "2"
+}
+
+test "with storage full the game goes on, and an out-of-date save doesn't come back" {
+  tab = open_quietly("rennet")
+  press_all(tab, "down right")
+  go_to(tab, "whey")
+  press_all(tab, "down")
+  tab.set_storage_full(true)
+  press_all(tab, "h")
+  expect rolls(open_market("/?market=whey")) == "0" and rolls(open_market("/?market=rennet")) == "2"
+  press_all(tab, "right z right up")
+  expect rolls(tab) == "3" and not tab.screen().contains("couldn't be saved")
+  press_all(tab, "left")
+  expect tab.is_visible("Bronze rosette") and tab.screen().contains("couldn't be saved")
 }

@@ -30,7 +30,7 @@ task follow_address {
   if @venue is some(venue) {
     // A browser that can't start a worker has to do the work on this thread.
     puzzle = await worker.run(() => venue.puzzle())
-    play.begin(puzzle else venue.puzzle())
+    play.begin(venue, puzzle else venue.puzzle())
   } else {
     if @code is not none {
       toasts.show("That link doesn't name a market, so here's the tour.")
