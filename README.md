@@ -17,8 +17,9 @@ A press that never strays 24 pixels across or down is a click on the square wher
 
 There's a tour of twelve towns, a market of the day, and fresh markets at three levels. The page generates and solves each one from a seed, and its address is a link to that same market. Par is the fewest rolls that will do. It wins a gold rosette, a longer way wins silver, and a win after a hint is bronze. The browser keeps your best rosettes. If a saved one can't be read, the rest are still shown and kept.
 
-The browser also keeps half-played games. However you come back, you get the same position and count of rolls, and Undo goes back roll by roll to the start.
+The browser also keeps the half-played games of the twenty markets in which you last rolled. However you come back, you get the same position and count of rolls, and Undo goes back roll by roll to the start.
 
+- Only a roll moves a market up among the twenty, and not a visit, Undo, Restart or a hint. A market that you've since won or restarted is still one of them.
 - A market that you left won, or at its start, opens at its start. So Undo can only take back a Restart until you leave.
 - If two tabs play one market, the later change is kept, and neither tab's open game moves. A change is a roll, an Undo or Restart that does something, or the hint that starts to count.
 - A kept game that can't be read, or that the rules don't allow, is dropped alone.
@@ -78,6 +79,7 @@ These hold for every market of up to 12 by 12 squares. They're about the functio
 
 - A game gets a bookmark just when it's half played, and that holds its rolls and the hint that it's given (`Bookmark.of`).
 - In the same puzzle, a bookmark brings back exactly the game that it was made from. Whatever else a bookmark holds, it gives a half-played game with just those rolls, played by the rules, or nothing (`Bookmark.resume`). Writing it to the browser at each change, and reading it for the right market, are only tested.
+- The list of kept markets has at most twenty, each once. A roll puts its market first, leaves the others in order, and pushes out only the twenty-first. No other change moves a market or pushes one out (`Recent`). That a game is dropped with its market is only tested.
 
 **Rosettes**
 

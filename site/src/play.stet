@@ -61,6 +61,7 @@ pub fn push(direction: Direction) {
     reel.add(Clip { before: before.game.scene(), roll })
     earned = award(after, @has_had_hint)
     show(Attempt { venue: before.venue, game: after, rosette: earned })
+    saves.note_roll(before.venue)
     save()
     if earned is some(won) { prizes.keep(before.venue, won) }
   } else {

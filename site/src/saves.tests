@@ -204,3 +204,54 @@ test "with storage full the game goes on, and an out-of-date save doesn't come b
   press_all(tab, "left")
   expect tab.is_visible("Bronze rosette") and tab.screen().contains("couldn't be saved")
 }
+
+// A market may have a wall on any side of its start, so this tries each way in turn.
+fn roll_once_in(tab: BrowserTab, seed: Int) {
+  go_to(tab, "mild-dry-{seed}")
+  before = rolls(tab)
+  for key in ["up", "right", "down", "left"] {
+    if rolls(tab) == before { tab.press(key) }
+  }
+}
+
+fn rolls_in(tab: BrowserTab, seed: Int) -> Text {
+  go_to(tab, "mild-dry-{seed}")
+  rolls(tab)
+}
+
+test "the games of the last twenty markets are kept, and no more" {
+  set_time_limit(2m)
+  tab = open_quietly("curd")
+  for seed in 1..=21 { roll_once_in(tab, seed) }
+  for seed in 1..=21 {
+    expect rolls_in(tab, seed) == if seed == 1 { "0" } else { "1" }
+  }
+
+  expect tab.stored_keys(:local).count(key => key.contains(".game.")) == 20
+}
+
+test "only a roll makes a market recent, and not a visit, a hint, Restart or Undo" {
+  set_time_limit(2m)
+  tab = open_quietly("curd")
+  for seed in 1..=20 { roll_once_in(tab, seed) }
+  roll_once_in(tab, 1)
+  go_to(tab, "mild-dry-2")
+  press_all(tab, "h")
+  press_all(tab, "r z")
+  go_to(tab, "curd")
+  press_all(tab, "left h")
+  expect rolls_in(tab, 2) == "1"
+  roll_once_in(tab, 21)
+  expect [1, 2, 3].map(seed => rolls_in(tab, seed)) == ["2", "0", "1"]
+}
+
+test "if the list of markets is damaged, each game still opens, and its next change is kept" {
+  tab = open_quietly("rennet")
+  press_all(tab, "down right")
+  tab.store(:local, "runaway-cheese.recent", each("\{", `{"markets":["curd","curd"]}`))
+  reload(tab)
+  expect rolls(tab) == "2"
+  press_all(tab, "z")
+  reload(tab)
+  expect rolls(tab) == "1"
+}
