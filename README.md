@@ -25,7 +25,7 @@ The browser also keeps the half-played games of the twenty markets in which you 
 - A kept game that can't be read, or that the rules don't allow, is dropped alone.
 - With storage full or blocked you can still play. A game that couldn't be saved opens at its start, and never at an earlier position. There's no notice of that, since it would cover a phone's buttons at each roll.
 
-A hint is kept with its game. It outlasts Undo, Restart and Play again, but doesn't change a win that came before it. A market that opens at its start has no hint against it. Only a hint that names a roll counts, and not word of a dead end or that the judge is stumped.
+A hint is kept with its game, and the page says by the count of rolls that it counts. It outlasts Undo, Restart and Play again, but doesn't change a win that came before it. A market that opens at its start has no hint against it. Only a hint that names a roll counts, and not word of a dead end or that the judge is stumped.
 
 On a touch screen from 360 by 640 upright, or from 568 by 320 sideways, the market, the counts, the judge's words and every button for playing show without scrolling. The market is at least 300 pixels upright and 250 sideways, and a button at least 40 each way. The towns may need scrolling.
 

@@ -50,7 +50,7 @@ main {
 .board.aiming { cursor: pointer; }
 
 .heading, .desk { min-width: 0; padding: 1rem 1.25rem; background: var(--paper); }
-.heading { grid-area: heading; display: flex; gap: 0.75rem; align-items: center; justify-content: space-between; border-radius: 1.25rem 1.25rem 0 0; border-bottom: 2px dashed #e3d3b0; }
+.heading { grid-area: heading; position: relative; display: flex; gap: 0.75rem; align-items: center; justify-content: space-between; border-radius: 1.25rem 1.25rem 0 0; border-bottom: 2px dashed #e3d3b0; }
 .desk { grid-area: desk; display: flex; flex-direction: column; gap: 1rem; justify-content: space-evenly; border-radius: 0 0 1.25rem 1.25rem; }
 
 /* In a narrow or upright window, the panel wraps round the market, which gets the height that's left. */
@@ -60,14 +60,14 @@ main {
   .stage { justify-self: center; width: clamp(min(19rem, 100%), var(--board-size), 100%); }
   .heading, .desk { padding: 0.5rem 0.9rem; border: 0; border-radius: 0.9rem; }
   .board { box-shadow: none; }
-  .heading { min-height: 3.75rem; }
+  .heading { min-height: 3.75rem; padding-block: 0.25rem 0.7rem; }
   .desk { gap: 0.25rem; min-height: 14rem; padding-bottom: 0.8rem; }
 }
 
 /* A short screen has a tighter panel. The sheets of the views in it have this same query. */
 @media (height < 36rem), (width < 47rem) and (height < 50rem) {
   main { --board-size: calc(100dvh - 21rem); row-gap: 0.4rem; }
-  .heading { min-height: 3.25rem; padding: 0.3rem 0.6rem; }
+  .heading { min-height: 3.25rem; padding: 0.15rem 0.6rem 0.7rem; }
   .desk { gap: 0.25rem; min-height: 0; padding: 0.4rem 0.5rem 0.5rem; }
 }
 

@@ -5,6 +5,20 @@ p, dt { margin: 0; font-size: 0.7rem; font-weight: 600; line-height: 1.5; letter
 .tally { display: flex; gap: 0.9rem; margin: 0; text-align: center; }
 dd { margin: 0; font-size: 1.5rem; font-weight: 700; line-height: 1.15; font-variant-numeric: tabular-nums; }
 
+/* This hangs from the heading's edge, under the counts, so that nothing moves when it appears. */
+.helped {
+  position: absolute;
+  right: 0.6rem;
+  bottom: -0.35rem;
+  z-index: 1;
+  padding: 0 0.5rem;
+  font-size: 0.75rem;
+  line-height: 1rem;
+  color: #fff;
+  background: #8a4a1c;
+  border-radius: 0.5rem;
+}
+
 @media (height < 36rem), (width < 47rem) and (height < 50rem) {
   h2, dd { font-size: 1.15rem; }
   p, dt { letter-spacing: 0.03em; }

@@ -4,7 +4,7 @@ import ./rules/game { Game }
 import ./rules/tour { Town }
 import ./rules/venue { Venue }
 
-pub view Heading(venue: Venue, game: Game?) {
+pub view Heading(venue: Venue, game: Game?, has_had_hint: Bool) {
   <title>"{title(venue)} · The Runaway Cheese"</title>
   <hgroup>
     <p>{caption(venue)}</p>
@@ -15,6 +15,7 @@ pub view Heading(venue: Venue, game: Game?) {
       <div><dt>"Rolls"</dt><dd>{played.rolls.size}</dd></div>
       <div><dt>"Par"</dt><dd>{played.puzzle.par()}</dd></div>
     </dl>
+    if has_had_hint { <strong class="helped">"A hint counts: bronze at best"</strong> }
   }
 }
 

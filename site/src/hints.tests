@@ -97,6 +97,7 @@ test "whatever is pressed while the judge thinks, a hint counts only if it's spo
   keys = ["left", "right", "shift+up", "z", "r", "h"]
   press_all(tab, "{each(keys)} {each(keys)}")
   was_spoken = speech(tab).starts_with("Between ourselves")
+  expect tab.is_visible("A hint counts: bronze at best") == was_spoken
   press_all(tab, "r right up left")
   expect tab.texts(css(".verdict h3"))
     == [if was_spoken { "Bronze rosette" } else { "Gold rosette" }]

@@ -14,7 +14,7 @@ fn open_on_phone(market: Str, width: Int, height: Int) -> BrowserTab {
   tab
 }
 
-const on_show = [".board", ".tally", ".speech", ".desk button"]
+const on_show = [".board", ".tally, .helped", ".speech", ".desk button"]
 
 // The parts that a player would have to scroll to.
 fn out_of_sight(tab: BrowserTab, width: Int, height: Int) -> List<Text> {
@@ -99,6 +99,12 @@ test "the tightest screens have room for every town's words, and for the longest
   set_time_limit(2m)
   market = each(Town.all.map(town => Text(town.name)) + ["2027-09-30", "vintage-rainy-4294967295"])
   tab = open_on_phone(market, 360, 640)
+  for (width, height) in tightest { expect faults_at(tab, width, height) == [] }
+
+  // Restart brings back the greeting, under word of the hint.
+  press_all(tab, "h")
+  press_all(tab, "r")
+  expect tab.count(css(".helped")) == 1
   for (width, height) in tightest { expect faults_at(tab, width, height) == [] }
 }
 

@@ -127,17 +127,22 @@ test "Restart is kept, and so is the Undo that takes it back" {
   expect rolls(open_quietly("rennet")) == "1"
 }
 
+const hint_counts = "A hint counts: bronze at best"
+
 test "a hint is kept with its game, and with no game that opens at its start" {
   tab = open_quietly("whey")
-  press_all(tab, "down h")
-  expect speech(tab).starts_with("Between ourselves: roll right.")
+  press_all(tab, "down")
+  expect not tab.is_visible(hint_counts)
+  press_all(tab, "h")
+  expect speech(tab).starts_with("Between ourselves: roll right.") and tab.is_visible(hint_counts)
   reload(tab)
-  expect rolls(tab) == "1"
+  expect rolls(tab) == "1" and tab.is_visible(hint_counts)
   press_all(tab, "right up left")
   expect tab.is_visible("Bronze rosette")
   tab.click("Play again")
+  expect rolls(tab) == "0" and tab.is_visible(hint_counts)
   reload(tab)
-  expect rolls(tab) == "0"
+  expect rolls(tab) == "0" and not tab.is_visible(hint_counts)
   press_all(tab, "down right up left")
   expect tab.is_visible("Gold rosette")
 }
