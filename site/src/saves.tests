@@ -260,3 +260,18 @@ test "if the list of markets is damaged, each game still opens, and its next cha
   reload(tab)
   expect rolls(tab) == "1"
 }
+
+test "a game that's longer than Undo's history comes back whole" {
+  set_time_limit(2m)
+  tab = open_quietly("curd")
+  route = `"down","up",`.repeat(600)
+  tab.store(
+    :local,
+    "runaway-cheese.game.curd",
+    "\{\"route\":[{route}\"down\"],\"has_had_hint\":false}",
+  )
+  reload(tab)
+  expect rolls(tab) == "1201"
+  for _ in 0..1201 { tab.press("z") }
+  expect rolls(tab) == "0" and tab.is_disabled("Undo") and position(tab).contains("Cheese: A4")
+}
