@@ -4,6 +4,7 @@ A sliding puzzle in a web page. Roll a giant cheese through a market, and bring 
 
     stet run --watch    # serves it at http://127.0.0.1:8080
     stet test           # some of the page tests need Chromium
+    stet test --scripts # adds test/, which needs Chromium and node
     stet prove
     stet release        # writes the site to site/dist, which works in any folder
 
@@ -27,7 +28,7 @@ The browser also keeps the half-played games of the twenty markets in which you 
 
 A hint is kept with its game, and the page says by the count of rolls that it counts. It outlasts Undo, Restart and Play again, but doesn't change a win that came before it. A market that opens at its start has no hint against it. Only a hint that names a roll counts, and not word of a dead end or that the judge is stumped.
 
-On a touch screen from 360 by 640 upright, or from 568 by 320 sideways, the market, the counts, the judge's words and every button for playing show without scrolling. The market is at least 300 pixels upright and 250 sideways, and a button at least 40 each way. The towns may need scrolling.
+On a touch screen from 360 by 640 upright, or from 568 by 320 sideways, the market, the counts, the judge's words and every button for playing show without scrolling. The market is at least 300 pixels upright and 250 sideways, and those buttons at least 40 each way. The towns may need scrolling.
 
 ## The rules
 
@@ -102,7 +103,7 @@ These hold for every market of up to 12 by 12 squares. They're about the functio
 
 In case a claim itself is wrong, whole rolls are also compared with a separate plain model on random crowds, and routes with a brute-force search on a small market.
 
-In a browser that can't start a worker, the page generates and solves on its own thread. That has been tried by hand, and has no test.
+In a browser that can't start a worker, the page generates and solves on its own thread. A page test can't take the worker away, so test/limited_browser.mjs plays the built page in Chromium with it missing, throwing and failing to load, and also with storage blocked.
 
 ## The code
 
