@@ -24,7 +24,9 @@ view Page() {
         if play.game is some(game) { <Board game={game}/> } else { <SettingUp/> }
       </div>
       <section class="heading">
-        if travel.venue is some(venue) { <Heading venue={venue} game={play.game} has_had_hint={play.has_had_hint}/> }
+        if travel.venue is some(venue) {
+          <Heading venue={venue} game={play.game} has_had_hint={play.has_had_hint}/>
+        }
       </section>
       <section class="desk">
         if travel.venue is some(venue) and play.game is some(game) {

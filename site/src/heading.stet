@@ -15,7 +15,9 @@ pub view Heading(venue: Venue, game: Game?, has_had_hint: Bool) {
       <div><dt>"Rolls"</dt><dd>{played.rolls.size}</dd></div>
       <div><dt>"Par"</dt><dd>{played.puzzle.par()}</dd></div>
     </dl>
-    if has_had_hint { <strong class="helped">"A hint counts: bronze at best"</strong> }
+    if has_had_hint {
+      <strong class="helped">"A hint counts: bronze at best"</strong>
+    }
   }
 }
 
