@@ -10,6 +10,10 @@ A sliding puzzle in a web page. Roll a giant cheese through a market, and bring 
 
 It's written in Stet, whose pages are experimental. It has only been tried in Chromium.
 
+## An open question
+
+Should the builder also mark a square that has a stall or a shopper on it, if the scale would pass by replacing them? The ticket says "each square where it would pass", but its case 6 has 18 marks, which are just the free squares. Nine more would pass by replacing something, such as B1 with a par of 4. The builder follows the case. The scale can still be put on such a square, and is judged there as usual.
+
 ## How to play
 
 Roll with the arrow keys, the buttons or a swipe, or click along the cheese's row or column. To see what a roll would do, point there, hold the swipe, or press Shift and an arrow. Z undoes, R restarts and H asks for a hint.
@@ -28,7 +32,30 @@ The browser also keeps the half-played games of the twenty markets in which you 
 
 A hint is kept with its game, and the page says by the count of rolls that it counts. It outlasts Undo, Restart and Play again, but doesn't change a win that came before it. A market that opens at its start has no hint against it. Only a hint that names a roll counts, and not word of a dead end or that the judge is stumped.
 
-On a touch screen from 360 by 640 upright, or from 568 by 320 sideways, the market, the counts, the judge's words and every button for playing show without scrolling. The market is at least 300 pixels upright and 250 sideways, and those buttons at least 40 each way. The towns may need scrolling.
+On a touch screen from 360 by 640 upright, or from 568 by 320 sideways, the market, the counts, the judge's words and every button for playing show without scrolling. The market is at least 300 pixels upright and 250 sideways, and those buttons at least 40 each way. The towns may need scrolling. At 360 by 640, a badge is at least 14 pixels across in any market.
+
+A seated shopper's countdown is a red clock in a corner of their square. A preview's counts of free squares are green tags on the sides of a diver's square. Nothing in a preview hides either.
+
+## Building a market
+
+"Build a market", in More markets, opens the builder on a copy of the current market's start. A market is square, 4 to 8 a side, and dry or rainy. It has one cheese, one scale, any stalls and up to twelve standing shoppers, and no two things share a square.
+
+- Pick a thing or the eraser, and then a square. That replaces any stall or shopper there. The cheese and the scale move, and can't be erased or covered.
+- Grow adds an empty right column and bottom row. Shrink removes them, unless the cheese or the scale is there. Clear removes every stall and shopper.
+- A refused edit changes nothing, and the judge says why. Undo takes back edits one by one, until you leave or reload. An edit that changes nothing isn't one of them.
+- It all works by mouse, by touch and by keys, and fits the same touch screens as a game.
+
+After each edit the judge gives par, or the first of these reasons that applies. He never gives up, editing never waits for him, and nothing that he found for an earlier layout is shown. Play works only once he has given par.
+
+1. With no shoppers at all, the cheese could still stop on the scale.
+2. There's no way within twelve rolls.
+3. None of the shortest ways is stopped by a shopper who fell in an earlier roll.
+
+While the scale is picked, each free square where it would pass is marked with its par, and so is its own.
+
+A home-made market's link is `?market=own-dry-` or `?market=own-rainy-`, and then its rows from the top, joined by hyphens. A square is `o` for empty, `x` for a stall, `c` for the cheese, `s` for the scale, or a shopper: `1` prefers up or left, `2` up or right, `3` down or left, and `4` down or right. The builder's address has the same code after `?build=`, and follows each edit without adding to Back's history. A well-formed `?market=` link that doesn't pass opens in the builder, with the reason. An ill-formed link of either kind gets a notice, and the tour.
+
+A home-made market plays like any other. Its hint, rosette and kept game belong to its exact layout and weather, so a copy of a town shares none with the town. Building never changes a kept game or a rosette. The builder shows your best rosette for its layout, and a win offers "Edit this market".
 
 ## The rules
 
