@@ -1,0 +1,75 @@
+import random
+import ./sketch { sketch, sketch_puzzle }
+import ./tour { Town }
+import ./venue { Level, Venue }
+
+pub fn layout_of(code: Str) -> Layout { Layout.parse(code) else panic("{code} wasn't read") }
+
+// The code of a random layout, which is written without the code that reads it.
+pub fn random_code(seed: u32, widest: Int = most_span) -> Text {
+  var rng = random.new(seed)
+  span = 4 + rng.below(widest - 3)
+  var symbols: List<Text> = ["c", "s"]
+  for _ in 0..rng.below(min(2 * span, 13)) { symbols.push("{1 + rng.below(4)}") }
+  for _ in 0..rng.below(2 * span) { symbols.push("x") }
+  symbols.grow_by(span * span - symbols.size, "o")
+  rng.shuffle(edit symbols)
+  rows = symbols.chunks(span).list().map(row => row.join(""))
+  "own-{if rng.below(2) == 0 { "dry" } else { "rainy" }}-{rows.join("-")}"
+}
+
+// Like the pins in links.tests, this mustn't be changed to suit the code.
+test "each symbol of a code stands for its own thing, on its own square" {
+  layout = layout_of("own-rainy-o1xo-2ooc-o3oo-so4o")
+  expect sketch(layout.start()) == ". ↖ # .\n↗ . . O\n. ↙ . .\n. . ↘ ."
+  expect layout.scale() == Square { x: 0, y: 3 } and layout.start().market.weather == :rainy
+}
+
+test "a layout's code is the one that it was read from" (seed: u32) {
+  expect layout_of(random_code(seed)).code() == random_code(seed)
+}
+
+pub const ill_formed = [
+  "own-dry-coo-o1o-oos",
+  "own-dry-cooo-o1oo-ooso-ooo",
+  "own-dry-coooo-o1ooo-oosoo-ooooo",
+  "own-dry-cooc-o1oo-ooso-oooo",
+  "own-dry-cooo-o1oo-oooo-oooo",
+  "own-dry-cooo-o5oo-ooso-oooo",
+  "own-DRY-coo3-2ooo-ooos-oox2",
+  "own-dry-c111-1111-1111-11so",
+]
+
+test "an ill-formed code is no layout" { expect Layout.parse(each(ill_formed)) is none }
+
+test "nor is one that's nearly right" {
+  code = each(
+    "",
+    "own",
+    "own-dry",
+    "our-dry-coo3-2ooo-ooos-oox2",
+    "own-dry-coo3-2ooo-ooos-oox2-",
+    "own-dry--coo3-2ooo-ooos-oox2",
+    "own-dry-Coo3-2ooo-ooos-oox2",
+    "own-dry-ooo3-2ooo-ooos-oox2",
+    "own-dry-coo3-2ooo-ooos-soxo",
+    "own-dry-coo3-2ooo-ooos-ooé",
+    "own-dry-csooooooo{"-ooooooooo".repeat(8)}",
+  )
+
+  expect Layout.parse(code) is none
+}
+
+test "twelve shoppers and eight rows are allowed" {
+  expect layout_of("own-dry-c111-1111-1111-1oso").start().shoppers.size == 12
+  expect layout_of("own-dry-csoooooo{"-xxxxxxxx".repeat(7)}").span() == 8
+}
+
+test "a copy of any kind of market has its start, its scale and its weather" {
+  set_time_limit(2m)
+  fresh = Level.all.map(level => Venue.fresh(level, :rainy, 7))
+  puzzle = each(Town.all.map(town => Venue.town(town)) + fresh).puzzle()
+  layout = Layout.copy_of(puzzle)
+  expect sketch(layout.start()) == sketch_puzzle(puzzle).replace("S", ".")
+  expect layout.scale() == puzzle.scale and layout.start().market == puzzle.start.market
+}
