@@ -72,7 +72,7 @@ pub spec fn is_played_from(start: Scene, rolls: [Roll]) -> Bool {
 }
 
 // The squares where the cheese could come to rest if the market had no shoppers.
-fn find_plain_stops(start: Scene) -> List<Square> {
+pub fn find_plain_stops(start: Scene) -> List<Square> {
   claim holds_plain_stops(start, result)
 
   var stops: List<Square> = [start.cheese], done = 0

@@ -39,3 +39,13 @@ pub spec fn routes_within(rolls: Int) -> Int {
 
   if rolls < 0 { 0 } else { 1 + 4 * routes_within(rolls - 1) }
 }
+
+// Whether one of the route's rolls is stopped by a shopper who was already seated.
+pub spec fn is_braked(start: Scene, route: [Direction]) -> Bool {
+  direction = route.last() else return false
+  earlier = route[..route.size - 1]
+  is_braked(start, earlier)
+    or (scene_after(start, earlier) is some(before)
+      and roll(before, direction) is some(done)
+      and done.stop == :seated_shopper)
+}
