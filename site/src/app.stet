@@ -6,13 +6,16 @@ import ./art/cheese { Cheese }
 import ./board { Board }
 import ./commands
 import ./controls { Controls }
-import ./heading { Heading }
-import ./judge { Judge }
+import ./heading { DraftHeading, Heading }
+import ./judge { DraftJudge, Judge }
 import ./masthead { Masthead }
+import ./plan { Plan }
 import ./play
+import ./rules/layout { Layout }
 import ./tour_list { TourList }
 import ./travel
 import ./verdict { Verdict }
+import ./workbench { Workbench }
 
 const config = site.Config { base: "./" }
 
@@ -20,29 +23,42 @@ view Page() {
   <div class="page light" on.keydown={commands.press(event)}>
     <Masthead/>
     <main>
-      <div class="stage">
-        if play.game is some(game) { <Board game={game}/> } else { <SettingUp/> }
-      </div>
-      <section class="heading">
-        if travel.venue is some(venue) {
-          <Heading venue={venue} game={play.game} has_had_hint={play.has_had_hint}/>
-        }
-      </section>
-      <section class="desk">
-        if travel.venue is some(venue) and play.game is some(game) {
-          <Judge venue={venue} game={game}/>
-          if play.rosette is some(rosette) {
-            <Verdict venue={venue} rosette={rosette}/>
-          } else {
-            <Controls game={game}/>
-          }
-        }
-      </section>
+      if travel.draft is some(layout) { <Builder layout={layout}/> } else { <Playing/> }
       <TourList/>
     </main>
     <tooltips.Tooltips/>
     <toasts.ToastList/>
   </div>
+}
+
+view Playing() {
+  <div class="stage">
+    if play.game is some(game) { <Board game={game}/> } else { <SettingUp/> }
+  </div>
+  <section class="heading">
+    if travel.venue is some(venue) {
+      <Heading venue={venue} game={play.game} has_had_hint={play.has_had_hint}/>
+    }
+  </section>
+  <section class="desk">
+    if travel.venue is some(venue) and play.game is some(game) {
+      <Judge venue={venue} game={game}/>
+      if play.rosette is some(rosette) {
+        <Verdict venue={venue} rosette={rosette}/>
+      } else {
+        <Controls game={game}/>
+      }
+    }
+  </section>
+}
+
+view Builder(layout: Layout) {
+  <div class="stage"><Plan layout={layout}/></div>
+  <section class="heading"><DraftHeading layout={layout}/></section>
+  <section class="desk building">
+    <DraftJudge/>
+    <Workbench layout={layout}/>
+  </section>
 }
 
 view SettingUp() {

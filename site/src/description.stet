@@ -1,7 +1,8 @@
 // The market in words, for someone who can't see the picture.
 import ./rules/game { Game }
 import ./rules/grid { Square }
-import ./rules/scene { Shopper }
+import ./rules/layout { Thing }
+import ./rules/scene { Lean, Shopper }
 
 pub fn describe(game: Game) -> Text {
   scene = game.scene()
@@ -22,5 +23,19 @@ fn describe_shopper(shopper: Shopper) -> Text {
     "standing"
   }
 
-  "{name(shopper.square)}, {posture}, prefers {shopper.lean.vertical.name} or {shopper.lean.horizontal.name}"
+  "{name(shopper.square)}, {posture}, {preference(shopper.lean)}"
+}
+
+fn preference(lean: Lean) -> Text { "prefers {lean.vertical.name} or {lean.horizontal.name}" }
+
+pub fn describe_square(square: Square, thing: Thing) -> Text {
+  contents: Text = match thing {
+    :nothing => "empty"
+    :stall => "stall"
+    :cheese => "cheese"
+    :scale => "scale"
+    :shopper(lean) => "shopper, {preference(lean)}"
+  }
+
+  "{name(square)}, {contents}"
 }

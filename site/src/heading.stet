@@ -1,6 +1,7 @@
 // The market's name, and the count of rolls.
 import locale
 import ./rules/game { Game }
+import ./rules/layout { Layout }
 import ./rules/tour { Town }
 import ./rules/venue { Venue }
 
@@ -19,6 +20,18 @@ pub view Heading(venue: Venue, game: Game?, has_had_hint: Bool) {
       <strong class="helped">"A hint counts: bronze at best"</strong>
     }
   }
+}
+
+pub view DraftHeading(layout: Layout) {
+  <title>"Build a market · The Runaway Cheese"</title>
+  <hgroup>
+    <p>{size_and_weather(layout)}</p>
+    <h2>"Build a market"</h2>
+  </hgroup>
+}
+
+fn size_and_weather(layout: Layout) -> Text {
+  "{layout.span()} by {layout.span()}, {layout.weather.name}"
 }
 
 fn title(venue: Venue) -> Text {

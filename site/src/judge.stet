@@ -1,5 +1,6 @@
 // The judge, who comments on the game.
 import ./art/judge { Portrait }
+import ./building
 import ./hints
 import ./play
 import ./remarks { Remark }
@@ -7,11 +8,17 @@ import ./rules/game { Game }
 import ./rules/venue { Venue }
 
 pub view Judge(venue: Venue, game: Game) {
-  live remark = choose_remark(venue, game)
+  <Speaker remark={choose_remark(venue, game)}/>
+}
 
+pub view DraftJudge() {
+  <Speaker remark={remarks.on_draft(building.refusal)}/>
+}
+
+view Speaker(remark: Remark) {
   <div class="judge">
-    <div class="portrait"><Portrait mood={@remark.mood}/></div>
-    <p class="speech" role="status">{@remark.words}</p>
+    <div class="portrait"><Portrait mood={remark.mood}/></div>
+    <p class="speech" role="status">{remark.words}</p>
   </div>
 }
 

@@ -19,3 +19,4 @@ small { color: inherit; }
 .fresh { display: flex; align-items: center; justify-content: space-between; margin-top: 1.5rem; }
 .fresh h3 { margin: 0; }
 .levels { display: grid; grid-template-columns: repeat(3, 1fr); gap: 0.6rem; }
+.build { width: 100%; margin-top: 1.5rem; font: 700 1.15rem/1.3 var(--font-heading); color: var(--ink); border: 2px solid var(--ink); box-shadow: 0 3px var(--ink); }

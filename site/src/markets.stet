@@ -3,7 +3,9 @@ import icons { Icon }
 import locale
 import widgets/dialog
 import ./art/ribbon { Ribbon }
+import ./play
 import ./prizes
+import ./rules/layout { Layout }
 import ./rules/market { Weather }
 import ./rules/venue { Level, Venue }
 import ./travel
@@ -59,6 +61,17 @@ pub view MarketsDialog(on.close) {
         </button>
       }
     </div>
+    // There's nothing to copy while a market is being set up.
+    <button
+      class="build"
+      disabled={play.game is none and travel.draft is none}
+      on.click={
+        if play.game is some(game) { travel.go_to_builder(Layout.copy_of(game.puzzle)) }
+        on.close()
+      }
+    >
+      <Icon name={icons.hammer}/>"Build a market"
+    </button>
     <footer><button on.click={on.close()}>"Close"</button></footer>
   </dialog.Dialog>
 }

@@ -2,6 +2,7 @@
 // happened.
 import ./art/judge { Mood }
 import ./rules/advice { Advice }
+import ./rules/edits { Refusal }
 import ./rules/game { Game }
 import ./rules/grid { Direction }
 import ./rules/roll { Roll }
@@ -103,4 +104,19 @@ fn sitting(scene: Scene) -> Text {
   }
 
   if sentences.is_empty() { "Everyone is on their feet." } else { sentences.join(" ") }
+}
+
+pub fn on_draft(refusal: Refusal?) -> Remark {
+  if refusal is some(why) { return Remark { words: objection(why), mood: :alarmed } }
+  Remark { words: "Pick a thing, and then a square." }
+}
+
+table objection(refusal: Refusal) -> Str {
+  :covers(:cheese)   => "The cheese can't be erased or covered."
+  :covers(_)         => "My scale can't be erased or covered."
+  :cuts_off(:cheese) => "Shrinking would cut off the cheese."
+  :cuts_off(_)       => "Shrinking would cut off my scale."
+  :too_many_shoppers => "Twelve shoppers is the most I allow."
+  :too_large         => "Eight a side is the most I allow."
+  :too_small         => "Four a side is the least I allow."
 }

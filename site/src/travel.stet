@@ -2,13 +2,19 @@
 import router
 import worker
 import widgets/toasts
+import ./building
 import ./play
 import ./prizes
+import ./rules/layout { Layout }
 import ./rules/market { Weather }
 import ./rules/venue { Level, Venue }
 
 live code = router.query("market")
 pub live venue: Venue? = Venue.parse(@code else "")
+
+// The builder's layout is kept nowhere but in the address, so the two can't disagree.
+live draft_code = if @code is none { router.query("build") } else { none }
+pub live draft: Layout? = Layout.parse(@draft_code else "")
 
 pub fn link_to(venue: Venue) -> Href { "?market={venue.code()}" }
 
@@ -23,16 +29,25 @@ pub fn go_on_from(venue: Venue) {
   if venue.next_town() is some(town) { go_to(:town(town)) } else { go_to_fresh(level, weather) }
 }
 
+fn builder_link(layout: Layout) -> Href { "?build={layout.code()}" }
+
+pub fn go_to_builder(layout: Layout) { router.push(builder_link(layout)) }
+
+// This adds nothing to Back's history.
+pub fn show_draft(layout: Layout) { router.replace(builder_link(layout)) }
+
 task follow_address {
-  restart on @code
+  restart on @code, @draft_code
 
   play.leave()
+  if router.arrival != :replaced { building.leave() }
+  if @draft is not none { return }
   if @venue is some(venue) {
     // A browser that can't start a worker has to do the work on this thread.
     puzzle = await worker.run(() => venue.puzzle())
     play.begin(venue, puzzle else venue.puzzle())
   } else {
-    if @code is not none {
+    if @code is not none or @draft_code is not none {
       toasts.show("That link doesn't name a market, so here's the tour.")
     }
 

@@ -1,0 +1,111 @@
+import test_tabs { BrowserTab, css, open_blank_tab, wait }
+import ./rules/layout { ill_formed }
+import ./screen { drawn, first_market, press_all, speech, tally, wait_for_market }
+
+with test_tabs
+
+// With no sound a test needs no Chromium.
+pub fn open_at(address: Str) -> BrowserTab {
+  tab = open_blank_tab()
+  tab.store(:local, "runaway-cheese.sound", "false")
+  tab.set_frame_rate(20)
+  tab.visit(address)
+  wait_for_market(tab)
+  wait(1s)
+  tab
+}
+
+// A square is named as for a screen reader, such as "A4".
+pub fn square(name: Str) -> Text { css("[role=gridcell][aria-label^='{name},']") }
+
+pub fn put(tab: BrowserTab, thing: Str, name: Str) {
+  tab.click(thing)
+  tab.click(square(name))
+  wait(1s)
+}
+
+pub fn choose(tab: BrowserTab, button: Str) {
+  tab.click(button)
+  wait(1s)
+}
+
+pub fn build_a_market(tab: BrowserTab) {
+  tab.click("More markets")
+  choose(tab, "Build a market")
+}
+
+pub const curd = "own-dry-o3xoo-xooox-oosoo-c4ooo-ooooo"
+pub const curd_c2 = "own-dry-o3xoo-xosox-ooooo-c4ooo-ooooo"
+
+test "the builder opens on a copy of the start, keeps its draft in the address, and is one Back" {
+  tab = open_at("/?market=curd")
+  press_all(tab, "right")
+  build_a_market(tab)
+  expect tab.address() == "/?build={curd}" and drawn(tab) == first_market
+  put(tab, "Scale", "D2")
+  put(tab, "Scale", "C2")
+  tab.reload()
+  wait(1s)
+  expect tab.address() == "/?build={curd_c2}" and tab.name_of(square("C2")).starts_with("C2, scale")
+  tab.back()
+  wait(1s)
+  expect tab.is_visible("Little Curd") and tally(tab) == ["1", "3"]
+}
+
+test "each thing that's picked goes on the square that's chosen, and is drawn there" {
+  tab = open_at("/?build={curd}")
+  put(tab, "Shopper who prefers up or left", "A5")
+  put(tab, "Shopper who prefers up or right", "B5")
+  put(tab, "Shopper who prefers down or left", "A2")
+  put(tab, "Shopper who prefers down or right", "B1")
+  put(tab, "Stall", "B4")
+  put(tab, "Eraser", "C1")
+  put(tab, "Cheese", "E2")
+  expect tab.texts(css(".picks [aria-pressed=true]")).size == 1
+  expect tab.attribute("Cheese", "aria-pressed") == "true"
+  expect tab.address() == "/?build=own-dry-o4ooo-3oooc-oosoo-oxooo-12ooo"
+  expect drawn(tab) == ". ↘ . . .\n↙ . . . O\n. . S . .\n. # . . .\n↖ ↗ . . ."
+  expect tab.name_of(square("B5")) == "B5, shopper, prefers up or right"
+}
+
+test "a refused edit changes nothing, and the judge says why until the next" {
+  (thing, name, why) = each(
+    ("Stall", "A4", "The cheese can't be erased or covered."),
+    ("Eraser", "C2", "My scale can't be erased or covered."),
+    ("Cheese", "C2", "My scale can't be erased or covered."),
+  )
+
+  tab = open_at("/?build={curd_c2}")
+  put(tab, thing, name)
+  expect speech(tab).starts_with(why)
+  expect tab.address() == "/?build={curd_c2}" and tab.is_disabled("Undo")
+  tab.click(square("B1"))
+  expect not speech(tab).contains(why)
+}
+
+test "Undo skips edits that changed nothing, and only lasts until the player leaves" {
+  tab = open_at("/?build={curd}")
+  put(tab, "Scale", "C2")
+  put(tab, "Scale", "C2")
+  put(tab, "Stall", "C1")
+  build_a_market(tab)
+  choose(tab, "Undo")
+  expect tab.address() == "/?build={curd}" and tab.is_disabled("Undo")
+  put(tab, "Scale", "C2")
+  choose(tab, "2. Whey Cross")
+  tab.back()
+  wait(1s)
+  expect tab.address() == "/?build={curd_c2}" and tab.is_disabled("Undo")
+}
+
+test "an ill-formed link of either kind says so, and opens the tour" {
+  set_time_limit(2m)
+  tab = open_at("/?{each("market", "build")}={each(ill_formed)}")
+  expect tab.is_visible("That link doesn't name a market, so here's the tour.")
+  expect tab.address() == "/?market=curd"
+}
+
+test "the builder takes no town's name, and doesn't take over a link to a market" {
+  expect open_at("/?build=whey").is_visible("That link doesn't name a market, so here's the tour.")
+  expect open_at("/?market=whey&build={curd}").is_visible("Whey Cross")
+}

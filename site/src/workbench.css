@@ -1,0 +1,33 @@
+.workbench { display: grid; grid-template-columns: 4fr 3fr; gap: 0.25rem; }
+.picks, .edits { display: grid; grid-auto-rows: 3.25rem; }
+.picks { grid-template-columns: repeat(4, minmax(0, 1fr)); }
+.edits { grid-template-columns: repeat(3, minmax(0, 1fr)); }
+.undo { grid-column: span 2; }
+
+/* The gaps are clear borders, so that on the narrowest screen a finger still has all 40 pixels. */
+button {
+  flex-direction: column;
+  gap: 0;
+  height: auto;
+  min-height: 0;
+  min-width: 0;
+  padding: 0;
+  font-size: 0.72rem;
+  line-height: 1.2;
+  color: var(--ink);
+  background: #eee2c6 padding-box;
+  border: 1px solid transparent;
+  border-radius: 0.6rem;
+  box-shadow: none;
+  touch-action: manipulation;
+}
+
+button:hover { background-color: #e6d6b0; }
+button:focus-visible { z-index: 1; }
+button[aria-pressed="true"] { background-color: var(--cheese); box-shadow: inset 0 0 0 2px var(--ink); }
+.picks svg { width: 2.25rem; height: 2.25rem; }
+.picks button { font-size: 1.3rem; }
+
+@media (height < 36rem), (width < 47rem) and (height < 50rem) {
+  .picks, .edits { grid-auto-rows: 2.6rem; }
+}
