@@ -100,9 +100,14 @@ test "Undo skips edits that changed nothing, and only lasts until the player lea
 
 test "an ill-formed link of either kind says so, and opens the tour" {
   set_time_limit(2m)
-  tab = open_at("/?{each("market", "build")}={each(ill_formed)}")
-  expect tab.is_visible("That link doesn't name a market, so here's the tour.")
-  expect tab.address() == "/?market=curd"
+  tab = open_at("/")
+  kind = each("market", "build")
+  for code in ill_formed {
+    tab.visit("/?{kind}={code}")
+    wait(1s)
+    expect tab.is_visible("That link doesn't name a market, so here's the tour.")
+    expect tab.address() == "/?market=curd"
+  }
 }
 
 test "the builder takes no town's name, and doesn't take over a link to a market" {

@@ -28,7 +28,8 @@ fn describe_shopper(shopper: Shopper) -> Text {
 
 fn preference(lean: Lean) -> Text { "prefers {lean.vertical.name} or {lean.horizontal.name}" }
 
-pub fn describe_square(square: Square, thing: Thing) -> Text {
+// `par` is the square's mark, if it has one.
+pub fn describe_square(square: Square, thing: Thing, par: Int?) -> Text {
   contents: Text = match thing {
     :nothing => "empty"
     :stall => "stall"
@@ -37,5 +38,6 @@ pub fn describe_square(square: Square, thing: Thing) -> Text {
     :shopper(lean) => "shopper, {preference(lean)}"
   }
 
-  "{name(square)}, {contents}"
+  mark = if par is some(rolls) { ", passes with a par of {rolls}" } else { "" }
+  "{name(square)}, {contents}{mark}"
 }

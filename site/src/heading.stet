@@ -1,5 +1,6 @@
 // The market's name, and the count of rolls.
 import locale
+import ./findings
 import ./rules/game { Game }
 import ./rules/layout { Layout }
 import ./rules/tour { Town }
@@ -28,6 +29,9 @@ pub view DraftHeading(layout: Layout) {
     <p>{size_and_weather(layout)}</p>
     <h2>"Build a market"</h2>
   </hgroup>
+  if findings.par is some(par) {
+    <dl class="tally"><div><dt>"Par"</dt><dd>{par}</dd></div></dl>
+  }
 }
 
 fn size_and_weather(layout: Layout) -> Text {

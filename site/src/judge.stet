@@ -1,6 +1,7 @@
 // The judge, who comments on the game.
 import ./art/judge { Portrait }
 import ./building
+import ./findings
 import ./hints
 import ./play
 import ./remarks { Remark }
@@ -12,7 +13,7 @@ pub view Judge(venue: Venue, game: Game) {
 }
 
 pub view DraftJudge() {
-  <Speaker remark={remarks.on_draft(building.refusal)}/>
+  <Speaker remark={remarks.on_draft(findings.report, building.refusal, building.picked)}/>
 }
 
 view Speaker(remark: Remark) {

@@ -1,6 +1,23 @@
 .squares { position: absolute; display: grid; grid-auto-rows: minmax(0, 1fr); touch-action: manipulation; user-select: none; }
 [role="row"] { display: grid; grid-auto-flow: column; grid-auto-columns: minmax(0, 1fr); }
-[role="gridcell"] { position: relative; border-radius: 10%; cursor: pointer; }
+[role="gridcell"] { position: relative; border-radius: 10%; cursor: pointer; container-type: size; }
+
+.par {
+  position: absolute;
+  inset: 18%;
+  display: grid;
+  place-content: center;
+  font-size: 42cqh;
+  font-weight: 700;
+  line-height: 1;
+  color: #fff;
+  background: #14604c;
+  border: 2px solid #7fe0b5;
+  border-radius: 50%;
+}
+
+/* The scale's own mark leaves it in sight. */
+.par.corner { inset: 48% 0 0 48%; font-size: 34cqh; }
 
 @media (hover: hover) {
   [role="gridcell"]:hover { background: #ffffff47; box-shadow: inset 0 0 0 2px #fff; }

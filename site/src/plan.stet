@@ -5,6 +5,7 @@ import ./art/units { extent, move_to_square, wall_width }
 import ./building
 import ./clip { still }
 import ./description { describe_square }
+import ./findings
 import ./pieces { Pieces }
 import ./rules/grid { Square }
 import ./rules/layout { Layout }
@@ -24,14 +25,22 @@ pub view Plan(layout: Layout) {
       <div role="row">
         for x, thing in row key x {
           square = Square { x, y }
+          par = mark_on(square)
 
           <div
             role="gridcell"
-            aria-label={describe_square(square, thing)}
+            aria-label={describe_square(square, thing, par)}
             on.click={building.make(:put(building.picked, square))}
-          ></div>
+          >
+            if par is some(rolls) { <span class="par" class.corner={thing == :scale}>{rolls}</span> }
+          </div>
         }
       </div>
     }
   </div>
+}
+
+fn mark_on(square: Square) -> Int? {
+  if building.picked != :scale { return none }
+  (try findings.report).pars.get(square)
 }

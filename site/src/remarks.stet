@@ -5,8 +5,10 @@ import ./rules/advice { Advice }
 import ./rules/edits { Refusal }
 import ./rules/game { Game }
 import ./rules/grid { Direction }
+import ./rules/layout { Thing }
 import ./rules/roll { Roll }
 import ./rules/rosettes { Rosette }
+import ./rules/ruling { Flaw, Report }
 import ./rules/scene { Scene }
 import ./rules/tour { Town }
 import ./rules/venue { Venue }
@@ -106,9 +108,32 @@ fn sitting(scene: Scene) -> Text {
   if sentences.is_empty() { "Everyone is on their feet." } else { sentences.join(" ") }
 }
 
-pub fn on_draft(refusal: Refusal?) -> Remark {
-  if refusal is some(why) { return Remark { words: objection(why), mood: :alarmed } }
-  Remark { words: "Pick a thing, and then a square." }
+// A refusal leaves the layout as it was, so the verdict follows it.
+pub fn on_draft(report: Report?, refusal: Refusal?, picked: Thing) -> Remark {
+  verdict: Text = match report?.ruling {
+    none => "Let me see…"
+    some(:passed(puzzle)) => "It passes, with a par of {puzzle.par()}."
+    some(:failed(flaw)) => reason(flaw)
+  }
+
+  if refusal is some(why) { return Remark { words: "{objection(why)} {verdict}", mood: :alarmed } }
+  mood: Mood = if report?.ruling is some(:passed(_)) { :delighted } else { :calm }
+  if picked == :scale and report is some(found) {
+    return Remark { words: "{verdict} {marking(found.pars.size)}", mood }
+  }
+
+  Remark { words: verdict, mood }
+}
+
+table reason(flaw: Flaw) -> Str {
+  :needs_no_shopper => "With no shoppers at all, the cheese could still stop on my scale."
+  :too_far          => "There's no way to my scale within twelve rolls."
+  :never_braked     => "None of the shortest ways is stopped by a shopper who fell in an earlier roll."
+}
+
+fn marking(squares: Int) -> Text {
+  if squares == 0 { return "No free square would pass." }
+  "I've marked {squares.with_noun("square", "squares")} that would pass."
 }
 
 table objection(refusal: Refusal) -> Str {
