@@ -5,6 +5,10 @@ p, dt { margin: 0; font-size: 0.7rem; font-weight: 600; line-height: 1.5; letter
 .tally { display: flex; gap: 0.9rem; margin: 0; text-align: center; }
 dd { margin: 0; font-size: 1.5rem; font-weight: 700; line-height: 1.15; font-variant-numeric: tabular-nums; }
 
+.standing { display: flex; gap: 0.6rem; align-items: center; }
+.standing button { min-height: 2.5rem; padding-inline: 0.75rem; touch-action: manipulation; }
+.prize { flex: none; width: 1.6rem; }
+
 /* This hangs from the heading's edge, under the counts, so that nothing moves when it appears. */
 .helped {
   position: absolute;

@@ -1,10 +1,13 @@
 // The market's name, and the count of rolls.
 import locale
+import ./art/ribbon { Ribbon }
 import ./findings
+import ./prizes
 import ./rules/game { Game }
 import ./rules/layout { Layout }
 import ./rules/tour { Town }
 import ./rules/venue { Venue }
+import ./travel
 
 pub view Heading(venue: Venue, game: Game?, has_had_hint: Bool) {
   <title>"{title(venue)} · The Runaway Cheese"</title>
@@ -29,9 +32,24 @@ pub view DraftHeading(layout: Layout) {
     <p>{size_and_weather(layout)}</p>
     <h2>"Build a market"</h2>
   </hgroup>
-  if findings.par is some(par) {
-    <dl class="tally"><div><dt>"Par"</dt><dd>{par}</dd></div></dl>
-  }
+  <div class="standing">
+    if prizes.cabinet.best_at(:own(layout)) is some(rosette) {
+      <span class="prize" role="img" aria-label="{rosette.title} rosette">
+        <Ribbon rosette={rosette}/>
+      </span>
+    }
+    if findings.par is some(par) {
+      <dl class="tally"><div><dt>"Par"</dt><dd>{par}</dd></div></dl>
+    }
+    // Up here, the second half of a double click can't land on the game's Restart or Hint.
+    <button
+      class="primary"
+      aria-disabled={findings.par is none}
+      on.click={if findings.par is not none { travel.go_to(:own(layout)) }}
+    >
+      "Play"
+    </button>
+  </div>
 }
 
 fn size_and_weather(layout: Layout) -> Text {
@@ -43,6 +61,7 @@ fn title(venue: Venue) -> Text {
     :town(town) => town.title
     :daily(date) => locale.date(date)
     :fresh(level, weather, _) => "{level.title} and {weather.name}"
+    :own(_) => "A home-made market"
   }
 }
 
@@ -51,5 +70,6 @@ fn caption(venue: Venue) -> Text {
     :town(town) => "Town {town.number()} of {Town.all.size}"
     :daily(_) => "Market of the day"
     :fresh(_, _, seed) => "Market no. {seed}"
+    :own(layout) => size_and_weather(layout)
   }
 }

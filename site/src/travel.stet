@@ -7,6 +7,7 @@ import ./play
 import ./prizes
 import ./rules/layout { Layout }
 import ./rules/market { Weather }
+import ./rules/puzzle { Puzzle }
 import ./rules/venue { Level, Venue }
 
 live code = router.query("market")
@@ -25,8 +26,9 @@ pub fn go_to_fresh(level: Level, weather: Weather) {
 }
 
 pub fn go_on_from(venue: Venue) {
-  (level, weather) = venue.kind()
-  if venue.next_town() is some(town) { go_to(:town(town)) } else { go_to_fresh(level, weather) }
+  if venue is :own(layout) { return go_to_builder(layout) }
+  if venue.next_town() is some(town) { return go_to(:town(town)) }
+  if venue.kind() is some((level, weather)) { go_to_fresh(level, weather) }
 }
 
 fn builder_link(layout: Layout) -> Href { "?build={layout.code()}" }
@@ -44,8 +46,13 @@ task follow_address {
   if @draft is not none { return }
   if @venue is some(venue) {
     // A browser that can't start a worker has to do the work on this thread.
-    puzzle = await worker.run(() => venue.puzzle())
-    play.begin(venue, puzzle else venue.puzzle())
+    found = await worker.run(() => puzzle_at(venue))
+    if (found else puzzle_at(venue)) is some(puzzle) {
+      play.begin(venue, puzzle)
+    } else if venue is :own(layout) {
+      // The judge gives his reason there, and Back skips the link that led to it.
+      show_draft(layout)
+    }
   } else {
     if @code is not none or @draft_code is not none {
       toasts.show("That link doesn't name a market, so here's the tour.")
@@ -54,3 +61,5 @@ task follow_address {
     router.replace(link_to(:town(prizes.cabinet.first_unwon() else :curd)))
   }
 }
+
+fn puzzle_at(venue: Venue) -> Puzzle? { venue.puzzle() catch _ { return none } }

@@ -15,10 +15,15 @@ pub view Verdict(venue: Venue, rosette: Rosette) {
     <div class="next">
       <h3>"{rosette.title} rosette"</h3>
       <button class="primary" autofocus on.click={travel.go_on_from(venue)}>
-        if venue.next_town() is none { "A fresh market" } else { "Next town" }
+        {way_on(venue)}
         <Icon name={icons.arrow_right}/>
       </button>
       <button on.click={play.restart()}><Icon name={icons.rotate_ccw}/>"Play again"</button>
     </div>
   </div>
+}
+
+fn way_on(venue: Venue) -> Str {
+  if venue is :own(_) { return "Edit this market" }
+  if venue.next_town() is none { "A fresh market" } else { "Next town" }
 }

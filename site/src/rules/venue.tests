@@ -1,6 +1,16 @@
+import ./layout { layout_of, random_code }
 import ./sketch { sketch }
 
 test "a venue's code leads back to it" (venue: Venue) { expect Venue.parse(venue.code()) == venue }
+
+test "a home-made market's does too" (seed: u32) {
+  venue = Venue.own(layout_of(random_code(seed)))
+  expect Venue.parse(venue.code()) == venue
+}
+
+test "a home-made market that doesn't pass has no puzzle" {
+  expect Venue.own(layout_of("own-dry-xxoo-o2sc-oxoo-oooo")).puzzle() fails Flaw.never_braked
+}
 
 test "a damaged code leads nowhere" {
   code =
