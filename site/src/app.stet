@@ -55,7 +55,7 @@ view Playing() {
 view Builder(layout: Layout) {
   <div class="stage"><Plan layout={layout}/></div>
   <section class="heading"><DraftHeading layout={layout}/></section>
-  <section class="desk building">
+  <section class="desk">
     <DraftJudge/>
     <Workbench layout={layout}/>
   </section>

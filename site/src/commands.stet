@@ -1,8 +1,11 @@
 // The keyboard's commands.
 import widgets/shortcuts { Command }
 import ./aim
+import ./building
 import ./play
 import ./rules/grid { Direction }
+import ./rules/layout { Thing }
+import ./travel
 
 pub type Order = push(Direction) | look(Direction) | undo | restart | hint
 
@@ -29,9 +32,40 @@ const unlisted: List<Command<Order>> = [
   Command { id: :undo, label: "Undo", keys: "mod+z" },
 ]
 
+pub type BuildOrder = pick(Thing) | undo
+
+// A shopper's key is their digit in a link.
+pub const listed_for_building: List<Command<BuildOrder>> = [
+  Command { id: :pick(:cheese), label: "Cheese", keys: "c" },
+  Command { id: :pick(:scale), label: "Scale", keys: "s" },
+  Command { id: :pick(:stall), label: "Stall", keys: "x" },
+  Command { id: :pick(:nothing), label: "Eraser", keys: "e" },
+  Command { id: :pick(:shopper(:up_left)), label: "Shopper, up or left", keys: "1" },
+  Command { id: :pick(:shopper(:up_right)), label: "Shopper, up or right", keys: "2" },
+  Command { id: :pick(:shopper(:down_left)), label: "Shopper, down or left", keys: "3" },
+  Command { id: :pick(:shopper(:down_right)), label: "Shopper, down or right", keys: "4" },
+  Command { id: :undo, label: "Undo", keys: "z" },
+]
+
+const unlisted_for_building: List<Command<BuildOrder>> = [
+  Command { id: :undo, label: "Undo", keys: "mod+z" },
+]
+
 var listener = shortcuts.Listener()
 
 pub fn press(event: KeyEvent) {
+  if travel.draft is none { press_in_game(event) } else { press_in_builder(event) }
+}
+
+fn press_in_builder(event: KeyEvent) {
+  order = @listener.press(event, listed_for_building + unlisted_for_building) else return
+  match order {
+    :pick(thing) => building.pick(thing)
+    :undo => building.take_back()
+  }
+}
+
+fn press_in_game(event: KeyEvent) {
   order = @listener.press(event, listed + unlisted) else return
   aim.look_away()
   match order {

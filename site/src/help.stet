@@ -12,6 +12,7 @@ import ./rules/grid { Square }
 import ./rules/market { Market, Tile }
 import ./rules/roll { roll }
 import ./rules/scene { Scene, Shopper }
+import ./travel
 
 const in_lane = Shopper { square: Square { x: 2, y: 2 }, lean: :down_right }
 const bystander = Shopper { square: Square { x: 2, y: 1 }, lean: :up_left }
@@ -44,8 +45,15 @@ pub view HelpDialog(on.close) {
         </li>
         <li>"In the rain, divers skid as far as there's room."</li>
         <li>"Par wins gold, and any longer way silver. After a hint it's bronze."</li>
+        <li>
+          "To set a puzzle, choose Build a market in More markets. Pick a thing, and then a square, by a click or by the arrow keys and Enter."
+        </li>
       </ul>
-      <shortcuts.Sheet commands={commands.listed}/>
+      if travel.draft is none {
+        <shortcuts.Sheet commands={commands.listed}/>
+      } else {
+        <shortcuts.Sheet commands={commands.listed_for_building}/>
+      }
     </div>
     <footer><button class="primary" on.click={on.close()}>"Let's roll"</button></footer>
   </dialog.Dialog>

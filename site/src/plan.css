@@ -1,6 +1,7 @@
 .squares { position: absolute; display: grid; grid-auto-rows: minmax(0, 1fr); touch-action: manipulation; user-select: none; }
 [role="row"] { display: grid; grid-auto-flow: column; grid-auto-columns: minmax(0, 1fr); }
-[role="gridcell"] { position: relative; border-radius: 10%; cursor: pointer; container-type: size; }
+[role="gridcell"] { position: relative; cursor: pointer; container-type: size; }
+[role="gridcell"]:focus-visible { z-index: 1; outline: 3px solid var(--ink); outline-offset: -2px; box-shadow: 0 0 0 4px #fff; }
 
 .par {
   position: absolute;

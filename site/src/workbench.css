@@ -28,6 +28,12 @@ button[aria-pressed="true"] { background-color: var(--cheese); box-shadow: inset
 .picks svg { width: 2.25rem; height: 2.25rem; }
 .picks button { font-size: 1.3rem; }
 
+.tip { margin: 0; font-size: 0.8rem; color: #7a6448; }
+
+@media (width < 47rem), (height < 42rem), (orientation: portrait) {
+  .tip { display: none; }
+}
+
 @media (height < 36rem), (width < 47rem) and (height < 50rem) {
   .picks, .edits { grid-auto-rows: 2.6rem; }
 }

@@ -34,6 +34,9 @@ pub view Workbench(layout: Layout) {
       </button>
     </div>
   </div>
+  <p class="tip" id="builder-tip">
+    "Pick a thing, and then a square. The arrow keys move between squares, and Enter chooses one."
+  </p>
 }
 
 view Pick(thing: Thing) {
