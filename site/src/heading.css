@@ -27,4 +27,8 @@ dd { margin: 0; font-size: 1.5rem; font-weight: 700; line-height: 1.15; font-var
   h2, dd { font-size: 1.15rem; }
   p, dt { letter-spacing: 0.03em; }
   .tally { gap: 0.6rem; }
+
+  /* The builder has no word of a hint to leave room for. */
+  .standing { gap: 0.45rem; margin: 0.2rem -0.2rem -0.35rem 0; }
+  .standing button { padding-inline: 0.55rem; }
 }

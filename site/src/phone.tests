@@ -1,4 +1,6 @@
 import test_tabs { BrowserTab, css, open_blank_tab }
+import ./building { build_a_market, choose, curd_c2, put }
+import ./rules/ruling { busiest }
 import ./rules/tour { Town }
 import ./screen { follow_hints, press_all, wait_for_market }
 
@@ -14,7 +16,7 @@ fn open_on_phone(market: Str, width: Int, height: Int) -> BrowserTab {
   tab
 }
 
-const on_show = [".board", ".tally, .helped", ".speech", ".desk button"]
+const on_show = [".board", ".tally, .helped, .standing > *", ".speech", ".desk button"]
 
 // The parts that a player would have to scroll to.
 fn out_of_sight(tab: BrowserTab, width: Int, height: Int) -> List<Text> {
@@ -79,6 +81,10 @@ test "every touch screen from the smallest up shows a whole game, with room for 
   (market, keys) = each(("curd", ""), ("gloucester", "h"), ("puddleby", "down up right down"))
   tab = open_on_phone(market, 360, 640)
   press_all(tab, keys)
+  expect_no_faults_at_any_size(tab)
+}
+
+fn expect_no_faults_at_any_size(tab: BrowserTab) {
   for width in upright_widths {
     for height in upright_heights.filter(it => it >= width) {
       expect faults_at(tab, width, height) == []
@@ -113,5 +119,33 @@ test "and for the verdict whose button has the longest label" {
   tab = open_on_phone("mild-rainy-4711", 1280, 800)
   follow_hints(tab, 5)
   expect tab.is_visible("A fresh market")
+  for (width, height) in tightest { expect faults_at(tab, width, height) == [] }
+}
+
+test "every touch screen shows the whole builder too, with the judge's longest words" {
+  set_time_limit(2m)
+  tab = open_on_phone("own-dry-xxoo-o2sc-oxoo-oooo", 360, 640)
+  if each(true, false) { put(tab, "Eraser", "D2") } else { choose(tab, "Scale") }
+  expect tab.count(css(".desk button")) == 13 and tab.has_text(css(".speech"), "earlier roll")
+  expect_no_faults_at_any_size(tab)
+}
+
+test "the tightest screens have room to play and to build the largest market" {
+  set_time_limit(2m)
+  tab = open_on_phone(busiest, 360, 640)
+  for (width, height) in tightest { expect faults_at(tab, width, height) == [] }
+  build_a_market(tab)
+  choose(tab, "Scale")
+  expect tab.count(css(".par")) == 18
+  for (width, height) in tightest { expect faults_at(tab, width, height) == [] }
+}
+
+test "and for a home-made market's win, and its rosette in the builder" {
+  set_time_limit(2m)
+  tab = open_on_phone(curd_c2, 1280, 800)
+  follow_hints(tab, 4)
+  for (width, height) in tightest { expect faults_at(tab, width, height) == [] }
+  choose(tab, "Edit this market")
+  expect tab.count(css(".heading .prize")) == 1
   for (width, height) in tightest { expect faults_at(tab, width, height) == [] }
 }
