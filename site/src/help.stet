@@ -3,11 +3,12 @@ import widgets/dialog
 import widgets/shortcuts
 import ./art/cheese { Scale }
 import ./art/ground { Floor }
+import ./art/shopper { Timer }
 import ./art/units { move_to_square }
 import ./clip { still }
 import ./commands
 import ./pieces { Pieces }
-import ./preview { Preview }
+import ./preview { Preview, Tag }
 import ./rules/grid { Square }
 import ./rules/market { Market, Tile }
 import ./rules/roll { roll }
@@ -34,6 +35,20 @@ pub view HelpDialog(on.close) {
       <Lesson shoppers={[seated]} scale={Square { x: 2, y: 2 }}>
         <b>"For two rolls, they stop the cheese."</b> " Then they get up again."
       </Lesson>
+    </div>
+    <div class="legend">
+      <svg viewBox="-24 -24 48 48" aria-hidden="true">
+        <Tag side={:up} count={3} is_chosen={true}/>
+      </svg>
+      <p>
+        <b>"A green tag counts free squares"</b>
+        " on the side that it points to. In a preview, the darker tag is the way that the shopper will dive."
+      </p>
+      <svg viewBox="-24 -24 48 48" aria-hidden="true"><Timer rest={2}/></svg>
+      <p>
+        <b>"A red clock counts down the rolls"</b>
+        " for which a seated shopper will still stop the cheese."
+      </p>
     </div>
     <div class="notes">
       <ul>

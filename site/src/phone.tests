@@ -149,3 +149,13 @@ test "and for a home-made market's win, and its rosette in the builder" {
   expect tab.count(css(".heading .prize")) == 1
   for (width, height) in tightest { expect faults_at(tab, width, height) == [] }
 }
+
+test "on the smallest upright screen, The Grand Fair's badges are 14 pixels across, building too" {
+  set_time_limit(2m)
+  tab = open_on_phone("fair", 360, 640)
+  is_building = each(false, true)
+  if is_building { build_a_market(tab) }
+  badges = tab.bounding_boxes(css(".mark .badge"))
+  expect badges.size == if is_building { 14 } else { 10 }
+  expect badges.all(badge => min(badge.width, badge.height) >= 14.0)
+}

@@ -1,6 +1,6 @@
 // The things in a market that move.
 import ./art/cheese { Cheese }
-import ./art/shopper { Blockade, Mark, Person }
+import ./art/shopper { Blockade, Countdown, Mark, Person }
 import ./art/units { move_to, square_size }
 import ./clip { Figure, Frame, Wheel }
 
@@ -26,5 +26,6 @@ view Shopper(number: Int, figure: Figure) {
       <Person number={number} pose={figure.pose}/>
     </g>
     <Mark lean={figure.lean}/>
+    if figure.pose is :seated(rest) { <Countdown lean={figure.lean} rest={rest}/> }
   </g>
 }

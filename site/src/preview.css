@@ -7,7 +7,7 @@
 .lane .shaft { stroke-width: 8; stroke-dasharray: 0 16; }
 .tip { fill: currentColor; stroke: #fffdf5; stroke-width: 2; stroke-linejoin: round; }
 
-.room rect { fill: #fffdf5; stroke: var(--ink); stroke-width: 1.5; }
-.room text { fill: var(--ink); font: 700 18px var(--font-sans); text-anchor: middle; }
-.room.chosen rect { fill: #14604c; stroke: #fffdf5; }
+.room path { fill: #c9f2dd; stroke: #14604c; stroke-width: 2; }
+.room text { fill: #0c3d30; font: 700 23px var(--font-sans); text-anchor: middle; }
+.room.chosen path { fill: #14604c; stroke: #fffdf5; }
 .room.chosen text { fill: #fff; }

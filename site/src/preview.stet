@@ -1,6 +1,6 @@
 // What's drawn over the market to show what a roll would do.
 import ./art/cheese { Cheese }
-import ./art/shopper { Person, pose_of }
+import ./art/shopper { Countdown, Person, pose_of }
 import ./art/units { move_to_square, square_size }
 import ./rules/game { Game }
 import ./rules/grid { Direction, Square, opposite }
@@ -27,6 +27,7 @@ pub view Preview(before: Scene, roll: Roll) {
       if not before.is_taken(after.square) {
         <g class="ghost mover" transform={move_to_square(after.square)}>
           <Person number={i} pose={pose_of(after)}/>
+          if after.is_seated() { <Countdown lean={after.lean} rest={after.rest}/> }
         </g>
       }
       <Arrow from={shopper.square} to={after.square} is_lane={false}/>
@@ -57,13 +58,16 @@ view Arrow(from: Square, to: Square, is_lane: Bool) {
 
 // How many free squares a diver has on one side.
 view Room(square: Square, side: Direction, count: Int, is_chosen: Bool) {
-  <g
-    class="room side-{side.name}"
-    class.chosen={is_chosen}
-    transform="{move_to_square(square)} translate({side.dx * 50} {side.dy * 50})"
-  >
-    <rect x="-12" y="-12" width="24" height="24" rx="6"/>
-    <text y="6.5">{count}</text>
+  <g transform="{move_to_square(square)} translate({side.dx * 50} {side.dy * 50})">
+    <Tag side={side} count={count} is_chosen={is_chosen}/>
+  </g>
+}
+
+// It points at the squares that it counts.
+pub view Tag(side: Direction, count: Int, is_chosen: Bool) {
+  <g class="room side-{side.name}" class.chosen={is_chosen}>
+    <path transform={turn(side)} d="M-13-13h23l10 13-10 13h-23z"/>
+    <text y="8">{count}</text>
   </g>
 }
 

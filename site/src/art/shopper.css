@@ -10,7 +10,8 @@
 .stars { fill: #ffd54a; stroke: var(--ink); stroke-width: 1.2; }
 
 .badge { fill: #fffdf5; stroke: var(--ink); stroke-width: 2; }
-.rest { fill: #b3261e; font: 800 23px var(--font-sans); text-anchor: middle; }
-.shaft { fill: none; stroke: var(--ink); stroke-width: 3.5; stroke-linejoin: round; }
+.timer { fill: #b3261e; stroke: #fffdf5; stroke-width: 1.5; }
+.rest { fill: #fff; font: 800 26px var(--font-sans); text-anchor: middle; }
+.shaft { fill: none; stroke: var(--ink); stroke-width: 5; stroke-linejoin: round; }
 .tips { fill: var(--ink); }
 .blockade { fill: #f4a9938c; stroke: #c2412f; stroke-width: 3; stroke-dasharray: 9 6; }

@@ -17,15 +17,13 @@ const skins: [Literal; 4] = ["#f6c9a0", "#a86d47", "#e3a87c", "#8a5636"]
 
 pub view Person(number: Int, pose: Pose) {
   <g class="person" style.color={coats[number % coats.size]}>
-    if pose is :seated(rest) {
+    if pose is :seated(_) {
       <SeatedBody/>
       <g transform="translate(0 -10) rotate(-8)"><Head number={number} pose={pose}/></g>
       <path
         class="stars"
         d="M-27-34l2 4 5 1-4 3 1 5-4-3-4 3 1-5-4-3 5-1zM0-47l2 4 5 1-4 3 1 5-4-3-4 3 1-5-4-3 5-1zM26-36l2 4 5 1-4 3 1 5-4-3-4 3 1-5-4-3 5-1z"
       />
-      <circle class="badge" cy="26" r="14"/>
-      <text class="rest" y="34">{rest}</text>
     } else {
       <UprightBody is_flailing={pose == :diving}/>
       <g transform="translate(0 -21)"><Head number={number} pose={pose}/></g>
@@ -84,10 +82,22 @@ view Head(number: Int, pose: Pose) {
 // The badge sits in the corner that the shopper prefers, and points to its two sides.
 pub view Mark(lean: Lean) {
   <g class="mark" transform="scale({lean.horizontal.dx} {lean.vertical.dy})">
-    <circle class="badge" cx="33" cy="33" r="14"/>
-    <path class="shaft" d="M37 28h-9v9"/>
-    <path class="tips" d="M36 23l8 5-8 5zM23 36l5 8 5-8z"/>
+    <circle class="badge" cx="29" cy="29" r="21"/>
+    <path class="shaft" d="M35 22h-13v13"/>
+    <path class="tips" d="M34 14.5l12 7.5-12 7.5zM14.5 34l7.5 12 7.5-12z"/>
   </g>
+}
+
+// How many more rolls someone will sit through. A preview's arrows and counts keep to the middle
+// lines of a square, so this is in a corner, across from the badge.
+pub view Countdown(lean: Lean, rest: Int) {
+  <g class="countdown" transform="translate({-32 * lean.horizontal.dx} 32)"><Timer rest={rest}/></g>
+}
+
+pub view Timer(rest: Int) {
+  <path class="timer" d="M-5-17h10v4h-10z"/>
+  <circle class="timer" cy="1.5" r="15.5"/>
+  <text class="rest" y="10.5">{rest}</text>
 }
 
 // This goes under someone who's seated, so that their square reads as one that the cheese can't
