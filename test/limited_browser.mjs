@@ -1,6 +1,6 @@
 #!/usr/bin/env node
-// Plays the built page in a Chromium that can't start a worker, or that blocks storage. A page test
-// can't take either away.
+// Plays and builds in the built page, in a Chromium that can't start a worker, or that blocks
+// storage. A page test can't take either away.
 import assert from "node:assert/strict";
 import { spawn, spawnSync } from "node:child_process";
 import { once } from "node:events";
@@ -20,6 +20,22 @@ const limits = [
     script: "Object.defineProperty(window, 'localStorage', { get() { throw Error('no') } })",
   },
 ];
+
+// It has about 31,000 positions within twelve rolls.
+const busiest = "own-rainy-o4ooooxx-o4ooo13o-ooooxxoo-oox2ooo2-ooxoo4oo-osxo2c4x-ooo2o3ox-oooxoo2x";
+
+// Rain sets the judge to work, and a moment later a stall goes on A1.
+const editWhileJudging = `(async () => {
+  const find = (selector) => document.querySelector(selector);
+  const pause = () => new Promise((resolve) => setTimeout(resolve, 10));
+  find(".edits [aria-pressed]").click();
+  await pause();
+  await pause();
+  const speech = find(".speech").textContent;
+  find("#square-0-0").click();
+  await pause();
+  return speech + " " + find("#square-0-0").ariaLabel;
+})()`;
 
 const types = { ".html": "text/html", ".js": "text/javascript", ".css": "text/css" };
 let refusesWorkers = false;
@@ -90,12 +106,25 @@ async function play(limit) {
 
   await tell("Page.enable");
   await tell("Page.addScriptToEvaluateOnNewDocument", { source: limit.script });
-  await tell("Page.navigate", { url: `http://127.0.0.1:${server.address().port}/?market=curd` });
+  const site = `http://127.0.0.1:${server.address().port}`;
+  await tell("Page.navigate", { url: `${site}/?market=curd` });
   await expectText(".tally div:last-child dd", "3");
   await press("h");
   await expectText(".speech", "Between ourselves: roll right. It's 3 rolls from here.");
   for (const key of ["ArrowRight", "ArrowUp", "ArrowLeft"]) await press(key);
   await expectText(".verdict h3", "Bronze rosette");
+
+  // An edit that waited for the judge would only be made once he had given his verdict.
+  await tell("Page.navigate", { url: `${site}/?build=${busiest.replace("rainy", "dry")}` });
+  await expectText("hgroup p", "8 by 8, dry");
+  const seen = await tell("Runtime.evaluate", { expression: editWhileJudging, awaitPromise: true });
+  assert.equal(seen.result.value, "Let me see… A1, stall", `with ${limit.name}, an edit waited`);
+  await press("z");
+  await press("s");
+  await expectText(".speech", "It passes, with a par of 9. I've marked 18 squares that would pass.");
+
+  await tell("Page.navigate", { url: `${site}/?market=own-dry-o3xoo-xooox-oooso-c4ooo-ooooo` });
+  await expectText(".speech", "There's no way to my scale within twelve rolls.");
   await send("Target.disposeBrowserContext", { browserContextId });
 }
 
