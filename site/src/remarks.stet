@@ -116,7 +116,10 @@ pub fn on_draft(report: Report?, refusal: Refusal?, picked: Thing) -> Remark {
     some(:failed(flaw)) => reason(flaw)
   }
 
-  if refusal is some(why) { return Remark { words: "{objection(why)} {verdict}", mood: :alarmed } }
+  if refusal is some(why) {
+    return Remark { words: "{objection(why)} {verdict}", mood: :alarmed }
+  }
+
   mood: Mood = if report?.ruling is some(:passed(_)) { :delighted } else { :calm }
   if picked == :scale and report is some(found) {
     return Remark { words: "{verdict} {marking(found.pars.size)}", mood }

@@ -62,4 +62,6 @@ task follow_address {
   }
 }
 
-fn puzzle_at(venue: Venue) -> Puzzle? { venue.puzzle() catch _ { return none } }
+fn puzzle_at(venue: Venue) -> Puzzle? {
+  venue.puzzle() catch _ { return none }
+}

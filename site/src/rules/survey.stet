@@ -1,10 +1,12 @@
 // Finds the shortest ways to every square, both with and without a seated shopper as a brake. The
-// solver can't tell those apart, since it keeps just one of the routes to a scene. A survey also goes
-// in small steps, so that it can share a thread with the page.
+// solver can't tell those apart, since it keeps just one of the routes to a scene. A survey also
+// goes in small steps, so that it can share a thread with the page.
 import ./grid { Direction, Square }
 import ./roll { roll }
-import ./routes { Route }
+import ./routes { Route, is_braked, scene_after }
 import ./scene { Scene, Shopper }
+
+part survey_proofs
 
 // Where a route leaves the cheese, and whether a seated shopper has stopped one of its rolls.
 pub data Ending { square: Square, is_braked: Bool }
@@ -14,8 +16,8 @@ data Trail { scene: Scene, is_braked: Bool, route: Route }
 // All that tells one trail's future from another's.
 type Position = (Ending, List<Shopper>)
 
-fn position_of(scene: Scene, is_braked: Bool) -> Position {
-  (Ending { square: scene.cheese, is_braked }, scene.shoppers)
+fn position_of(scene: Scene, has_braked: Bool) -> Position {
+  (Ending { square: scene.cheese, is_braked: has_braked }, scene.shoppers)
 }
 
 pub type Survey {
@@ -29,8 +31,16 @@ pub type Survey {
   longer: List<Trail>,
   seen: Set<Position>,
 }
+  claim are_true_routes(@start, @routes, @depth + 1)
+  claim has_shortest_within(@start, @routes, @depth)
+  claim every position in @seen { @routes.has(position.0) }
+  claim are_trails(@start, @waiting, @depth) and are_trails(@start, @longer, @depth + 1)
+  claim has_reached_all_within(@start, @depth, @seen, @waiting)
+  claim has_left_nothing_behind(@start, @seen, @waiting, @longer)
 
 pub fn Survey.new(start: Scene) -> Survey {
+  claim result.start == start and result.depth == 0
+
   var routes = Map<Ending, Route>(), seen = Set<Position>()
   position = position_of(start, false)
   routes[position.0] = []
@@ -41,19 +51,36 @@ pub fn Survey.new(start: Scene) -> Survey {
 
 // Tries the four rolls from one trail's end, or goes one roll deeper if no trail is waiting.
 pub fn Survey.step(edit self) {
+  claim @start == old @start
+  claim @depth == old @depth
+    or (@depth == old @depth + 1 and are_true_routes(@start, @routes, @depth))
+
   trail = @waiting.pop() else {
+    proof one_roll_further(@start, @depth, @routes, @seen, @longer)
     @waiting = replace(edit @longer, [])
     @depth += 1
     return
   }
 
-  for direction in Direction.all {
+  for tried, direction in Direction.all {
+    invariant are_true_routes(@start, @routes, @depth + 1)
+    invariant every ending, route in old @routes { @routes.get(ending) == route }
+    invariant every position in @seen { @routes.has(position.0) }
+    invariant are_trails(@start, @longer, @depth + 1)
+    invariant has_grown_by(old @seen, @seen, old @longer, @longer)
+    invariant every way in Direction.all[..tried] {
+      has_tried(trail.scene, trail.is_braked, way, @seen)
+    }
+
     done = roll(trail.scene, direction) else continue
-    is_braked = trail.is_braked or done.stop == :seated_shopper
-    if not @seen.add(position_of(done.after, is_braked)) { continue }
+    has_braked = trail.is_braked or done.stop == :seated_shopper
+    if not @seen.add(position_of(done.after, has_braked)) { continue }
     route = trail.route + [direction]
-    ending = Ending { square: done.after.cheese, is_braked }
+    proof one_more_roll(@start, trail.route, trail.scene, direction)
+    ending = Ending { square: done.after.cheese, is_braked: has_braked }
     if not @routes.has(ending) { @routes[ending] = route }
-    @longer.push(Trail { scene: done.after, is_braked, route })
+    @longer.push(Trail { scene: done.after, is_braked: has_braked, route })
   }
+
+  proof one_trail_fewer(old self, trail, @seen, @waiting, @longer)
 }
