@@ -10,6 +10,21 @@ pub type Edit = put(Thing, Square) | grow | shrink | clear | set_weather(Weather
 pub type Refusal = covers(Thing) | cuts_off(Thing) | too_many_shoppers | too_large | too_small
 
 pub fn edited(layout: Layout, change: Edit) -> Layout fails Refusal {
+  require if change is :put(_, square) { layout.contains(square) }
+  claim fails == is_forbidden(layout, change)
+  claim if succeeds {
+    result.weather == (if change is :set_weather(chosen) { chosen } else { layout.weather })
+      and result.span()
+        == layout.span() + match change {
+          :grow => 1
+          :shrink => -1
+          else => 0
+        }
+      and every square: Square {
+        if result.contains(square) { result.at(square) == thing_after(layout, change, square) }
+      }
+  }
+
   rows = match change {
     :put(thing, square) => with_thing(layout, thing, square)
     :grow => grown(layout)
@@ -20,6 +35,32 @@ pub fn edited(layout: Layout, change: Edit) -> Layout fails Refusal {
 
   weather = if change is :set_weather(chosen) { chosen } else { layout.weather }
   Layout.of(weather, rows) else panic("an edit that isn't refused leaves a well-formed market")
+}
+
+spec fn is_forbidden(layout: Layout, change: Edit) -> Bool {
+  match change {
+    :put(thing, square) => match layout.at(square) {
+      :cheese | :scale => thing != layout.at(square)
+      :shopper(_) => false
+      :nothing | :stall => thing is :shopper(_) and count_shoppers(layout.rows) == 12
+    }
+    :grow => layout.span() == 8
+    :shrink => layout.span() == 4
+      or [layout.cheese(), layout.scale()].any(it => max(it.x, it.y) == layout.span() - 1)
+    :clear | :set_weather(_) => false
+  }
+}
+
+spec fn thing_after(layout: Layout, change: Edit, square: Square) -> Thing {
+  if not layout.contains(square) { return :nothing }
+  before = layout.at(square)
+  match change {
+    :put(thing, target) if target == square => thing
+    :put(:cheese, _) if square == layout.cheese() => :nothing
+    :put(:scale, _) if square == layout.scale() => :nothing
+    :clear if before is :stall | :shopper(_) => :nothing
+    else => before
+  }
 }
 
 // A market has just one of each of these, so they move.

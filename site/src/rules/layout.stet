@@ -44,6 +44,36 @@ pub fn Layout.at(self, square: Square) -> Thing {
   @rows[square.y][square.x]
 }
 
+// These are in reading order.
+fn Layout.squares(self) -> List<Square> {
+  claim every square: Square { result.has(square) == @contains(square) }
+
+  var squares = List<Square>()
+  for y in 0..@span() {
+    invariant every square: Square { squares.has(square) == (@contains(square) and square.y < y) }
+
+    for x in 0..@span() {
+      invariant every square: Square {
+        squares.has(square)
+          == (@contains(square) and (square.y < y or (square.y == y and square.x < x)))
+      }
+
+      squares.push(Square { x, y })
+    }
+  }
+
+  squares
+}
+
+// Where the scale is, or could go without replacing anything.
+pub fn Layout.free_squares(self) -> List<Square> {
+  claim every square: Square {
+    result.has(square) == (@contains(square) and @at(square) is :nothing | :scale)
+  }
+
+  @squares().filter(square => @at(square) is :nothing | :scale)
+}
+
 fn Layout.square_of(self, thing: Thing) -> Square {
   claim @contains(result) and @at(result) == thing
 
@@ -64,14 +94,29 @@ pub fn Layout.market(self) -> Market {
 }
 
 pub fn Layout.start(self) -> Scene {
+  // It has just what the layout has, and everyone is standing.
+  claim result.market.weather == @weather and @at(result.cheese) == :cheese
+  claim every square: Square {
+    result.market.is_open(square) == (@contains(square) and @at(square) != :stall)
+  }
+
+  claim every shopper: Shopper { result.shoppers.has(shopper) == @has_standing(shopper) }
+
   var shoppers = List<Shopper>()
-  for y, row in @rows {
-    for x, thing in row {
-      if thing is :shopper(lean) { shoppers.push(Shopper { square: Square { x, y }, lean }) }
+  squares = @squares()
+  for at, square in squares {
+    invariant every shopper: Shopper {
+      shoppers.has(shopper) == (squares[..at].has(shopper.square) and @has_standing(shopper))
     }
+
+    if @at(square) is :shopper(lean) { shoppers.push(Shopper { square, lean }) }
   }
 
   Scene.of(@market(), @cheese(), shoppers) else panic("each thing has a square of its own")
+}
+
+spec fn Layout.has_standing(self, shopper: Shopper) -> Bool {
+  @contains(shopper.square) and @at(shopper.square) == :shopper(shopper.lean) and shopper.rest == 0
 }
 
 // Every market that the page offers is within a layout's limits, with nobody on its scale.
@@ -88,15 +133,15 @@ fn thing_on(tile: Tile) -> Thing {
   if tile == :stall { :stall } else { :nothing }
 }
 
-table symbol(thing: Thing) -> Str {
-  :nothing              => "o"
-  :stall                => "x"
-  :cheese               => "c"
-  :scale                => "s"
-  :shopper(:up_left)    => "1"
-  :shopper(:up_right)   => "2"
-  :shopper(:down_left)  => "3"
-  :shopper(:down_right) => "4"
+table symbol(thing: Thing) -> u8 {
+  :nothing              => 'o'
+  :stall                => 'x'
+  :cheese               => 'c'
+  :scale                => 's'
+  :shopper(:up_left)    => '1'
+  :shopper(:up_right)   => '2'
+  :shopper(:down_left)  => '3'
+  :shopper(:down_right) => '4'
 }
 
 table thing_for(byte: u8) -> Thing? {
@@ -113,26 +158,61 @@ table thing_for(byte: u8) -> Thing? {
 
 // Such as "own-dry-coo3-2ooo-ooos-oox2".
 pub fn Layout.code(self) -> Text {
+  claim is_spelled(result, @weather, @rows)
+
   var code = "own-{@weather.name}"
-  for row in @rows { code.add("-{spell(row)}") }
+  for at, row in @rows {
+    invariant is_spelled(code, @weather, @rows[..at])
+
+    word = spell(row)
+    proof parts_join(code, '-', word)
+    code.add("-{word}")
+  }
+
   code
 }
 
+// Whether the parts between the code's hyphens are "own", the weather, and then these rows.
+spec fn is_spelled(code: [u8], weather: Weather, rows: [List<Thing>]) -> Bool {
+  words = code.parts('-')
+  words.size == rows.size + 2
+    and words[0] == "own"
+    and words[1] == weather.name
+    and every y, row in rows { words[y + 2] == row.map(symbol) }
+}
+
 fn spell(row: [Thing]) -> Text {
+  claim result.bytes == row.map(symbol) and not result.bytes.has('-')
+
   var word = ""
-  for thing in row { word.add(symbol(thing)) }
+  for thing in row { word.push(symbol(thing)) }
   word
 }
 
 pub fn Layout.parse(code: Str) -> Layout? {
+  // A code is read as the layout that it spells, and anything else is refused.
+  claim every layout: Layout {
+    (result == layout) == is_spelled(code, layout.weather, layout.rows)
+  }
+
   words = code.split('-').list()
   ["own", weather, ..] = words else return none
   var rows = Rows()
-  for word in words[2..] { rows.push(try read_row(word)) }
+  for at, word in words[2..] {
+    invariant rows.size == at and every y, row in rows { words[y + 2].bytes == row.map(symbol) }
+    invariant every layout: Layout {
+      if is_spelled(code, layout.weather, layout.rows) { rows == layout.rows[..at] }
+    }
+
+    rows.push(try read_row(word))
+  }
+
   Layout.of(try Weather.from_name(weather), rows)
 }
 
 fn read_row(word: Str) -> List<Thing>? {
+  claim every row: List<Thing> { (result == row) == (word.bytes == row.map(symbol)) }
+
   var row = List<Thing>()
   for byte in word.bytes { row.push(try thing_for(byte)) }
   row

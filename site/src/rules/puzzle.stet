@@ -31,6 +31,7 @@ pub fn Puzzle.of(start: Scene, route: [Direction]) -> Puzzle? {
   }
 
   claim if result is some(puzzle) { puzzle.start == start and puzzle.par() == route.size }
+  claim if result is some(puzzle) { leads_to(start, route, puzzle.scale) }
 
   solution = try play(start, route)
   scale = (try solution.last()).after.cheese
@@ -72,7 +73,7 @@ pub spec fn is_played_from(start: Scene, rolls: [Roll]) -> Bool {
 }
 
 // The squares where the cheese could come to rest if the market had no shoppers.
-pub fn find_plain_stops(start: Scene) -> List<Square> {
+fn find_plain_stops(start: Scene) -> List<Square> {
   claim holds_plain_stops(start, result)
 
   var stops: List<Square> = [start.cheese], done = 0

@@ -45,6 +45,10 @@ pub type Scene {
 
 // Returns none unless the cheese and each shopper have an open square of their own.
 pub fn Scene.of(take market: Market, cheese: Square, shoppers: [Shopper]) -> Scene? {
+  claim if result is some(scene) {
+    scene.market == Frozen.of(old market) and scene.cheese == cheese and scene.shoppers == shoppers
+  }
+
   if not market.is_open(cheese) { return none }
   var scene = Scene { market: Frozen.of(market), cheese, shoppers: [] }
   for shopper in shoppers {
@@ -60,6 +64,9 @@ fn Scene.admit(edit self, shopper: Shopper) -> Bool {
   @shoppers.push(shopper)
   true
 }
+
+// The same market and cheese, with no shoppers at all.
+pub fn Scene.deserted(self) -> Scene { Scene { market: @market, cheese: @cheese, shoppers: [] } }
 
 pub fn Scene.is_taken(self, square: Square) -> Bool {
   @shoppers.any(shopper => shopper.square == square)

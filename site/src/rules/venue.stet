@@ -4,7 +4,7 @@ import ./generator { Recipe, Span, generate }
 import ./layout { Layout }
 import ./market { Weather }
 import ./puzzle { Puzzle }
-import ./ruling { Flaw, inspect }
+import ./ruling { Flaw, inspect, is_right }
 import ./tour { Town }
 
 pub table Level | title: Str | span: Span | stalls: Size | shoppers: Size | par: Size
@@ -28,6 +28,11 @@ pub type Venue =
 
 // Only a home-made market can fail. Its link may come from anywhere, so it's judged each time.
 pub fn Venue.puzzle(self) -> Puzzle fails Flaw {
+  // It's the very market that was built, and it opens only if it should pass.
+  claim if self is :own(layout) and succeeds {
+    is_right(:passed(result), layout.start(), layout.scale())
+  }
+
   match self {
     :town(town) => generate(town.recipe(), town.seed)
     :daily(date) => generate(Level.mature.recipe(weather_on(date)), date.day_number())
