@@ -50,8 +50,6 @@ fn Layout.squares(self) -> List<Square> {
 
   var squares = List<Square>()
   for y in 0..@span() {
-    invariant every square: Square { squares.has(square) == (@contains(square) and square.y < y) }
-
     for x in 0..@span() {
       invariant every square: Square {
         squares.has(square)
@@ -164,9 +162,7 @@ pub fn Layout.code(self) -> Text {
   for at, row in @rows {
     invariant is_spelled(code, @weather, @rows[..at])
 
-    word = spell(row)
-    proof parts_join(code, '-', word)
-    code.add("-{word}")
+    code.add("-{spell(row)}")
   }
 
   code
@@ -200,9 +196,6 @@ pub fn Layout.parse(code: Str) -> Layout? {
   var rows = Rows()
   for at, word in words[2..] {
     invariant rows.size == at and every y, row in rows { words[y + 2].bytes == row.map(symbol) }
-    invariant every layout: Layout {
-      if is_spelled(code, layout.weather, layout.rows) { rows == layout.rows[..at] }
-    }
 
     rows.push(try read_row(word))
   }

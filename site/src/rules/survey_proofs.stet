@@ -145,6 +145,7 @@ proof fn one_roll_further(
       seen.has(position_of(end, is_braked(start, route)))
     }
   } by {
+    // Its last roll starts from a scene that has been explored.
     if route.size > 0 { prove has_reached(start, route[..route.size - 1], seen, []) }
   }
 }
