@@ -114,3 +114,18 @@ test "the builder takes no town's name, and doesn't take over a link to a market
   expect open_at("/?build=whey").is_visible("That link doesn't name a market, so here's the tour.")
   expect open_at("/?market=whey&build={curd}").is_visible("Whey Cross")
 }
+
+test "nothing that's clicked or typed at random in the builder makes the page panic" {
+  set_time_limit(2m)
+  open_at("/?build={curd}").run_random_steps(80)
+}
+
+test "there's nothing to copy until the market has been set up" {
+  tab = open_blank_tab()
+  tab.visit("/?market=curd")
+  tab.click("More markets")
+  expect tab.is_disabled("Build a market")
+  wait(1s)
+  choose(tab, "Build a market")
+  expect tab.address() == "/?build={curd}"
+}

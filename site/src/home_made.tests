@@ -123,3 +123,22 @@ test "building changes nothing that's kept, whatever is pressed" {
   for button in ["Grow", "Rain", "Shrink", "Clear", "Undo", "Undo"] { choose(tab, button) }
   expect all_that_is_kept(tab) == kept
 }
+
+test "a copy of a rainy town is rainy, and can be played at the town's par" {
+  tab = open_at("/?market=puddleby")
+  build_a_market(tab)
+  expect tab.address().starts_with("/?build=own-rainy-") and tally(tab) == ["3"]
+  choose(tab, "Play")
+  press_all(tab, "up right down")
+  expect tab.is_visible("Gold rosette") and tab.is_visible("5. Puddleby")
+}
+
+test "two tabs can build and play one layout, and neither disturbs the other" {
+  (builder, player) = (open_at("/?build={curd_c2}"), open_at("/?market={curd_c2}"))
+  press_all(player, "right up")
+  put(builder, "Stall", "A5")
+  press_all(player, "left up")
+  expect player.is_visible("Gold rosette") and rosettes_in_heading(builder) == 0
+  choose(builder, "Undo")
+  expect rosettes_in_heading(builder) == 1
+}
