@@ -20,7 +20,7 @@ Roll with the arrow keys, the buttons or a swipe, or click along the cheese's ro
 
 A press that never strays 24 pixels across or down is a click on the square where it began. One that does is a swipe, and does nothing if it's brought back. A click on the market makes no roll within half a second and 24 pixels of the click before it, even if that one made none, or within half a second of closing a dialog. A gesture with two fingers never rolls.
 
-There's a tour of twelve towns, a market of the day, and fresh markets at three levels. The page generates and solves each one from a seed, and its address is a link to that same market. Par is the fewest rolls that will do. It wins a gold rosette, a longer way wins silver, and a win after a hint is bronze. The browser keeps your best rosettes. If a saved one can't be read, the rest are still shown and kept.
+There's a tour of twelve towns, a market of the day, and fresh markets at three levels. The page generates and solves each one from a seed, and its address is a link to that same market. You can also build your own. Par is the fewest rolls that will do. It wins a gold rosette, a longer way wins silver, and a win after a hint is bronze. The browser keeps your best rosettes. If a saved one can't be read, the rest are still shown and kept.
 
 The browser also keeps the half-played games of the twenty markets in which you last rolled. However you come back, you get the same position and count of rolls, and Undo goes back roll by roll to the start.
 
@@ -43,7 +43,9 @@ A seated shopper's countdown is a red clock in a corner of their square. A previ
 - Pick a thing or the eraser, and then a square. That replaces any stall or shopper there. The cheese and the scale move, and can't be erased or covered.
 - Grow adds an empty right column and bottom row. Shrink removes them, unless the cheese or the scale is there. Clear removes every stall and shopper.
 - A refused edit changes nothing, and the judge says why. Undo takes back edits one by one, until you leave or reload. An edit that changes nothing isn't one of them.
-- It all works by mouse, by touch and by keys, and fits the same touch screens as a game.
+- It all works by mouse, by touch and by keys, and fits the same touch screens as a game. The market is one stop for Tab, where the arrows move and Enter or Space chooses a square. C, S, X, E and 1 to 4 pick a thing, and Z undoes.
+- A click on a square does nothing within half a second of closing a dialog, unless you've picked a thing since.
+- In the builder, "Build a market" leaves the draft and its Undo as they are. It's disabled while a market is still being set up.
 
 After each edit the judge gives par, or the first of these reasons that applies. He never gives up, editing never waits for him, and nothing that he found for an earlier layout is shown. Play works only once he has given par.
 
@@ -53,9 +55,9 @@ After each edit the judge gives par, or the first of these reasons that applies.
 
 While the scale is picked, each free square where it would pass is marked with its par, and so is its own.
 
-A home-made market's link is `?market=own-dry-` or `?market=own-rainy-`, and then its rows from the top, joined by hyphens. A square is `o` for empty, `x` for a stall, `c` for the cheese, `s` for the scale, or a shopper: `1` prefers up or left, `2` up or right, `3` down or left, and `4` down or right. The builder's address has the same code after `?build=`, and follows each edit without adding to Back's history. A well-formed `?market=` link that doesn't pass opens in the builder, with the reason. An ill-formed link of either kind gets a notice, and the tour.
+A home-made market's link is `?market=own-dry-` or `?market=own-rainy-`, and then its rows from the top, joined by hyphens. A square is `o` for empty, `x` for a stall, `c` for the cheese, `s` for the scale, or a shopper: `1` prefers up or left, `2` up or right, `3` down or left, and `4` down or right. The builder's address has the same code after `?build=`, and follows each edit without adding to Back's history. A well-formed `?market=` link that doesn't pass opens in the builder, with the reason. An ill-formed link of either kind gets a notice, and the tour. An address with both `market` and `build` goes by `market`.
 
-A home-made market plays like any other. Its hint, rosette and kept game belong to its exact layout and weather, so a copy of a town shares none with the town. Building never changes a kept game or a rosette. The builder shows your best rosette for its layout, and a win offers "Edit this market".
+A home-made market plays like any other. Its hint, rosette and kept game belong to its exact layout and weather, so a copy of a town shares none with the town. It counts among the twenty markets whose games are kept. Building never changes a kept game or a rosette. The builder shows your best rosette for its layout, and a win offers "Edit this market".
 
 ## The rules
 
@@ -91,11 +93,22 @@ These hold for every market of up to 12 by 12 squares. They're about the functio
 
 **Markets**
 
-- A puzzle's solution follows the rules, ends on the scale, and is stopped at least once by a shopper who fell in an earlier roll. This is checked for each market as it's generated, and the proof is that no `Puzzle` can exist without passing.
-- However you win, a shopper has stopped one of your rolls, though it may be one who had no room to dive. Stalls and walls are never enough (`every_win_needs_a_shopper`). This too rests on a check of each market as it's generated.
+- A puzzle's solution follows the rules, ends on the scale, and is stopped at least once by a shopper who fell in an earlier roll. This is checked for each market as it's generated or judged, and the proof is that no `Puzzle` can exist without passing.
+- However you win, a shopper has stopped one of your rolls, though it may be one who had no room to dive. Stalls and walls are never enough (`every_win_needs_a_shopper`). This too rests on a check of each market as it's generated or judged.
 - Par can be made, and no win takes fewer rolls (`par_is_the_fewest`).
 - A generated market has its recipe's par, and nobody starts on its scale. Its solution has at least the recipe's number of stops by seated shoppers, and none by a shopper with no room to dive. The generator checks these, and throws away a layout that fails.
 - The code in a market's link reads back as that market, and no two markets have the same code (`code_reads_back`, `codes_differ`). That a code keeps its layout from one version of the page to the next is only tested.
+
+**Home-made markets**
+
+- A layout is square, 4 to 8 a side, and has one cheese, one scale and at most twelve shoppers, each on a square of its own (`Layout`). This is checked whenever one is made.
+- A code is read as a layout just when it spells that layout, and anything else is refused (`Layout.parse`). Which symbol stands for which thing is only tested.
+- A market starts with just its layout's weather, cheese, stalls and standing shoppers (`Layout.start`).
+- An edit is refused just when the rules above say so. Otherwise the size, the weather and every square are as they say (`edited`). Which objection the judge gives is only tested.
+- The verdict is the true par if none of the three reasons applies, and otherwise the first that does. A square is marked just when it's free and the scale would pass there, and with that par (`inspect`, `Inspection.advance`).
+- A home-made market's puzzle has its layout's start and scale, and there's one only if it passes (`Venue.puzzle`). It's a `Puzzle`, so it can be won, every win needs a fallen shopper, and its par is the fewest rolls.
+
+Those functions panic at what should be impossible, such as an allowed edit that leaves two cheeses. That they never do, and that the judge always finishes, is only tested.
 
 **The judge**
 
@@ -122,24 +135,29 @@ These hold for every market of up to 12 by 12 squares. They're about the functio
 - That the judge's words match the advice and the rosette, that advice on an earlier scene or market is never shown, that a hint counts only if it's spoken, and for how long.
 - That a player who leaves and comes back sees the same game, and wins the same rosette, as one who stays, on generated games. Two tabs, damaged games and full storage each have a test.
 - That Undo brings back each position and rosette as it was.
+- That the builder copies a market truly, which is tried on every town and a fresh market of each level.
+- That the builder's address, Undo, picture and words follow its edits, by mouse, touch and keys, and that no earlier verdict or mark is shown. The squares' names and the focus are read back, but no real screen reader has been tried.
+- That Play waits for par, that a link which doesn't pass opens in the builder, that a game, hint and rosette go with their layout, and that building changes nothing that's kept.
+- That badges are large enough, and that nothing in a preview lies on a countdown, which is tried on three games.
 - What counts as a click, a repeated click and a swipe, on both sides of each limit.
 - That a pinch, or a double click on a dialog, makes no roll, and that no preview or swipe is carried into the next market.
 - That the rosette which was won is saved for the market that was played, that earlier saves are read, even with bad entries among them, and that several tabs keep each other's.
 - That the page fits a touch screen is tried at some 80 sizes, in this Chromium's fonts.
 - Page tests play by keys, pointer and touch, and read back the market, the preview, the counts, Undo and Restart. The times of the sounds are tested, but not how they sound.
 
-In case a claim itself is wrong, whole rolls are also compared with a separate plain model on random crowds, and routes with a brute-force search on a small market.
+In case a claim itself is wrong, whole rolls are also compared with a separate plain model on random crowds, routes with a brute-force search on a small market, and verdicts and marks with a plain model on random layouts of 4 and 5 a side.
 
-In a browser that can't start a worker, the page generates and solves on its own thread. A page test can't take the worker away, so test/limited_browser.mjs plays the built page in Chromium with it missing, throwing and failing to load, and also with storage blocked.
+In a browser that can't start a worker, the page generates and solves on its own thread, and the builder's judge works there in short turns between edits. A page test can't take the worker away, so test/limited_browser.mjs plays and builds in the built page in Chromium with it missing, throwing and failing to load, and also with storage blocked.
 
 ## The code
 
 | In site/src | What it has |
 |-|-|
-| rules/ | The rules, the solver, the generator, advice, bookmarks and rosettes, with no vars or views. Start at scene.stet and roll.stet. roll_laws.stet and routes.stet define the claims' terms, and the files named *_proofs.stet have their lemmas |
+| rules/ | The rules, the solver, the generator, advice, bookmarks and rosettes, with no vars or views. Start at scene.stet and roll.stet, or for home-made markets at layout.stet, edits.stet and ruling.stet. roll_laws.stet and routes.stet define the claims' terms, and the files named *_proofs.stet have their lemmas |
 | play, aim, hints, travel, saves, prizes, reel | The state: the game, the pointer, advice, the address, kept games, rosettes and the animation |
+| building, findings | The builder's state: what's picked, Undo and the judge's report. The draft itself is in the address |
 | clip, remarks, description | Plain functions that turn a roll into frames, the judge's words, and words for a screen reader |
 | art/ | The SVG drawings |
 | The rest | The views, each with its style sheet, and the keys and sounds |
 
-It uses Stet's look, icons, dialog, toasts, tooltips, shortcuts, undo and gestures. The tour is a row of links and not widgets/tabs, because each town has its own address, and tabs would take the arrow keys that roll the cheese.
+It uses Stet's look, icons, dialog, toasts, tooltips, shortcuts, list_keys, undo and gestures. The tour is a row of links and not widgets/tabs, because each town has its own address, and tabs would take the arrow keys that roll the cheese. The builder's squares aren't extra/data_table's grid, which is for rows of records with headers and text to edit, and not for clear cells over a picture.
