@@ -159,7 +159,7 @@ fn double_click(tab: BrowserTab) {
 test "a double click on a level doesn't roll the cheese in the market that it opens" {
   tab = open_market()
   tab.click("More markets")
-  tab.point_at(css("dialog .levels button:nth-child(1)"), 110.0, 20.0)
+  tab.point_at(css("dialog .levels button:nth-child(1)"), 110.0, 64.0)
   double_click(tab)
   expect tally(tab) == ["0", "5"]
 
