@@ -10,9 +10,10 @@ A sliding puzzle in a web page. Roll a giant cheese through a market, and bring 
 
 It's written in Stet, whose pages are experimental. It has only been tried in Chromium.
 
-## An open question
+## Open questions
 
-Should the builder also mark a square that has a stall or a shopper on it, if the scale would pass by replacing them? The ticket says "each square where it would pass", but its case 6 has 18 marks, which are just the free squares. Nine more would pass by replacing something, such as B1 with a par of 4. The builder follows the case. The scale can still be put on such a square, and is judged there as usual.
+- What should "Make a market from here" do while a shopper is on the scale? A home-made market can't have two things on a square, and its link can't spell that. Moving or dropping either would break "every piece just where it was". So it's disabled there, and the dialog says why.
+- What should it do where the new market doesn't pass the judge, as at a dead end? The ticket says that it opens for play, but only a market that passes can be played. So it does what that market's link does, and opens the builder on that position, with the judge's reason.
 
 ## How to play
 
@@ -58,6 +59,16 @@ While the scale is picked, each free square where it would pass is marked with i
 A home-made market's link is `?market=own-dry-` or `?market=own-rainy-`, and then its rows from the top, joined by hyphens. A square is `o` for empty, `x` for a stall, `c` for the cheese, `s` for the scale, or a shopper: `1` prefers up or left, `2` up or right, `3` down or left, and `4` down or right. The builder's address has the same code after `?build=`, and follows each edit without adding to Back's history. A well-formed `?market=` link that doesn't pass opens in the builder, with the reason. An ill-formed link of either kind gets a notice, and the tour. An address with both `market` and `build` goes by `market`.
 
 A home-made market plays like any other. Its hint, rosette and kept game belong to its exact layout and weather, so a copy of a town shares none with the town. It counts among the twenty markets whose games are kept. Building never changes a kept game or a rosette. The builder shows your best rosette for its layout, and a win offers "Edit this market".
+
+## Making a market from a game
+
+"Make a market from here", next to "Build a market", goes to the link of a home-made market that starts where your game is now. That's after your last roll, even if the picture hasn't caught up. It works in every kind of market, by mouse, touch and keys.
+
+- Every piece is just where it was, in a market of the same size and weather. Each shopper keeps their badge, and starts standing.
+- Making a market changes no kept game and no rosette. The new one has its own par, and takes no rolls, hint or rosette from your game. You get any that are already kept for its layout.
+- If it doesn't pass, it opens in the builder with the reason, as its link would.
+- One Back returns to the game that you came from, as it's kept. If the new market is the one that you're in, the dialog just closes, and Back's history gains nothing.
+- It's disabled at 0 rolls, after a win, while a shopper is on the scale, in the builder, and while a market is being set up.
 
 ## The rules
 
