@@ -1,4 +1,5 @@
 // A home-made market as it starts, and the code that spells it out in a link.
+import ./game { Game }
 import ./grid { Square }
 import ./market { Market, Tile, Weather }
 import ./puzzle { Puzzle }
@@ -117,14 +118,25 @@ spec fn Layout.has_standing(self, shopper: Shopper) -> Bool {
   @contains(shopper.square) and @at(shopper.square) == :shopper(shopper.lean) and shopper.rest == 0
 }
 
-// Every market that the page offers is within a layout's limits, with nobody on its scale.
 pub fn Layout.copy_of(puzzle: Puzzle) -> Layout {
-  start = puzzle.start
-  var rows = start.market.rows.map(row => row.map(thing_on))
-  rows[start.cheese.y][start.cheese.x] = :cheese
-  rows[puzzle.scale.y][puzzle.scale.x] = :scale
-  for it in start.shoppers { rows[it.square.y][it.square.x] = :shopper(it.lean) }
-  Layout.of(start.market.weather, rows) else panic("the market doesn't fit the builder")
+  Layout.of_scene(puzzle.start, puzzle.scale) else panic("nothing starts on the scale")
+}
+
+// The market that starts where this game has got to.
+pub fn Layout.made_from(game: Game) -> Layout? {
+  if game.rolls.is_empty() { none } else { Layout.of_scene(game.scene(), game.puzzle.scale) }
+}
+
+// It's none if the cheese or a shopper is on the scale, since one of the two would be lost.
+fn Layout.of_scene(scene: Scene, scale: Square) -> Layout? {
+  if scene.cheese == scale or scene.is_taken(scale) { return none }
+  var rows = scene.market.rows.map(row => row.map(thing_on))
+  rows[scene.cheese.y][scene.cheese.x] = :cheese
+  rows[scale.y][scale.x] = :scale
+  for it in scene.shoppers { rows[it.square.y][it.square.x] = :shopper(it.lean) }
+
+  // Every market that the page offers is within a layout's limits.
+  Layout.of(scene.market.weather, rows) else panic("the market doesn't fit the builder")
 }
 
 fn thing_on(tile: Tile) -> Thing {

@@ -1,4 +1,5 @@
 import random
+import ./grid { Direction }
 import ./sketch { sketch, sketch_puzzle }
 import ./tour { Town }
 import ./venue { Level, Venue }
@@ -72,4 +73,51 @@ test "a copy of any kind of market has its start, its scale and its weather" {
   layout = Layout.copy_of(puzzle)
   expect sketch(layout.start()) == sketch_puzzle(puzzle).replace("S", ".")
   expect layout.scale() == puzzle.scale and layout.start().market == puzzle.start.market
+}
+
+fn played(puzzle: Puzzle, route: [Direction]) -> Game {
+  var game = Game(puzzle)
+  for direction in route { _ = game.push(direction) }
+  game
+}
+
+test "no market is made at the start, after a win, or with a shopper on the scale" {
+  whey = Venue.town(:whey).puzzle()
+  expect Layout.made_from(Game(whey)) is none
+  expect Layout.made_from(played(whey, [:down, :right, :up, :left])) is none
+  var game = played(whey, [:down, :right, :down, :right, :up, :left])
+  for (direction, rest) in [(Direction.up, 2), (Direction.right, 1), (Direction.left, 0)] {
+    _ = game.push(direction)
+    expect game.scene().shoppers.any(it => it.square == whey.scale and it.rest == rest)
+    expect Layout.made_from(game) is none
+  }
+}
+
+// The code of a position, a square at a time. Two things on one square make their row too long.
+fn code_by_hand(scene: Scene, scale: Square) -> Text {
+  var code = "own-{scene.market.weather.name}"
+  for square in scene.market.squares() {
+    var things = ""
+    if not scene.market.is_open(square) { things.add("x") }
+    if square == scene.cheese { things.add("c") }
+    if square == scale { things.add("s") }
+    for it in scene.shoppers {
+      if it.square == square { things.add("{Int(it.lean) + 1}") }
+    }
+
+    code.add("{if square.x == 0 { "-" } else { "" }}{if things == "" { "o" } else { things }}")
+  }
+
+  code
+}
+
+test "all through random games in every town, the market that's made has each piece in its place" {
+  set_time_limit(2m)
+  town = each(Town.all)
+  var game = Game(Venue.town(town).puzzle()), rng = random.new(town.number())
+  for _ in 0..400 {
+    if game.is_won() or game.rolls.size == 30 { game.restart() }
+    if game.push(Direction.all[rng.below(4)]) is none { continue }
+    expect Layout.made_from(game) == Layout.parse(code_by_hand(game.scene(), game.puzzle.scale))
+  }
 }
