@@ -6,7 +6,7 @@ import ./screen { follow_hints, press_all, speech, tally }
 
 with test_tabs
 
-const hint_counts = "A hint counts: bronze at best"
+pub const hint_counts = "A hint counts: bronze at best"
 
 fn rosettes_in_heading(tab: BrowserTab) -> Int { tab.count(css(".heading .ribbon")) }
 
@@ -106,7 +106,7 @@ test "a copy of a town shares no game, hint or rosette with the town" {
   expect tally(tab) == ["1", "3"] and tab.is_visible(hint_counts)
 }
 
-fn all_that_is_kept(tab: BrowserTab) -> List<(Text, Text?)> {
+pub fn all_that_is_kept(tab: BrowserTab) -> List<(Text, Text?)> {
   tab.stored_keys(:local).sorted().map(key => (key, tab.stored(:local, key)))
 }
 

@@ -19,4 +19,5 @@ small { color: inherit; }
 .fresh { display: flex; align-items: center; justify-content: space-between; margin-top: 1.5rem; }
 .fresh h3 { margin: 0; }
 .levels { display: grid; grid-template-columns: repeat(3, 1fr); gap: 0.6rem; }
-.build { width: 100%; margin-top: 1.5rem; font: 700 1.15rem/1.3 var(--font-heading); color: var(--ink); border: 2px solid var(--ink); box-shadow: 0 3px var(--ink); }
+.home-made { display: grid; grid-template-columns: auto auto; gap: 0.6rem; margin-top: 1.5rem; }
+.build { height: auto; padding: 0.25rem 0.5rem; white-space: normal; font: 700 1rem/1.3 var(--font-heading); color: var(--ink); border: 2px solid var(--ink); box-shadow: 0 3px var(--ink); }

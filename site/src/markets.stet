@@ -15,6 +15,7 @@ var weather = Weather.dry
 
 pub view MarketsDialog(on.close) {
   var today = locale.local_date(Clock.now())
+  live from_here: Layout? = if play.game is some(game) { Layout.made_from(game) } else { none }
 
   <dialog.Dialog aria-label="More markets" on.close={on.close()}>
     <h2>"More markets"</h2>
@@ -61,17 +62,35 @@ pub view MarketsDialog(on.close) {
         </button>
       }
     </div>
-    // There's nothing to copy while a market is being set up.
-    <button
-      class="build"
-      disabled={play.game is none and travel.draft is none}
-      on.click={
-        if play.game is some(game) { travel.go_to_builder(Layout.copy_of(game.puzzle)) }
-        on.close()
-      }
-    >
-      <Icon name={icons.hammer}/>"Build a market"
-    </button>
+    <div class="home-made">
+      // There's nothing to copy while a market is being set up.
+      <button
+        class="build"
+        disabled={play.game is none and travel.draft is none}
+        on.click={
+          if play.game is some(game) { travel.go_to_builder(Layout.copy_of(game.puzzle)) }
+          on.close()
+        }
+      >
+        <Icon name={icons.hammer}/>"Build a market"
+      </button>
+      <button
+        class="build"
+        disabled={@from_here is none}
+        on.click={
+          if @from_here is some(layout) and travel.venue != :own(layout) {
+            travel.go_to(:own(layout))
+          }
+
+          on.close()
+        }
+      >
+        <Icon name={icons.map_pin}/>"Make a market from here"
+      </button>
+    </div>
+    if play.game is some(game) and game.scene().is_taken(game.puzzle.scale) {
+      <p>"A market can't start from here, since a shopper is on the scale."</p>
+    }
     <footer><button on.click={on.close()}>"Close"</button></footer>
   </dialog.Dialog>
 }

@@ -1,8 +1,9 @@
-import test_tabs { BrowserTab, css, open_blank_tab }
+import test_tabs { BrowserTab, css, open_blank_tab, wait }
 import ./building { build_a_market, choose, curd_c2, put }
+import ./from_here { make_button }
 import ./rules/ruling { busiest }
 import ./rules/tour { Town }
-import ./screen { follow_hints, press_all, wait_for_market }
+import ./screen { follow_hints, press_all, tally, wait_for_market }
 
 with test_tabs
 
@@ -158,4 +159,23 @@ test "on the smallest upright screen, The Grand Fair's badges are 14 pixels acro
   badges = tab.bounding_boxes(css(".mark .badge"))
   expect badges.size == if is_building { 14 } else { 10 }
   expect badges.all(badge => min(badge.width, badge.height) >= 14.0)
+}
+
+test "a market can be made from The Grand Fair by touch, on the smallest screens too" {
+  set_time_limit(2m)
+  (width, height) = each((1280, 800), (360, 640), (568, 320))
+  tab = open_on_phone("fair", width, height)
+  for button in ["Roll down", "Roll right", "More markets"] { tab.tap(button) }
+  wait(1s)
+  expect not tab.overflows_horizontally(css("dialog, dialog .build"))
+  expect tab.bounding_boxes(css("dialog .build")).count(box => box.height >= 40.0) == 2
+  tab.tap(make_button)
+  wait(1s)
+  expect tab.address()
+    == "/?market=own-rainy-4xo424oo-oo33os1o-oxo4oooo-xooooxoo-oxooooo1-xoxooooo-oo2ooxxo-oooocxoo"
+
+  expect tally(tab) == ["0", "8"] and out_of_sight(tab, width, height) == []
+  for way in "up right left right down left up right".words() { tab.tap("Roll {way}") }
+  wait(5s)
+  expect tab.is_visible("Gold rosette")
 }

@@ -1,0 +1,123 @@
+// Making a market from the position in a game.
+import test_tabs { BrowserTab, css, wait }
+import ./building { build_a_market, choose, open_at }
+import ./home_made { hint_counts }
+import ./screen { drawn, press_all, square_of, tally }
+
+with test_tabs
+
+pub const make_button = "Make a market from here"
+
+const whey_right = "/?market=own-dry-1ooxo-oosoc-o2oox-xoooo-oo3oo"
+
+fn make(tab: BrowserTab) {
+  tab.click("More markets")
+  choose(tab, make_button)
+  expect tab.count(css("dialog")) == 0
+}
+
+fn can_make(tab: BrowserTab) -> Bool {
+  tab.click("More markets")
+  is_enabled = tab.is_enabled(make_button)
+  tab.click("Close")
+  is_enabled
+}
+
+fn go_back(tab: BrowserTab) {
+  tab.back()
+  wait(1s)
+}
+
+test "the new market has its own par and rosette, and the game that it came from is one Back" {
+  tab = open_at("/?market=whey")
+  press_all(tab, "right")
+  make(tab)
+  expect tab.address() == whey_right and tab.is_visible("A home-made market")
+  expect tally(tab) == ["0", "5"] and tab.is_disabled("Undo")
+  press_all(tab, "left down right up left")
+  expect tab.is_visible("Gold rosette")
+  go_back(tab)
+  expect tab.is_visible("Whey Cross") and tally(tab) == ["1", "4"]
+  expect tab.is_visible("2. Whey Cross") and tab.count(css(".ribbon")) == 0
+}
+
+test "it starts after the last roll, ahead of the picture or after Undo, with everyone standing" {
+  tab = open_at("/?market=whey")
+  tab.press("down")
+  tab.press("right")
+  expect tab.name_of(css(".board")).contains("B2, seated")
+  tab.click("More markets")
+  expect square_of(tab, ".board .cheese") == (0, 1)
+  choose(tab, make_button)
+  expect tab.address() == "/?market=own-dry-1ooxo-o2soo-ooocx-xoooo-oo3oo"
+  expect drawn(tab) == "↖ . . # .\n. ↗ S . .\n. . . O #\n# . . . .\n. . ↙ . ."
+  expect tally(tab) == ["0", "8"]
+  go_back(tab)
+  tab.click("Undo")
+  make(tab)
+  expect tab.address() == "/?market=own-dry-1ooxo-oosoo-c2oox-xoooo-oo3oo"
+  expect tally(tab) == ["0", "3"]
+}
+
+test "a hint stays with the game that it was given in" {
+  tab = open_at("/?market=puddleby")
+  press_all(tab, "left h")
+  make(tab)
+  expect tab.address() == "/?market=own-rainy-oo4oo-oooso-o1oxo-cooxo-xoooo"
+  expect tally(tab) == ["0", "4"] and not tab.is_visible(hint_counts)
+  go_back(tab)
+  expect tab.is_visible("Puddleby") and tally(tab) == ["1", "3"] and tab.is_visible(hint_counts)
+}
+
+test "a layout's kept game comes back, and making the market that's open only closes the dialog" {
+  tab = open_at("/?market=whey")
+  press_all(tab, "right")
+  make(tab)
+  press_all(tab, "left")
+  go_back(tab)
+  make(tab)
+  expect tally(tab) == ["1", "5"] and square_of(tab, ".board .cheese") == (0, 1)
+  press_all(tab, "right")
+  make(tab)
+  expect tab.address() == whey_right and tally(tab) == ["2", "5"]
+  go_back(tab)
+  expect tab.is_visible("Whey Cross")
+}
+
+test "it works in home-made, daily and fresh markets" {
+  (from, key, code, par) = each(
+    (whey_right, "up", "own-dry-1ooxc-oosoo-o2oox-xoooo-oo3oo", "6"),
+    (
+      "/?market=2027-01-08",
+      "left",
+      "own-dry-oooo4ox-oooooox-oox1o2o-1xoo2oo-ooxoxso-x4ooo2o-coooooo",
+      "9",
+    ),
+    (
+      "/?market=mild-rainy-4711",
+      "down",
+      "own-rainy-oxoooo-4oxoo2-sooooo-oxxooo-oooo1o-3cxooo",
+      "2",
+    ),
+  )
+
+  tab = open_at(from)
+  press_all(tab, key)
+  position = tab.name_of(css(".board"))
+  make(tab)
+  expect tab.address() == "/?market={code}" and tally(tab) == ["0", par]
+  expect tab.name_of(css(".board")) == position.replace("seated for 2 rolls", "standing")
+}
+
+test "it's disabled at 0 rolls, after a win and in the builder, which still copies the start" {
+  tab = open_at("/?market=whey")
+  expect not can_make(tab)
+  press_all(tab, "down")
+  expect can_make(tab)
+  for key in ["right", "up", "left"] { tab.press(key) }
+  expect not can_make(tab) and not tab.is_visible("Gold rosette")
+  wait(3s)
+  expect not can_make(tab) and tab.is_visible("Gold rosette")
+  build_a_market(tab)
+  expect tab.address() == "/?build=own-dry-1ooxo-cosoo-o2oox-xoooo-oo3oo" and not can_make(tab)
+}
