@@ -1,8 +1,9 @@
 // Making a market from the position in a game.
 import test_tabs { BrowserTab, css, wait }
 import ./building { build_a_market, choose, open_at }
-import ./home_made { hint_counts }
-import ./screen { drawn, press_all, square_of, tally }
+import ./findings { reason_1, reason_2, reason_3 }
+import ./home_made { all_that_is_kept, hint_counts }
+import ./screen { drawn, press_all, speech, square_of, tally }
 
 with test_tabs
 
@@ -120,4 +121,83 @@ test "it's disabled at 0 rolls, after a win and in the builder, which still copi
   expect not can_make(tab) and tab.is_visible("Gold rosette")
   build_a_market(tab)
   expect tab.address() == "/?build=own-dry-1ooxo-cosoo-o2oox-xoooo-oo3oo" and not can_make(tab)
+}
+
+test "it's disabled while a market is being set up, and then follows the game that has come back" {
+  tab = open_at("/?market=whey")
+  press_all(tab, "right")
+  choose(tab, "1. Little Curd")
+  press_all(tab, "right")
+  tab.click("More markets")
+  tab.back()
+  expect tab.is_visible("Setting up the stalls…") and tab.is_disabled(make_button)
+  wait(1s)
+  choose(tab, make_button)
+  expect tab.address() == whey_right
+}
+
+test "it's disabled while a shopper is on the scale, seated or standing, and the dialog says why" {
+  why = "A market can't start from here, since a shopper is on the scale."
+  tab = open_at("/?market=whey")
+  press_all(tab, "down right down right up")
+  for key in ["left", "up", "right", "left"] {
+    press_all(tab, key)
+    is_covered = tally(tab)[0] != "6"
+    tab.click("More markets")
+    expect tab.is_disabled(make_button) == is_covered and tab.is_visible(why) == is_covered
+    tab.click("Close")
+  }
+
+  expect tab.name_of(css(".board")).contains("C2, standing")
+}
+
+test "a position that doesn't pass opens in the builder with its reason, and is still one Back" {
+  (from, keys, code, reason) = each(
+    ("puddleby", "up right", "own-rainy-oooc4-oooso-o1oxo-oooxo-xoooo", reason_1),
+    ("curd", "right", "own-dry-o3xoo-xooox-o4soo-ooooc-ooooo", reason_2),
+    ("own-dry-coo3-2ooo-ooos-oox2", "right", "own-dry-oooc-2oo3-ooos-oox2", reason_3),
+  )
+
+  tab = open_at("/?market={from}")
+  press_all(tab, keys)
+  left = (drawn(tab), tally(tab), all_that_is_kept(tab))
+  make(tab)
+  expect tab.address() == "/?build={code}" and speech(tab) == reason
+  go_back(tab)
+  expect tab.address() == "/?market={from}"
+  expect (drawn(tab), tally(tab), all_that_is_kept(tab)) == left
+}
+
+test "making changes nothing that's kept, even with another tab playing both markets" {
+  (maker, other) = (open_at("/?market=whey"), open_at(whey_right))
+  press_all(maker, "right")
+  press_all(other, "left down right up left r left h")
+  choose(other, "2. Whey Cross")
+  press_all(other, "up")
+  kept = all_that_is_kept(maker)
+  expect kept.size == 5
+  make(maker)
+  expect maker.address() == whey_right and all_that_is_kept(maker) == kept
+  expect tally(maker) == ["1", "5"] and maker.is_visible(hint_counts)
+  build_a_market(maker)
+  expect maker.name_of(css(".heading [role=img]")) == "Gold rosette"
+}
+
+test "the market that's open is known by its layout, whatever else is in its address" {
+  tab = open_at("{whey_right}&from=a-friend")
+  tab.set_storage_full(true)
+  press_all(tab, "left right")
+  make(tab)
+  expect tab.address() == "{whey_right}&from=a-friend" and tally(tab) == ["2", "5"]
+}
+
+test "a market can be made and played by keys alone" {
+  tab = open_at("/?market=whey")
+  press_all(tab, "right")
+  tab.focus("More markets")
+  press_all(tab, "enter tab tab tab tab tab tab tab")
+  expect tab.is_focused(make_button)
+  press_all(tab, each("enter", "space"))
+  press_all(tab, "left")
+  expect tab.address() == whey_right and tally(tab) == ["1", "5"]
 }
