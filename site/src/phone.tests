@@ -1,6 +1,7 @@
 import test_tabs { BrowserTab, css, open_blank_tab, wait }
 import ./building { build_a_market, choose, curd_c2, put }
 import ./from_here { make_button }
+import ./home_made { all_that_is_kept }
 import ./rules/ruling { busiest }
 import ./rules/tour { Town }
 import ./screen { follow_hints, press_all, tally, wait_for_market }
@@ -178,4 +179,27 @@ test "a market can be made from The Grand Fair by touch, on the smallest screens
   for way in "up right left right down left up right".words() { tab.tap("Roll {way}") }
   wait(5s)
   expect tab.is_visible("Gold rosette")
+}
+
+test "a double click on Make a market from here doesn't press the game's button that's under it" {
+  set_time_limit(2m)
+  tab = open_on_phone("own-dry-1ooxo-oosoc-o2oox-xoooo-oo3oo", 568, 320)
+  press_all(tab, "left right")
+  kept = all_that_is_kept(tab)
+  button = each("Undo", "Hint", "Roll up")
+  under = tab.bounding_box(button)
+  tab.tap("More markets")
+  wait(1s)
+  tab.scroll_by(css("dialog"), 0.0, tab.bounding_box(make_button).y - under.y)
+  wait(1s)
+  tab.point_at(make_button, under.x + 20.0 - tab.bounding_box(make_button).x, 20.0)
+  tab.double_click(make_button)
+  wait(1s)
+  expect tab.count(css("dialog")) == 0 and all_that_is_kept(tab) == kept
+
+  // The pointer is on that button, so a click that's meant for it does change the game.
+  tab.pointer_down()
+  tab.pointer_up()
+  wait(1s)
+  expect all_that_is_kept(tab) != kept
 }
