@@ -115,6 +115,7 @@ These hold for every market of up to 12 by 12 squares. They're about the functio
 - A layout is square, 4 to 8 a side, and has one cheese, one scale and at most twelve shoppers, each on a square of its own (`Layout`). This is checked whenever one is made.
 - A code is read as a layout just when it spells that layout, and anything else is refused (`Layout.parse`). Which symbol stands for which thing is only tested.
 - A market starts with just its layout's weather, cheese, stalls and standing shoppers (`Layout.start`).
+- A game gives a layout just when it has a roll, isn't won, and has no shopper on the scale. That layout has the size, weather, stalls, scale and cheese of the position after the last roll, and just its shoppers, each standing on their square with their badge (`Layout.made_from`, `every_piece_stays_put`). That the position fits a layout's limits is checked on every call.
 - An edit is refused just when the rules above say so. Otherwise the size, the weather and every square are as they say (`edited`). Which objection the judge gives is only tested.
 - The verdict is the true par if none of the three reasons applies, and otherwise the first that does. A square is marked just when it's free and the scale would pass there, and with that par (`inspect`, `Inspection.advance`).
 - A home-made market's puzzle has its layout's start and scale, and there's one only if it passes (`Venue.puzzle`). It's a `Puzzle`, so it can be won, every win needs a fallen shopper, and its par is the fewest rolls.
@@ -149,6 +150,8 @@ Those functions panic at what should be impossible, such as an allowed edit that
 - That the builder copies a market truly, which is tried on every town and a fresh market of each level.
 - That the builder's address, Undo, picture and words follow its edits, by mouse, touch and keys, and that no earlier verdict or mark is shown. The squares' names and the focus are read back, but no real screen reader has been tried.
 - That Play waits for par, that a link which doesn't pass opens in the builder, that a game, hint and rosette go with their layout, and that building changes nothing that's kept.
+- That "Make a market from here" goes to that layout's link, by mouse, touch and keys, and is disabled when there's none.
+- That one Back then returns to the game, that no rolls, hint or rosette are carried over, and that making changes nothing that's kept, even by a double click or with a second tab.
 - That badges are large enough, and that nothing in a preview lies on a countdown, which is tried on three games.
 - What counts as a click, a repeated click and a swipe, on both sides of each limit.
 - That a pinch, or a double click on a dialog, makes no roll, and that no preview or swipe is carried into the next market.
