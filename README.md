@@ -85,53 +85,63 @@ SPEC.md leaves these open, so they were decided here:
 - Free squares are counted as far as the first stall or wall, and include those beyond other people.
 - A dive is one square. In a rainy market, it's a skid that goes as far as there's room.
 - Someone who's bumped stays standing or seated, as they were.
-- A shopper with no free square on either side sits down on the spot, and stops the cheese. The solution that sets par never needs this.
+- A shopper with no free square on either side sits down on the spot, and stops the cheese. A generated market's par never needs this, but a home-made market's can.
 - A push that can't move the cheese isn't a roll, so nobody can be waited out.
 - The scale is an ordinary square, and shoppers can land on it.
 
 ## What's proved
 
-These hold for every market of up to 12 by 12 squares. They're about the functions in site/src/rules, and apart from a roll's, about calls that finish. No proof covers what the page passes to those functions, or what it draws and says.
+These hold for every market of up to 12 by 12 squares. The names in brackets are in site/src/rules. Two gaps apply to them all:
+
+- The proofs cover the rules' functions. What the page passes to them, and what it then draws, says and saves, is only tested.
+- A roll is proved to finish without a panic. Any other answer is proved right if it comes. That the generator, the judge and the builder always give one is only tested.
 
 **Rolls**
 
 - No shopper is ever outside the market, in a stall, or on a square with the cheese or another shopper (`Scene`).
 - The cheese goes straight, passes through nothing that should stop it, and stops only when it has to. A roll always ends, and never panics (`roll`).
-- Each shopper whose square it crosses goes to the side with more free squares, or to their marked side in a tie. They go one square in dry weather, and in the rain as many as are free on that side.
-- Anyone on that side is bumped just as far as the dive goes, less one square for each that was free between them and the diver. Nobody else moves, and nobody goes through a stall or past another shopper (`nobody_goes_through_anything`).
-- Those in the lane sit for exactly two more rolls, and nobody else sits down.
+- Each shopper whose square it crosses goes to the side with more free squares, or to their badge's side in a tie. They go one square in dry weather, and in the rain as many as are free on that side.
+- Anyone on that side is bumped as far as the diver goes, less one square for each free square between the two. Nobody else moves, and nobody goes through a stall or past another shopper (`nobody_goes_through_anything`).
+- Each standing shopper that the cheese reaches sits for exactly two more rolls, and nobody else sits down.
 - A push adds one roll to the game, unless the way is blocked or the cheese is already on the scale (`Game`).
 
 **Markets**
 
-- A puzzle's solution follows the rules, ends on the scale, and is stopped at least once by a shopper who fell in an earlier roll. This is checked for each market as it's generated or judged, and the proof is that no `Puzzle` can exist without passing.
-- However you win, a shopper has stopped one of your rolls, though it may be one who had no room to dive. Stalls and walls are never enough (`every_win_needs_a_shopper`). This too rests on a check of each market as it's generated or judged.
+Each market is checked against the first two rules below as it's generated or judged. The proof is that none can be played without passing (`Puzzle`).
+
+- Every market has a solution that follows the rules, ends on the scale, and is stopped at least once by a shopper who fell in an earlier roll.
+- However you win, a shopper has stopped one of your rolls, though it may be one who had no room to dive. Stalls and walls are never enough (`every_win_needs_a_shopper`).
 - Par can be made, and no win takes fewer rolls (`par_is_the_fewest`).
-- A generated market has its recipe's par, and nobody starts on its scale. Its solution has at least the recipe's number of stops by seated shoppers, and none by a shopper with no room to dive. The generator checks these, and throws away a layout that fails.
+- A generated market has the par that was asked for, and nobody starts on its scale. Its solution has at least as many stops by seated shoppers as were asked for, and none by a shopper with no room to dive. The generator checks these, and throws away a market that fails. That each town and level asks for the right numbers is only tested.
 - The code in a market's link reads back as that market, and no two markets have the same code (`code_reads_back`, `codes_differ`). That a code keeps its layout from one version of the page to the next is only tested.
 
 **Home-made markets**
 
+A layout is a home-made market as it starts: its weather, and what's on each square.
+
 - A layout is square, 4 to 8 a side, and has one cheese, one scale and at most twelve shoppers, each on a square of its own (`Layout`). This is checked whenever one is made.
-- A code is read as a layout just when it spells that layout, and anything else is refused (`Layout.parse`). Which symbol stands for which thing is only tested.
+- A link's code is read as the layout that it spells, and anything else is refused (`Layout.parse`). Which symbol stands for which thing is only tested.
 - A market starts with just its layout's weather, cheese, stalls and standing shoppers (`Layout.start`).
-- A game gives a layout just when it has a roll, isn't won, and has no shopper on the scale. That layout has the size, weather, stalls, scale and cheese of the position after the last roll, and just its shoppers, each standing on their square with their badge (`Layout.made_from`, `every_piece_stays_put`). That the position fits a layout's limits is checked on every call.
-- An edit is refused just when the rules above say so. Otherwise the size, the weather and every square are as they say (`edited`). Which objection the judge gives is only tested.
-- The verdict is the true par if none of the three reasons applies, and otherwise the first that does. A square is marked just when it's free and the scale would pass there, and with that par (`inspect`, `Inspection.advance`).
-- A home-made market's puzzle has its layout's start and scale, and there's one only if it passes (`Venue.puzzle`). It's a `Puzzle`, so it can be won, every win needs a fallen shopper, and its par is the fewest rolls.
+- A layout can be made from a game just when the game has a roll, isn't won, and has no shopper on the scale (`Layout.made_from`). It may still not pass the judge. That it fits a layout's limits is checked on every call.
+- That layout has the game's size and weather, and every piece where it was after the last roll, with none added. Each shopper is standing, with the same badge (`every_piece_stays_put`).
+- An edit is refused just when "Building a market" says so. Otherwise it changes the size, weather and squares just as described there (`edited`). Which objection the judge gives is only tested.
+- The judge gives the first of his three reasons that applies, or the true par if none does (`inspect`, `Inspection.advance`). Taking the shoppers away, to try the first reason, is only tested.
+- The marked squares are just those where the scale would pass, out of the free ones and its own, and each has the par that it would give.
+- A home-made market can be played only if it passes, and then has its layout's start and scale (`Venue.puzzle`). So it can be won, every win needs a shopper as a stop, and its par is the fewest rolls. That one which passes does open for play is only tested.
 
-Those functions panic at what should be impossible, such as an allowed edit that leaves two cheeses. That they never do, and that the judge always finishes, is only tested.
-
-**The judge**
+**Hints**
 
 - A hint is the first roll of a shortest way to the scale, and gives that way's length (`advise`).
 - The judge finds a dead end only if no rolls at all, however many, reach the scale.
-- Asked for a hint, the judge is never stumped within eight rolls of the scale. Further off, the search may give up, and no proof limits how long it takes first. The look for a dead end that's made unasked gives up sooner, so it can miss one. That a dead end is ever found is only tested.
+- Asked for a hint, the judge is never stumped within eight rolls of the scale. Further off he may give up, and no proof limits how long he thinks first.
+- That he ever finds a dead end is only tested. When he looks for one unasked he gives up sooner, so he can miss it.
 
 **Kept games**
 
-- A game gets a bookmark just when it's half played, and that holds its rolls and the hint that it's given (`Bookmark.of`).
-- In the same puzzle, a bookmark brings back exactly the game that it was made from. Whatever else a bookmark holds, it gives a half-played game with just those rolls, played by the rules, or nothing (`Bookmark.resume`). Writing it to the browser at each change, and reading it for the right market, are only tested.
+A bookmark is what the browser keeps of a game. Writing it at each change, reading it for the right market and bringing back its hint are only tested.
+
+- A game has a bookmark just when it has a roll and isn't won. The bookmark has its rolls, and whether a hint counts (`Bookmark.of`).
+- In the same market, a bookmark brings back exactly the rolls and position that were left. Even a damaged one gives either nothing, or a half-played game in which its rolls are played by the rules (`Bookmark.resume`).
 - The list of kept markets has at most twenty, each once. A roll puts its market first, leaves the others in order, and pushes out only the twenty-first. No other change moves a market or pushes one out (`Recent`). That a game is dropped with its market is only tested.
 
 **Rosettes**
@@ -142,7 +152,7 @@ Those functions panic at what should be impossible, such as an allowed edit that
 ## What's only tested
 
 - That a link opens the same market for good. The layout, scale, weather and par are pinned for every town, for 27 days, and for at least 20 seeds of each level and weather, and five links are read back from the page itself. If a test in rules/links.tests fails, undo the change and leave the pin, since people's links and rosettes depend on it.
-- That the generator finishes is tried on those same markets. That a market has its recipe's size, weather, stalls and shoppers is tried on random seeds of a small recipe.
+- That the generator finishes is tried on those same markets. That a market has the size, weather, stalls and shoppers that were asked for is tried on random seeds of one small kind.
 - Which sides a badge stands for, and that it's drawn that way.
 - That the judge's words match the advice and the rosette, that advice on an earlier scene or market is never shown, that a hint counts only if it's spoken, and for how long.
 - That a player who leaves and comes back sees the same game, and wins the same rosette, as one who stays, on generated games. Two tabs, damaged games and full storage each have a test.
