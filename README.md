@@ -10,11 +10,6 @@ A sliding puzzle in a web page. Roll a giant cheese through a market, and bring 
 
 It's written in Stet, whose pages are experimental. It has only been tried in Chromium.
 
-## Open questions
-
-- What should "Make a market from here" do while a shopper is on the scale? A home-made market can't have two things on a square, and its link can't spell that. Moving or dropping either would break "every piece just where it was". So it's disabled there, and the dialog says why.
-- What should it do where the new market doesn't pass the judge, as at a dead end? The ticket says that it opens for play, but only a market that passes can be played. So it does what that market's link does, and opens the builder on that position, with the judge's reason.
-
 ## How to play
 
 Roll with the arrow keys, the buttons or a swipe, or click along the cheese's row or column. To see what a roll would do, point there, hold the swipe, or press Shift and an arrow. Z undoes, R restarts and H asks for a hint.
