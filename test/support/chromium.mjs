@@ -69,6 +69,13 @@ async function openTab(send, browserContextId, site) {
     // This is as from the address bar.
     load: (query) => tell("Page.navigate", { url: site + query, transitionType: "typed" }),
 
+    async reload() {
+      const loadedAt = () => evaluate("performance.timeOrigin");
+      const before = await loadedAt();
+      await tell("Page.reload");
+      await eventually(async () => (await loadedAt()) > before, true, "it didn't reload");
+    },
+
     // The script runs before each page's own.
     prepare: (source) => tell("Page.addScriptToEvaluateOnNewDocument", { source }),
 

@@ -1,0 +1,130 @@
+#!/usr/bin/env node
+// Goes Back and Forward in a real Chromium, which keeps a page that's left, vars and all, and
+// shows it again. A page test's browser loads it afresh.
+import assert from "node:assert/strict";
+import { eventually, runInChromium } from "./support/chromium.mjs";
+
+const [up, down, left, right] = ["ArrowUp", "ArrowDown", "ArrowLeft", "ArrowRight"];
+
+const waitForMarket = (tab) =>
+  eventually(() => tab.evaluate(`document.querySelector(".board") !== null`), true, "no market");
+
+async function load(tab, query) {
+  await tab.load(query);
+  await waitForMarket(tab);
+}
+
+// Takes a step to another entry in the tab's history.
+async function travel(tab, step) {
+  const entry = () => tab.evaluate("navigation.currentEntry.key");
+  const from = await entry();
+  await tab.evaluate(step);
+  await eventually(async () => ![from, undefined].includes(await entry()), true, step);
+  await tab.evaluate("new Promise(requestAnimationFrame)");
+  await waitForMarket(tab);
+}
+
+const back = (tab) => travel(tab, "history.back()");
+const forward = (tab) => travel(tab, "history.forward()");
+const clickLink = (tab, town) => travel(tab, `document.querySelector("[href$=${town}]").click()`);
+
+async function takeHint(tab) {
+  await tab.press("h");
+  await eventually(async () => (await tab.text(".speech")) !== "Let me see…", true, "no advice");
+}
+
+// Such as "Little Curd, 2 rolls, E3, hint".
+async function standing(tab) {
+  const picture = await tab.evaluate(`document.querySelector(".board").ariaLabel`);
+  const parts = [
+    await tab.text("h2"),
+    `${await tab.text(".tally dd")} rolls`,
+    picture.match(/Cheese: (\w+)/)[1],
+  ];
+
+  if (await tab.text(".helped")) parts.push("hint");
+  return parts.join(", ");
+}
+
+const expectGame = async (tab, expected) => assert.equal(await standing(tab), expected);
+const expectWin = (tab, title) => eventually(() => tab.text(".verdict h3"), `${title} rosette`);
+
+async function expectRosettes(tab, best) {
+  const saved = await tab.evaluate(`localStorage["runaway-cheese.rosettes"]`);
+  assert.deepEqual(JSON.parse(saved), { best });
+}
+
+async function backKeepsRollsAndHint(openTab) {
+  const tab = await openTab();
+  await load(tab, "?market=curd");
+  await tab.press(right);
+  await tab.evaluate("window.isFirstPage = true");
+  await load(tab, "");
+  await tab.press(up);
+  await takeHint(tab);
+  await back(tab);
+  assert.ok(await tab.evaluate("window.isFirstPage"), "Chromium didn't keep the page that was left");
+  await expectGame(tab, "Little Curd, 2 rolls, E3, hint");
+  await tab.press(left);
+  await expectWin(tab, "Bronze");
+  await expectRosettes(tab, { curd: "bronze" });
+}
+
+async function undoFollowsTheKeptGameAndAWinStartsAfresh(openTab) {
+  const tab = await openTab();
+  await load(tab, "?market=whey");
+  await tab.press(down);
+  await load(tab, "?market=curd");
+  await clickLink(tab, "whey");
+  await tab.press(right, up);
+  await back(tab);
+  await back(tab);
+  await expectGame(tab, "Whey Cross, 3 rolls, D2");
+  await tab.press("z");
+  await expectGame(tab, "Whey Cross, 2 rolls, D3");
+  await tab.press(up, left);
+  await expectWin(tab, "Gold");
+  await load(tab, "?market=curd");
+  await back(tab);
+  await expectGame(tab, "Whey Cross, 0 rolls, A2");
+  assert.equal(await tab.text(".verdict"), undefined);
+  assert.equal(await tab.text("a:has(.ribbon.gold)"), "2");
+  await expectRosettes(tab, { whey: "gold" });
+}
+
+async function forwardKeepsRolls(openTab) {
+  const tab = await openTab();
+  await load(tab, "?market=curd");
+  await load(tab, "");
+  await tab.press(right);
+  await back(tab);
+  await expectGame(tab, "Little Curd, 1 rolls, E4");
+  await tab.press(up);
+  await forward(tab);
+  await expectGame(tab, "Little Curd, 2 rolls, E3");
+}
+
+async function switchingTabsMovesNoGame(openTab) {
+  const first = await openTab();
+  await load(first, "?market=whey");
+  await first.press(down);
+  const second = await openTab();
+  await eventually(() => first.evaluate("document.hidden"), true);
+  await load(second, "?market=whey");
+  await second.press(right);
+
+  // A phone freezes a page while another app is in use.
+  for (const state of ["frozen", "active"]) await first.tell("Page.setWebLifecycleState", { state });
+  await first.tell("Page.bringToFront");
+  await expectGame(first, "Whey Cross, 1 rolls, A3");
+  await first.reload();
+  await waitForMarket(first);
+  await expectGame(first, "Whey Cross, 2 rolls, D3");
+}
+
+await runInChromium([
+  backKeepsRollsAndHint,
+  undoFollowsTheKeptGameAndAWinStartsAfresh,
+  forwardKeepsRolls,
+  switchingTabsMovesNoGame,
+]);
