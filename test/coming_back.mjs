@@ -122,9 +122,81 @@ async function switchingTabsMovesNoGame(openTab) {
   await expectGame(first, "Whey Cross, 2 rolls, D3");
 }
 
+// All that a player can tell of a game and their rosettes.
+const seen = (tab) =>
+  tab.evaluate(`[...document.querySelectorAll("main :is(.board, section, button, a)")]
+    .map((part) => [part.ariaLabel ?? part.textContent, part.ariaDisabled].join(" "))`);
+
+const solutions = { curd: [right, up, left], whey: [down, right, up, left] };
+
+// Wanders at random. After each Back or Forward, the tab has to show what another tab does when it
+// loads the same address.
+const wander = (seed) => async (openTab) => {
+  let state = seed;
+  function oneOf(choices) {
+    state = (state * 48271) % 2147483647;
+    return choices[(state >> 8) % choices.length];
+  }
+
+  const other = await openTab();
+  const tab = await openTab();
+  const town = () => oneOf(Object.keys(solutions));
+  const address = () => tab.evaluate("location.search");
+
+  async function play(player) {
+    const here = await player.evaluate(`new URLSearchParams(location.search).get("market")`);
+    const way = solutions[here] ?? [];
+    await player.press(...oneOf([[up], [down], [right, down], ["z"], ["r"], ["r", ...way]]));
+
+    // The wanderer's hint may still be on its way when the page is left.
+    if (oneOf([true, false, false])) await (player === tab ? tab.press("h") : takeHint(other));
+  }
+
+  async function inOtherTab(query, use) {
+    await other.tell("Page.bringToFront");
+    await load(other, query);
+    await use();
+    await tab.tell("Page.bringToFront");
+  }
+
+  async function goAndCompare(go, canGo) {
+    if (!(await tab.evaluate(canGo))) return;
+    await go(tab);
+    await inOtherTab(await address(), async () => {
+      const differences = async () => {
+        const [shown, fresh] = [await seen(tab), await seen(other)];
+        return shown.filter((part, at) => part !== fresh[at]);
+      };
+
+      await eventually(differences, [], `with seed ${seed}, after ${taken.join(", ")}`);
+    });
+  }
+
+  const moves = {
+    load: () => load(tab, oneOf(["", `?market=${town()}`])),
+    link: async () => {
+      const to = town();
+      if ((await address()) !== `?market=${to}`) await clickLink(tab, to);
+    },
+    sameMarket: () => travel(tab, `location.hash = ${taken.length}`),
+    otherTab: () => inOtherTab(`?market=${town()}`, () => play(other)),
+    back: () => goAndCompare(back, "navigation.canGoBack"),
+    forward: () => goAndCompare(forward, "navigation.canGoForward"),
+  };
+
+  const taken = [];
+  await load(tab, "");
+  while (taken.length < 25) {
+    await play(tab);
+    taken.push(oneOf([...Object.keys(moves), "load", "back", "back"]));
+    await moves[taken.at(-1)]();
+  }
+};
+
 await runInChromium([
   backKeepsRollsAndHint,
   undoFollowsTheKeptGameAndAWinStartsAfresh,
   forwardKeepsRolls,
   switchingTabsMovesNoGame,
+  ...[1001, 2002, 3003, 4004].map(wander),
 ]);
