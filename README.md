@@ -20,6 +20,7 @@ There's a tour of twelve towns, a market of the day, and fresh markets at three 
 
 The browser also keeps the half-played games of the twenty markets in which you last rolled. However you come back, you get the same position and count of rolls, and Undo goes back roll by roll to the start.
 
+- After Back or Forward, a market shows just the game that a reload would. Switching tabs or apps moves no open game.
 - Only a roll moves a market up among the twenty, and not a visit, Undo, Restart or a hint. A market that you've since won or restarted is still one of them.
 - A market that you left won, or at its start, opens at its start. So Undo can only take back a Restart until you leave.
 - If two tabs play one market, the later change is kept, and neither tab's open game moves. A change is a roll, an Undo or Restart that does something, or the hint that starts to count.
@@ -151,6 +152,7 @@ A bookmark is what the browser keeps of a game. Writing it at each change, readi
 - Which sides a badge stands for, and that it's drawn that way.
 - That the judge's words match the advice and the rosette, that advice on an earlier scene or market is never shown, that a hint counts only if it's spoken, and for how long.
 - That a player who leaves and comes back sees the same game, and wins the same rosette, as one who stays, on generated games. Two tabs, damaged games and full storage each have a test.
+- That Back and Forward show what a fresh load does. A page test's browser never keeps a page that's left, so test/coming_back.mjs tries this in Chromium, on set cases and on random walks with a second tab.
 - That Undo brings back each position and rosette as it was.
 - That the builder copies a market truly, which is tried on every town and a fresh market of each level.
 - That the builder's address, Undo, picture and words follow its edits, by mouse, touch and keys, and that no earlier verdict or mark is shown. The squares' names and the focus are read back, but no real screen reader has been tried.

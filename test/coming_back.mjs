@@ -2,6 +2,7 @@
 // Goes Back and Forward in a real Chromium, which keeps a page that's left, vars and all, and
 // shows it again. A page test's browser loads it afresh.
 import assert from "node:assert/strict";
+import { setTimeout as sleep } from "node:timers/promises";
 import { eventually, runInChromium } from "./support/chromium.mjs";
 
 const [up, down, left, right] = ["ArrowUp", "ArrowDown", "ArrowLeft", "ArrowRight"];
@@ -122,6 +123,40 @@ async function switchingTabsMovesNoGame(openTab) {
   await expectGame(first, "Whey Cross, 2 rolls, D3");
 }
 
+async function aLateHintDoesNotOverwriteTheKeptGame(openTab) {
+  const tab = await openTab();
+  await load(tab, "?market=curd");
+  await tab.press(right);
+
+  // The judge only hears the question once the page has come back.
+  await tab.evaluate(`Worker.prototype.postMessage = new Proxy(Worker.prototype.postMessage, {
+    apply: (...call) => addEventListener("pageshow", () => Reflect.apply(...call), { once: true }),
+  })`);
+
+  await tab.press("h");
+  assert.equal(await tab.text(".speech"), "Let me see…");
+  await load(tab, "");
+  await tab.press(up);
+  await back(tab);
+  await sleep(500);
+  await expectGame(tab, "Little Curd, 2 rolls, E3");
+  await tab.reload();
+  await waitForMarket(tab);
+  await expectGame(tab, "Little Curd, 2 rolls, E3");
+}
+
+async function theBuilderComesBackWithItsDraftAndNoUndo(openTab) {
+  const tab = await openTab();
+  const a1 = () => tab.evaluate(`document.querySelector("#square-0-0").ariaLabel`);
+  await load(tab, "?build=own-dry-o3xoo-xooox-oosoo-c4ooo-ooooo");
+  await tab.press("x", "Enter");
+  assert.equal(await a1(), "A1, stall");
+  await load(tab, "?market=curd");
+  await back(tab);
+  await tab.press("z");
+  assert.equal(await a1(), "A1, stall");
+}
+
 // All that a player can tell of a game and their rosettes.
 const seen = (tab) =>
   tab.evaluate(`[...document.querySelectorAll("main :is(.board, section, button, a)")]
@@ -198,5 +233,7 @@ await runInChromium([
   undoFollowsTheKeptGameAndAWinStartsAfresh,
   forwardKeepsRolls,
   switchingTabsMovesNoGame,
+  aLateHintDoesNotOverwriteTheKeptGame,
+  theBuilderComesBackWithItsDraftAndNoUndo,
   ...[1001, 2002, 3003, 4004].map(wander),
 ]);

@@ -52,6 +52,13 @@ pub fn leave() {
   aim.forget()
 }
 
+// Drops the open game for the one that's kept, as a reload would.
+pub fn reopen() {
+  stale = @attempt else return
+  leave()
+  begin(stale.venue, stale.game.puzzle)
+}
+
 pub fn push(direction: Direction) {
   before = @attempt else return
   if before.game.is_won() { return }

@@ -1,4 +1,5 @@
 // Which market the page is at. The address says, so links and Back both work.
+import browser
 import router
 import worker
 import widgets/toasts
@@ -60,6 +61,18 @@ task follow_address {
 
     router.replace(link_to(:town(prizes.cabinet.first_unwon() else :curd)))
   }
+}
+
+// Back or Forward needn't change the market that's named. It can also bring up a page that the
+// browser put away with all of its vars, while the kept game moved on.
+task follow_history {
+  window.on_popstate(_ => come_back())
+  window.on_pageshow(event => if event.persisted { come_back() })
+}
+
+fn come_back() {
+  building.leave()
+  play.reopen()
 }
 
 fn puzzle_at(venue: Venue) -> Puzzle? {
