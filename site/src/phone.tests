@@ -9,7 +9,7 @@ import ./screen { follow_hints, press_all, tally, wait_for_market }
 with test_tabs
 
 // Buttons are taller on a touch screen, so a small window alone doesn't show what a phone does.
-fn open_on_phone(market: Str, width: Int, height: Int) -> BrowserTab {
+pub fn open_on_phone(market: Str, width: Int, height: Int) -> BrowserTab {
   tab = open_blank_tab()
   tab.add_touch_screen()
   tab.resize(width, height)
