@@ -28,3 +28,58 @@ test "a pinch with one finger on the market and one on the judge's panel doesn't
   expect tally(tab)[0] == "0"
   expect_a_swipe_down_to_roll_once(tab)
 }
+
+const places = [
+  ".stage",
+  ".speech",
+  ".heading",
+  "h1",
+  ".to-down",
+  ".tools button:last-child",
+  "[href$=rind]",
+]
+
+// When a finger slides. One that never does would be a tap, if it were alone.
+type Slide = not_at_all | before_the_second | with_both | after_a_lift
+
+test "two fingers never roll the cheese, wherever the other is and whichever comes or goes first" {
+  set_time_limit(2m)
+  tab = open_on_phone("whey", 360, 640)
+  tab.set_frame_rate(20)
+
+  // The first spot is on B2, in the cheese's row.
+  box = tab.bounding_box(css(each(places)))
+  spots = [(120.0, 215.0), (box.x + box.width / 2.0, box.y + box.height / 2.0)]
+  as_new = tab.screen()
+  first = each(0, 1)
+  for leaver in [0, 1] {
+    for slide in Slide.all {
+      (second, stayer) = (1 - first, 1 - leaver)
+      put_down(tab, spots, first)
+      if slide == :before_the_second { slide_down(tab, spots, first) }
+      put_down(tab, spots, second)
+      if slide == :with_both or (slide == :before_the_second and second == 0) {
+        slide_down(tab, spots, 0)
+      }
+
+      tab.finger_up(finger: leaver + 1)
+      if slide == :after_a_lift { slide_down(tab, spots, stayer) }
+      expect tab.count(css(".preview")) == 0
+      tab.finger_up(finger: stayer + 1)
+      wait(600ms)
+      expect tab.screen() == as_new
+    }
+  }
+
+  put_down(tab, spots, 0)
+  tab.finger_up()
+  expect tally(tab)[0] == "1"
+}
+
+fn put_down(tab: BrowserTab, spots: [(F64, F64)], which: Int) {
+  tab.finger_down(page(), spots[which].0, spots[which].1, finger: which + 1)
+}
+
+fn slide_down(tab: BrowserTab, spots: [(F64, F64)], which: Int) {
+  tab.finger_move(page(), spots[which].0, spots[which].1 + 40.0, finger: which + 1)
+}
