@@ -1,4 +1,5 @@
 // Where the player is aiming, and the taps and swipes that roll the cheese.
+import browser
 import extra/gestures
 import ./art/units { square_at }
 import ./play
@@ -64,15 +65,24 @@ pub action hold_off_taps() {
   await sleep(500ms)
 }
 
+// The market only hears the fingers that land on it. A finger's touchstart follows its
+// pointerdown, so this works whichever came first.
+task hear_pinches {
+  window.on_touchstart(event => if event.touches.size > 1 { begin_pinch() }, capture: true)
+}
+
+fn begin_pinch() {
+  @is_pinch = true
+  @pressed = none
+  look_away()
+}
+
 pub fn press(event: PointerEvent) {
   if event.button != 0 { return }
   @pointers.press(event)
-  @is_pinch = @pointers.count() > 1
+  @is_pinch = false
   @pressed = Spot { x: event.client_x, y: event.client_y, square: square_under(event) }
-  if @is_pinch {
-    @pressed = none
-    look_away()
-  }
+  if @pointers.count() > 1 { begin_pinch() }
 }
 
 pub fn move(event: PointerEvent) {

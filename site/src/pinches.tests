@@ -29,6 +29,19 @@ test "a pinch with one finger on the market and one on the judge's panel doesn't
   expect_a_swipe_down_to_roll_once(tab)
 }
 
+test "a finger that has begun to scroll the page still counts as a second one" {
+  set_time_limit(2m)
+  tab = open_on_phone("whey", 360, 640)
+  top = tab.bounding_box(css(".stage")).y
+  tab.finger_down(page(), 180.0, 500.0, finger: 2)
+  tab.finger_move(page(), 180.0, 450.0, finger: 2)
+  expect tab.bounding_box(css(".stage")).y < top
+  tab.finger_down(page(), 180.0, 250.0)
+  tab.finger_move(page(), 180.0, 330.0)
+  for finger in each([1, 2], [2, 1]) { tab.finger_up(finger: finger) }
+  expect tally(tab)[0] == "0"
+}
+
 const places = [
   ".stage",
   ".speech",
@@ -44,12 +57,12 @@ type Slide = not_at_all | before_the_second | with_both | after_a_lift
 
 test "two fingers never roll the cheese, wherever the other is and whichever comes or goes first" {
   set_time_limit(2m)
-  tab = open_on_phone("whey", 360, 640)
+  tab = open_on_phone("whey", 360, 960)
   tab.set_frame_rate(20)
 
   // The first spot is on B2, in the cheese's row.
   box = tab.bounding_box(css(each(places)))
-  spots = [(120.0, 215.0), (box.x + box.width / 2.0, box.y + box.height / 2.0)]
+  spots = [(120.0, 260.0), (box.x + box.width / 2.0, box.y + box.height / 2.0)]
   as_new = tab.screen()
   first = each(0, 1)
   for leaver in [0, 1] {
