@@ -14,7 +14,7 @@ It's written in Stet, whose pages are experimental. It has only been tried in Ch
 
 Roll with the arrow keys, the buttons or a swipe, or click along the cheese's row or column. To see what a roll would do, point there, hold the swipe, or press Shift and an arrow. Z undoes, R restarts and H asks for a hint.
 
-A press that never strays 24 pixels across or down is a click on the square where it began. One that does is a swipe, and does nothing if it's brought back. A click on the market makes no roll within half a second and 24 pixels of the click before it, even if that one made none, or within half a second of closing a dialog. A gesture with two fingers never rolls, wherever on the page the other finger is.
+A press that never strays 24 pixels across or down is a click on the square where it began. One that does is a swipe, and does nothing if it's brought back. Z, R, H or an arrow, with or without Shift, calls off any press that's under way, and letting go then does nothing. With Shift, that's all that Z, R and H do. A click on the market makes no roll within half a second and 24 pixels of the click before it, even if that one made none, or within half a second of closing a dialog. A gesture with two fingers never rolls, wherever on the page the other finger is.
 
 There's a tour of twelve towns, a market of the day, and fresh markets at three levels. The page generates and solves each one from a seed, and its address is a link to that same market. You can also build your own. Par is the fewest rolls that will do. It wins a gold rosette, a longer way wins silver, and a win after a hint is bronze. The browser keeps your best rosettes. If a saved one can't be read, the rest are still shown and kept.
 
@@ -161,6 +161,7 @@ A bookmark is what the browser keeps of a game. Writing it at each change, readi
 - That one Back then returns to the game, that no rolls, hint or rosette are carried over, and that making changes nothing that's kept, even by a double click or with a second tab.
 - That badges are large enough, and that nothing in a preview lies on a countdown, which is tried on three games.
 - What counts as a click, a repeated click and a swipe, on both sides of each limit.
+- That a key calls off a press, by mouse or finger, and does just what it would with no pointer down.
 - That a pinch, with its other finger on the market or off it, or a double click on a dialog, makes no roll, and that no preview or swipe is carried into the next market.
 - That the rosette which was won is saved for the market that was played, that earlier saves are read, even with bad entries among them, and that several tabs keep each other's.
 - That the page fits a touch screen is tried at some 80 sizes, in this Chromium's fonts.

@@ -12,38 +12,47 @@ const shortest_swipe = 24.0
 const repeat_reach = 24.0
 const repeat_time = 500.0
 
-type Aim = nowhere | toward(Direction) | over(Square) | swipe(dx: F64, dy: F64)
+type Aim = nowhere | toward(Direction) | over(Square)
 
 // Where a pointer went down, in the window and in the market.
 data Spot { x: F64, y: F64, square: Square? }
 data Click { spot: Spot, time: F64 }
 
+// A press on the market, and how far it has gone from its spot. Once it strays, it's no click.
+data Press { spot: Spot, dx: F64 = 0.0, dy: F64 = 0.0, has_strayed: Bool = false }
+
 var aim = Aim.nowhere
 var pointers = gestures.Pointers.new()
 var last_click: Click? = none
 
-// Where the press began, for as long as it may still be a click.
-var pressed: Spot? = none
+// Only this can roll the cheese. It's none once it's called off, though its pointer may be down.
+var pressed: Press? = none
 
-// A second finger makes it a pinch until both have lifted, and not just while both are down.
-var is_pinch = false
-
-pub live direction: Direction? = match @aim {
-  :nowhere => none
-  :toward(way) => way
-  :over(square) => way_to(square)
-  :swipe(dx, dy) => swipe_direction(dx, dy)
+pub live direction: Direction? = if @pressed?.swipe() is some(way) {
+  way
+} else {
+  match @aim {
+    :nowhere => none
+    :toward(way) => way
+    :over(square) => way_to(square)
+  }
 }
 
 fn way_to(square: Square) -> Direction? { (try play.game).scene().cheese.direction_to(square) }
 
-fn swipe_direction(dx: F64, dy: F64) -> Direction? {
-  if max(dx.abs(), dy.abs()) < shortest_swipe { return none }
-  if dx.abs() > dy.abs() {
-    return if dx > 0.0 { :right } else { :left }
+fn Press.swipe(self) -> Direction? {
+  if max(@dx.abs(), @dy.abs()) < shortest_swipe { return none }
+  if @dx.abs() > @dy.abs() {
+    return if @dx > 0.0 { :right } else { :left }
   }
 
-  if dy > 0.0 { :down } else { :up }
+  if @dy > 0.0 { :down } else { :up }
+}
+
+fn Press.follow(edit self, motion: gestures.Motion) {
+  @dx += motion.dx
+  @dy += motion.dy
+  if @swipe() is not none { @has_strayed = true }
 }
 
 pub fn look(way: Direction) { @aim = :toward(way) }
@@ -51,10 +60,15 @@ pub fn look(way: Direction) { @aim = :toward(way) }
 pub fn look_away() { @aim = :nowhere }
 
 // A pointer that's still down counts for nothing until it's pressed again.
-pub fn forget() {
-  @pointers = gestures.Pointers.new()
+pub fn call_off() {
   @pressed = none
   look_away()
+}
+
+// Call this when the market goes, since it won't hear its pointers lift.
+pub fn forget() {
+  @pointers = gestures.Pointers.new()
+  call_off()
 }
 
 // Call this on uncovering the market. The click that did so may be half of a double click, and
@@ -68,39 +82,39 @@ pub action hold_off_taps() {
 // The market only hears the fingers that land on it. A finger's touchstart follows its
 // pointerdown, so this works whichever came first.
 task hear_pinches {
-  window.on_touchstart(event => if event.touches.size > 1 { begin_pinch() }, capture: true)
-}
-
-fn begin_pinch() {
-  @is_pinch = true
-  @pressed = none
-  look_away()
+  window.on_touchstart(event => if event.touches.size > 1 { call_off() }, capture: true)
 }
 
 pub fn press(event: PointerEvent) {
   if event.button != 0 { return }
   @pointers.press(event)
-  @is_pinch = false
-  @pressed = Spot { x: event.client_x, y: event.client_y, square: square_under(event) }
-  if @pointers.count() > 1 { begin_pinch() }
+  if @pointers.count() > 1 { return call_off() }
+  spot = Spot { x: event.client_x, y: event.client_y, square: square_under(event) }
+  @pressed = Press { spot }
 }
 
 pub fn move(event: PointerEvent) {
-  if @pointers.move(event) is some(motion) {
-    (dx, dy) = if @aim is :swipe(x, y) { (x, y) } else { (0.0, 0.0) }
-    if not @is_pinch { @aim = :swipe(dx + motion.dx, dy + motion.dy) }
-    if @direction is not none { @pressed = none }
-  } else if not event.touch {
+  if @pointers.move(event) is some(motion) and edit @pressed is some(held) {
+    held.follow(motion)
+    look_away()
+  } else if not event.touch and @pointers.count() == 0 {
     @aim = if square_under(event) is some(square) { :over(square) } else { :nowhere }
   }
 }
 
+// A preview that a key asked for outlasts the pointer.
+pub fn move_out() {
+  if @aim is :over(_) { look_away() }
+}
+
 pub fn lift(event: PointerEvent) {
-  swiped = if @aim is :swipe(_, _) { @direction } else { none }
   @pointers.lift(event)
+  ended = @pressed.take() else return
   look_away()
-  if swiped is some(way) { play.push(way) }
-  if @pressed.take() is some(spot) { follow_click(Click { spot, time: event.time_stamp }) }
+  if ended.swipe() is some(way) { play.push(way) }
+  if not ended.has_strayed {
+    follow_click(Click { spot: ended.spot, time: event.time_stamp })
+  }
 }
 
 // The rest of a double or triple click would send the cheese there and back.
@@ -118,8 +132,7 @@ fn Click.repeats(self, last: Click) -> Bool {
 
 pub fn cancel(event: PointerEvent) {
   @pointers.cancel(event)
-  @pressed = none
-  look_away()
+  call_off()
 }
 
 fn square_under(event: PointerEvent) -> Square? {

@@ -26,7 +26,7 @@ pub view Board(game: Game) {
     on.pointermove={aim.move(event)}
     on.pointerup={aim.lift(event)}
     on.pointercancel={aim.cancel(event)}
-    on.pointerleave={aim.look_away()}
+    on.pointerleave={aim.move_out()}
     class.aiming={aim.direction is not none}
   >
     <Ground market={@market}/>

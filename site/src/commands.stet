@@ -7,7 +7,7 @@ import ./rules/grid { Direction }
 import ./rules/layout { Thing }
 import ./travel
 
-pub type Order = push(Direction) | look(Direction) | undo | restart | hint
+pub type Order = push(Direction) | look(Direction) | undo | restart | hint | call_off
 
 pub const listed: List<Command<Order>> = [
   Command { id: :push(:up), label: "Roll up", keys: "up" },
@@ -30,6 +30,13 @@ const unlisted: List<Command<Order>> = [
   Command { id: :look(:down), label: "Preview a roll down", keys: "shift+down" },
   Command { id: :look(:left), label: "Preview a roll left", keys: "shift+left" },
   Command { id: :undo, label: "Undo", keys: "mod+z" },
+]
+
+// With Shift, these have no job but to call off a press on the market, as every order does.
+const shifted: List<Command<Order>> = [
+  Command { id: :call_off, label: "Call off a swipe", keys: "shift+z" },
+  Command { id: :call_off, label: "Call off a swipe", keys: "shift+r" },
+  Command { id: :call_off, label: "Call off a swipe", keys: "shift+h" },
 ]
 
 pub type BuildOrder = pick(Thing) | undo
@@ -66,8 +73,8 @@ fn press_in_builder(event: KeyEvent) {
 }
 
 fn press_in_game(event: KeyEvent) {
-  order = @listener.press(event, listed + unlisted) else return
-  aim.look_away()
+  order = @listener.press(event, listed + unlisted + shifted) else return
+  aim.call_off()
   match order {
     // A key that's held a little too long shouldn't have the judge complain of a second push.
     :push(direction) => if not event.repeat { play.push(direction) }
@@ -75,5 +82,6 @@ fn press_in_game(event: KeyEvent) {
     :hint => play.ask_for_hint()
     :undo => play.take_back()
     :restart => play.restart()
+    :call_off => {}
   }
 }

@@ -16,7 +16,7 @@ pub view Controls(game: Game) {
           class.hinted={hints.direction == direction}
           aria-label="Roll {direction.name}"
           on.click={
-            aim.look_away()
+            aim.call_off()
             play.push(direction)
           }
           on.pointerenter={if not event.touch { aim.look(direction) }}
@@ -36,7 +36,7 @@ pub view Controls(game: Game) {
       </button>
       <button
         on.click={
-          aim.look_away()
+          aim.call_off()
           play.ask_for_hint()
         }
       >
