@@ -36,4 +36,30 @@ async function afterALongRunOfUndo(openTab) {
   assert.equal(await tab.evaluate("location.href"), opened);
 }
 
-await runInChromium([afterALongRunOfUndo]);
+// The link that spells out the squares on the screen.
+const linkOfScreen = `location.origin + location.pathname + "?build=own-dry-" +
+  [...document.querySelectorAll("[role=row]")].map((row) => [...row.children].map((square) => {
+    const things = ["empty", "stall", "cheese", "scale", "up or left", "up or right", "down or left"];
+    return "oxcs123"[things.findIndex((thing) => square.ariaLabel.includes(thing))] ?? "4";
+  }).join("")).join("-")`;
+
+// The run is long enough for the address bar to fall behind.
+const atEveryChange = (isClipboardSlow) => async (openTab) => {
+  const tab = await openTab();
+  await openBuilder(tab);
+  await tab.evaluate(`navigator.clipboard.writeText = async (text) => {
+    window.copied = text;
+    if (${isClipboardSlow}) await new Promise((resolve) => setTimeout(resolve, 500));
+  }`);
+
+  for (let change = 0; change < 90; change++) {
+    const step = ["ArrowRight", "ArrowDown", "ArrowLeft", "ArrowUp"][change % 4];
+    await tab.press(...(change % 7 === 6 ? ["z"] : [step, "1234x"[change % 5], "Enter"]));
+    assert.equal(await copyLink(tab), await tab.evaluate(linkOfScreen), `at change ${change}`);
+  }
+
+  await sleep(1000);
+  assert.equal(await tab.evaluate("location.href"), await tab.evaluate(linkOfScreen));
+};
+
+await runInChromium([afterALongRunOfUndo, atEveryChange(false), atEveryChange(true)]);
