@@ -52,7 +52,7 @@ After each edit the judge gives par, or the first of these reasons that applies.
 
 While the scale is picked, each free square where it would pass is marked with its par, and so is its own.
 
-A home-made market's link is `?market=own-dry-` or `?market=own-rainy-`, and then its rows from the top, joined by hyphens. A square is `o` for empty, `x` for a stall, `c` for the cheese, `s` for the scale, or a shopper: `1` prefers up or left, `2` up or right, `3` down or left, and `4` down or right. The builder's address has the same code after `?build=`, and follows each edit without adding to Back's history. A well-formed `?market=` link that doesn't pass opens in the builder, with the reason. An ill-formed link of either kind gets a notice, and the tour. An address with both `market` and `build` goes by `market`.
+A home-made market's link is `?market=own-dry-` or `?market=own-rainy-`, and then its rows from the top, joined by hyphens. A square is `o` for empty, `x` for a stall, `c` for the cheese, `s` for the scale, or a shopper: `1` prefers up or left, `2` up or right, `3` down or left, and `4` down or right. The builder's address has the same code after `?build=`, and follows each edit without adding to Back's history. In a long run of quick edits the address bar may lag, by under a second, but "Copy a link" always gives the link of what's on the screen. A well-formed `?market=` link that doesn't pass opens in the builder, with the reason. An ill-formed link of either kind gets a notice, and the tour. An address with both `market` and `build` goes by `market`.
 
 A home-made market plays like any other. Its hint, rosette and kept game belong to its exact layout and weather, so a copy of a town shares none with the town. It counts among the twenty markets whose games are kept. Building never changes a kept game or a rosette. The builder shows your best rosette for its layout, and a win offers "Edit this market".
 
@@ -156,6 +156,7 @@ A bookmark is what the browser keeps of a game. Writing it at each change, readi
 - That Undo brings back each position and rosette as it was.
 - That the builder copies a market truly, which is tried on every town and a fresh market of each level.
 - That the builder's address, Undo, picture and words follow its edits, by mouse, touch and keys, and that no earlier verdict or mark is shown. The squares' names and the focus are read back, but no real screen reader has been tried.
+- That a copied link is that of the layout on the screen, and that the address bar catches up within a second. It never lags in a page test, so test/copied_link.mjs tries this in Chromium.
 - That Play waits for par, that a link which doesn't pass opens in the builder, that a game, hint and rosette go with their layout, and that building changes nothing that's kept.
 - That "Make a market from here" goes to that layout's link, by mouse, touch and keys, and is disabled when there's none.
 - That one Back then returns to the game, that no rolls, hint or rosette are carried over, and that making changes nothing that's kept, even by a double click or with a second tab.

@@ -1,6 +1,7 @@
 // The page's title, and the buttons that aren't about one game.
 import browser
 import icons { Icon }
+import router
 import widgets/toasts
 import ./aim
 import ./help { HelpDialog }
@@ -46,9 +47,10 @@ pub view Masthead() {
 }
 
 action copy_link() {
-  skip if running
+  restart if running
 
-  if await Clipboard.write(window.location.href) {
+  // The screen follows the router's address, which the browser's can lag behind.
+  if await Clipboard.write(window.origin + router.url) {
     toasts.show("Link copied. It opens this same market.", kind: :success)
   } else {
     toasts.show("This browser wouldn't copy it. The link is in the address bar.")
