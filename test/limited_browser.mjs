@@ -4,15 +4,14 @@
 import assert from "node:assert/strict";
 import { eventually, runInChromium } from "./support/chromium.mjs";
 
+const blockStorage = "Object.defineProperty(window, 'localStorage', { get() { throw Error('no') } })";
+
 // Each script runs before the page's own.
 const limits = [
   { name: "no Worker", script: "delete window.Worker" },
   { name: "a Worker that throws", script: "window.Worker = function () { throw Error('no') }" },
   { name: "a worker's script that's missing", script: "", refusesWorkers: true },
-  {
-    name: "blocked storage",
-    script: "Object.defineProperty(window, 'localStorage', { get() { throw Error('no') } })",
-  },
+  { name: "blocked storage", script: blockStorage },
 ];
 
 // It has about 31,000 positions within twelve rolls.
@@ -67,6 +66,37 @@ async function play(limit, tab) {
   await expectText(".speech", "There's no way to my scale within twelve rolls.");
 }
 
-const scenarios = limits.map((limit) => async (openTab) => play(limit, await openTab()));
+// The parts of a game that are off the screen, or have something else on their middle or a corner.
+const hiddenParts = `[...document.querySelectorAll(".stage, .speech, .page button")].filter((part) => {
+  const { x, y, width, height } = part.getBoundingClientRect();
+  const spots = [[0.5, 0.5], [0.15, 0.15], [0.85, 0.15], [0.15, 0.85], [0.85, 0.85]];
+  const tops = spots.map(([a, b]) => document.elementFromPoint(x + a * width, y + b * height));
+  return y + height > innerHeight || tops.some((top) => !part.contains(top));
+}).map((part) => part.ariaLabel ?? part.textContent)`;
+
+const winOnAPhoneWithStorageBlocked = ([width, height]) => async (openTab) => {
+  const tab = await openTab();
+  const tellsOfASave = () => tab.evaluate(`document.body.innerText.includes("couldn't be saved")`);
+  const screen = { width, height, deviceScaleFactor: 1, mobile: true };
+  await tab.tell("Emulation.setDeviceMetricsOverride", screen);
+  await tab.tell("Emulation.setTouchEmulationEnabled", { enabled: true });
+  await tab.prepare(blockStorage);
+  await tab.load("?market=curd");
+  await eventually(() => tab.text(".tally div:last-child dd"), "3");
+  await tab.press("ArrowRight", "ArrowUp", "ArrowLeft");
+  await eventually(() => tab.text(".verdict h3"), "Gold rosette");
+  assert.deepEqual(await tab.evaluate(hiddenParts), []);
+  assert.match(await tab.text(".speech"), /This rosette couldn't be saved/);
+  await tab.evaluate(`document.querySelector(".verdict .primary").click()`);
+  await eventually(() => tab.text(".tally div:last-child dd"), "4");
+  assert.deepEqual(await tab.evaluate(hiddenParts), []);
+  assert.equal(await tellsOfASave(), false);
+};
+
+const scenarios = [
+  ...limits.map((limit) => async (openTab) => play(limit, await openTab())),
+  ...[[360, 640], [568, 320]].map(winOnAPhoneWithStorageBlocked),
+];
+
 await runInChromium(scenarios, { refuses });
 assert.ok(refusals > 0, "no worker's script was asked for, so none was refused");

@@ -21,7 +21,7 @@ pub fn open_on_phone(market: Str, width: Int, height: Int) -> BrowserTab {
 const on_show = [".board", ".tally, .helped, .standing > *", ".speech", ".desk button"]
 
 // The parts that a player would have to scroll to.
-fn out_of_sight(tab: BrowserTab, width: Int, height: Int) -> List<Text> {
+pub fn out_of_sight(tab: BrowserTab, width: Int, height: Int) -> List<Text> {
   var parts = List<Text>()
   if tab.overflows_horizontally(css("html")) { parts.push("the page's side") }
   for selector in on_show {
