@@ -1,7 +1,8 @@
 // What the page says when storage is full.
+import random
 import test_tabs { BrowserTab, css, role, wait }
 import ./phone { open_on_phone, out_of_sight }
-import ./screen { press_all }
+import ./screen { press_all, speech }
 
 with test_tabs
 
@@ -25,4 +26,58 @@ test "a rosette that couldn't be saved is told with the win, in words that cover
   wait(1s)
   expect tab.is_visible("Whey Cross") and not tab.screen().contains("couldn't be saved")
   expect notices(tab) == []
+}
+
+// These are for Puddleby.
+table Step      | keys: Str {
+  win_at_par    | "r up right down"
+  win_over_par  | "r down up right down"
+  hint          | "r h"
+  restart       | "r"
+  take_back     | "z"
+  fill_or_empty | ""
+  sound         | ""
+  leave         | ""
+  start_over    | ""
+}
+
+const rosettes = ["bronze", "silver", "gold"]
+
+// Whether the screen shows a win that's better than any on the device.
+fn is_win_unsaved(tab: BrowserTab) -> Bool {
+  won = rosettes.find_where(name => tab.count(css(".verdict .{name}")) == 1) else return false
+  stored = tab.stored(:local, "runaway-cheese.rosettes") else ""
+  not rosettes[won..].any(name => stored.contains("\"puddleby\":\"{name}\""))
+}
+
+test "whatever fails to save, no notice comes, and the judge tells of just the unsaved wins" {
+  set_time_limit(2m)
+  var dice = random.new(each(1, 2, 3, 4)), is_full = true
+  tab = open_on_phone("puddleby", 360, 640)
+  tab.set_reduced_motion(true)
+  tab.set_frame_rate(10)
+  tab.set_storage_full(is_full)
+  for _ in 0..60 {
+    step = Step.all[dice.below(Step.all.size)]
+    match step {
+      :fill_or_empty => {
+        is_full = not is_full
+        tab.set_storage_full(is_full)
+      }
+      :sound => tab.click("Sound")
+      :leave => {
+        tab.click("1. Little Curd")
+        tab.back()
+      }
+      :start_over => {
+        tab.store(:local, "runaway-cheese.rosettes", none)
+        tab.reload()
+      }
+      else => for key in step.keys.words() { tab.press(key) }
+    }
+
+    wait(200ms)
+    expect notices(tab) == []
+    expect speech(tab).ends_with(unsaved_words) == is_win_unsaved(tab)
+  }
 }
