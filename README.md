@@ -18,6 +18,8 @@ A press that never strays 24 pixels across or down is a click on the square wher
 
 There's a tour of twelve towns, a market of the day, and fresh markets at three levels. The page generates and solves each one from a seed, and its address is a link to that same market. You can also build your own. Par is the fewest rolls that will do. It wins a gold rosette, a longer way wins silver, and a win after a hint is bronze. The browser keeps your best rosettes. If a saved one can't be read, the rest are still shown and kept.
 
+If storage is full or blocked, the judge says with a win that its rosette couldn't be saved, unless one as good is saved already. His words go when the won game does. No failed save brings a notice, which would cover a phone's buttons, so a choice of sound that can't be saved just lasts until a reload.
+
 The browser also keeps the half-played games of the twenty markets in which you last rolled. However you come back, you get the same position and count of rolls, and Undo goes back roll by roll to the start.
 
 - After Back or Forward, a market shows just the game that a reload would. Switching tabs or apps moves no open game.
@@ -165,6 +167,7 @@ A bookmark is what the browser keeps of a game. Writing it at each change, readi
 - That a key calls off a press, by mouse or finger, and does just what it would with no pointer down.
 - That a pinch, with its other finger on the market or off it, or a double click on a dialog, makes no roll, and that no preview or swipe is carried into the next market.
 - That the rosette which was won is saved for the market that was played, that earlier saves are read, even with bad entries among them, and that several tabs keep each other's.
+- That the judge tells of just the wins that aren't saved, and that no failed save brings a notice.
 - That the page fits a touch screen is tried at some 80 sizes, in this Chromium's fonts.
 - Page tests play by keys, pointer and touch, and read back the market, the preview, the counts, Undo and Restart. The times of the sounds are tested, but not how they sound.
 

@@ -4,6 +4,7 @@ import ./building
 import ./findings
 import ./hints
 import ./play
+import ./prizes
 import ./remarks { Remark }
 import ./rules/game { Game }
 import ./rules/venue { Venue }
@@ -24,7 +25,7 @@ view Speaker(remark: Remark) {
 }
 
 fn choose_remark(venue: Venue, game: Game) -> Remark {
-  if play.rosette is some(rosette) { return remarks.on_win(game, rosette) }
+  if play.rosette is some(rosette) { return remarks.on_win(game, rosette, prizes.is_saved(venue, rosette)) }
   if play.blocked is some(direction) { return remarks.on_blocked(direction) }
   if hints.advice is some(advice) { return remarks.on_advice(advice) }
   remarks.on_game(venue, game)

@@ -4,7 +4,8 @@ import storage
 
 pub type Sound = yelp(voice: Int) | thud | oof | fanfare
 
-live setting = storage.slot("runaway-cheese.sound", true)
+// A notice would cover a phone's buttons.
+live setting = storage.slot("runaway-cheese.sound", true, shows_notice: false)
 pub live is_on = @setting.value
 
 var audio: AudioContext? = none

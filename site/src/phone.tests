@@ -124,6 +124,16 @@ test "and for the verdict whose button has the longest label" {
   for (width, height) in tightest { expect faults_at(tab, width, height) == [] }
 }
 
+test "every touch screen has room for the judge to say that a rosette couldn't be saved" {
+  set_time_limit(2m)
+  tab = open_on_phone("puddleby", 360, 640)
+  tab.set_storage_full(true)
+  if each(true, false) { press_all(tab, "h") }
+  press_all(tab, "left right ".repeat(5) + "up right down")
+  expect tab.has_text(css(".speech"), "This rosette couldn't be saved")
+  expect_no_faults_at_any_size(tab)
+}
+
 test "every touch screen shows the whole builder too, with the judge's longest words" {
   set_time_limit(2m)
   tab = open_on_phone("own-dry-xxoo-o2sc-oxoo-oooo", 360, 640)

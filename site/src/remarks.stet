@@ -57,14 +57,15 @@ pub fn on_advice(advice: Advice) -> Remark {
   Remark { words }
 }
 
-pub fn on_win(game: Game, rosette: Rosette) -> Remark {
+pub fn on_win(game: Game, rosette: Rosette, is_saved: Bool) -> Remark {
   rolls = game.rolls.size
-  words = match rosette {
+  praise = match rosette {
     :gold => "Magnificent! {rolls} rolls, and it can't be done in fewer."
     :silver => "A fine cheese, if a little dented after {rolls} rolls. Do it in {game.puzzle.par()} for gold."
     :bronze => "Weighed at last, in {rolls} rolls and with a little help from me."
   }
 
+  words = if is_saved { praise } else { "{praise} This rosette couldn't be saved on this device." }
   Remark { words, mood: :delighted }
 }
 

@@ -64,7 +64,7 @@ test "whatever fails to save, no notice comes, and the judge tells of just the u
         is_full = not is_full
         tab.set_storage_full(is_full)
       }
-      :sound => tab.click("Sound")
+      :sound => tab.click(role(:button, "Sound"))
       :leave => {
         tab.click("1. Little Curd")
         tab.back()
