@@ -25,7 +25,10 @@ view Speaker(remark: Remark) {
 }
 
 fn choose_remark(venue: Venue, game: Game) -> Remark {
-  if play.rosette is some(rosette) { return remarks.on_win(game, rosette, prizes.is_saved(venue, rosette)) }
+  if play.rosette is some(rosette) {
+    return remarks.on_win(game, rosette, prizes.is_saved(venue, rosette))
+  }
+
   if play.blocked is some(direction) { return remarks.on_blocked(direction) }
   if hints.advice is some(advice) { return remarks.on_advice(advice) }
   remarks.on_game(venue, game)
