@@ -1,5 +1,8 @@
 import test_tabs { BrowserTab, css, open_blank_tab, wait }
-import ./screen { drawn, first_market, open_market, press_all, square_of, tally, wait_for_market }
+import ./support/opening { open_market, wait_for_market }
+import ./support/samples { first_market }
+import ./support/screen { drawn, rolls, square_of, tally }
+import ./support/steps { press_all }
 
 with test_tabs
 
@@ -30,7 +33,7 @@ test "pointing along the cheese's row previews the roll, and a click makes it" {
   expect square_of(tab, ".ghost.landing") == (4, 3)
   point(tab, 2, 2)
   click(tab)
-  expect tab.count(css(".preview")) == 0 and tally(tab)[0] == "0"
+  expect tab.count(css(".preview")) == 0 and rolls(tab) == "0"
   point(tab, 2, 3)
   click(tab)
   wait(2s)
@@ -42,7 +45,7 @@ test "a double click rolls once" {
   point(tab, 2, 3)
   click(tab)
   click(tab)
-  expect tally(tab)[0] == "1"
+  expect rolls(tab) == "1"
 }
 
 test "a swipe previews until it's let go, and one that's brought back does nothing" {
@@ -56,13 +59,13 @@ test "a swipe previews until it's let go, and one that's brought back does nothi
   expect square_of(tab, ".ghost.landing") == (4, 3)
   tab.finger_move(board, 205.0, 200.0)
   tab.finger_up()
-  expect tab.count(css(".preview")) == 0 and tally(tab)[0] == "0"
+  expect tab.count(css(".preview")) == 0 and rolls(tab) == "0"
 
   tab.finger_down(board, 200.0, 200.0)
   tab.finger_move(board, 190.0, 120.0)
   tab.finger_up()
   wait(2s)
-  expect square_of(tab, ".board .cheese") == (0, 2) and tally(tab)[0] == "1"
+  expect square_of(tab, ".board .cheese") == (0, 2) and rolls(tab) == "1"
 }
 
 test "a second finger calls a swipe off" {
@@ -73,7 +76,7 @@ test "a second finger calls a swipe off" {
   tab.finger_down(board, 100.0, 400.0, finger: 2)
   tab.finger_up()
   tab.finger_up(finger: 2)
-  expect tab.count(css(".preview")) == 0 and tally(tab)[0] == "0"
+  expect tab.count(css(".preview")) == 0 and rolls(tab) == "0"
 }
 
 test "a pinch doesn't roll the cheese when one finger leaves before the other" {
@@ -86,7 +89,7 @@ test "a pinch doesn't roll the cheese when one finger leaves before the other" {
   tab.finger_up(finger: 2)
   tab.finger_move(board, 350.0, 250.0)
   tab.finger_up()
-  expect tally(tab)[0] == "0"
+  expect rolls(tab) == "0"
 }
 
 test "no gesture that has had two fingers rolls the cheese, and the next swipe does" {
@@ -105,13 +108,13 @@ test "no gesture that has had two fingers rolls the cheese, and the next swipe d
     if slides & 4 != 0 { tab.finger_move(board, 400.0, 350.0, finger: stayer) }
     expect tab.count(css(".preview")) == 0
     tab.finger_up(finger: stayer)
-    expect tally(tab)[0] == "0"
+    expect rolls(tab) == "0"
   }
 
   tab.finger_down(board, 150.0, 350.0)
   tab.finger_move(board, 220.0, 350.0)
   tab.finger_up()
-  expect tally(tab)[0] == "1"
+  expect rolls(tab) == "1"
 }
 
 fn centre(tab: BrowserTab, selector: Str) -> (F64, F64) {
@@ -184,7 +187,7 @@ test "a double click that begins on a dialog, or beside it, never rolls the chee
   dialog = tab.bounding_box(css("dialog"))
   tab.point_at(css("dialog"), x - dialog.x, y - dialog.y)
   double_click(tab)
-  expect tally(tab)[0] == "0"
+  expect rolls(tab) == "0"
 }
 
 test "a swipe that began in one market doesn't roll the cheese in the next" {

@@ -1,5 +1,8 @@
 import test_tabs { css, wait }
-import ./screen { drawn, first_market, open_market, position_of, press_all, tally }
+import ./support/opening { open_market }
+import ./support/samples { first_market }
+import ./support/screen { drawn, tally, transform_of }
+import ./support/steps { press_all }
 
 with test_tabs
 
@@ -63,7 +66,7 @@ test "the cheese is seen rolling, and Undo can cut that short" {
   tab = open_market()
   tab.press("right")
   wait(350ms)
-  expect 100 < position_of(tab, ".board .cheese").0 < 400
+  expect 100 < transform_of(tab, ".board .cheese").0 < 400
   tab.press("z")
   expect drawn(tab) == first_market
   press_all(tab, "right")

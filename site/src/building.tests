@@ -1,41 +1,11 @@
-import test_tabs { BrowserTab, css, open_blank_tab, wait }
+import test_tabs { css, open_blank_tab, wait }
 import ./rules/layout { ill_formed }
-import ./screen { drawn, first_market, press_all, speech, tally, wait_for_market }
+import ./support/opening { open_at }
+import ./support/samples { curd, curd_c2, first_market }
+import ./support/screen { drawn, speech, tally }
+import ./support/steps { build_a_market, choose, press_all, put, square }
 
 with test_tabs
-
-// With no sound a test needs no Chromium.
-pub fn open_at(address: Str) -> BrowserTab {
-  tab = open_blank_tab()
-  tab.store(:local, "runaway-cheese.sound", "false")
-  tab.set_frame_rate(20)
-  tab.visit(address)
-  wait_for_market(tab)
-  wait(1s)
-  tab
-}
-
-// A square is named as for a screen reader, such as "A4".
-pub fn square(name: Str) -> Text { css("[role=gridcell][aria-label^='{name},']") }
-
-pub fn put(tab: BrowserTab, thing: Str, name: Str) {
-  tab.click(thing)
-  tab.click(square(name))
-  wait(1s)
-}
-
-pub fn choose(tab: BrowserTab, button: Str) {
-  tab.click(button)
-  wait(1s)
-}
-
-pub fn build_a_market(tab: BrowserTab) {
-  tab.click("More markets")
-  choose(tab, "Build a market")
-}
-
-pub const curd = "own-dry-o3xoo-xooox-oosoo-c4ooo-ooooo"
-pub const curd_c2 = "own-dry-o3xoo-xosox-ooooo-c4ooo-ooooo"
 
 test "the builder opens on a copy of the start, keeps its draft in the address, and is one Back" {
   tab = open_at("/?market=curd")

@@ -1,5 +1,6 @@
 import test_tabs { BrowserTab, css, wait }
-import ./screen { open_market, square_of, tally }
+import ./support/opening { open_market }
+import ./support/screen { description, rolls, square_of }
 
 with test_tabs
 
@@ -22,7 +23,7 @@ fn click(tab: BrowserTab) {
 // The count of rolls, and the cheese's column and row once it has come to rest.
 fn outcome(tab: BrowserTab) -> (Text, (Int, Int)) {
   wait(3s)
-  (tally(tab)[0], square_of(tab, ".board .cheese"))
+  (rolls(tab), square_of(tab, ".board .cheese"))
 }
 
 const a4 = (0, 3)
@@ -39,7 +40,7 @@ test "a click that drifts 15 pixels still rolls the cheese" {
 
 test "a triple click or a slow double click rolls once, and two separate clicks roll twice" {
   tab = open_market()
-  (clicks, pause, rolls, square) =
+  (clicks, pause, count, square) =
     each((3, 100ms, "1", e4), (2, 400ms, "1", e4), (2, 800ms, "2", a4))
   point(tab, place(tab, 2.5, 3.5))
   for _ in 0..clicks {
@@ -47,7 +48,7 @@ test "a triple click or a slow double click rolls once, and two separate clicks 
     wait(pause)
   }
 
-  expect outcome(tab) == (Text(rolls), square)
+  expect outcome(tab) == (Text(count), square)
 }
 
 // Presses at the first place, slides through the others, and lets go.
@@ -86,8 +87,8 @@ test "a press is a click where it began until it strays 24 pixels, and from then
       furthest = (start.0 + dx * reach, start.1 + dy * reach)
       trace_out(tab, is_finger, [start, furthest, if is_brought_back { start } else { furthest }])
       square = if reach < 24.0 { clicked } else if is_brought_back { "A4" } else { swiped }
-      expect tab.name_of(css(".board")).contains("Cheese: {square}")
-      expect tally(tab)[0] == if square == "A4" { "0" } else { "1" }
+      expect description(tab).contains("Cheese: {square}")
+      expect rolls(tab) == if square == "A4" { "0" } else { "1" }
       start_again(tab)
     }
   }
@@ -111,14 +112,14 @@ test "a click rolls unless it's within half a second and 24 pixels of the one be
   second = each(Sequel.all)
   for third in Sequel.all {
     // Wherever the cheese is in its row, a click here sends it to the other end.
-    var at = place(tab, 2.5, 3.5), rolls = 1
+    var at = place(tab, 2.5, 3.5), count = 1
     trace_out(tab, is_finger, [at])
     for sequel in [second, third] {
       wait(sequel.pause)
       at = (at.0 + sequel.dx, at.1 + sequel.dy)
       trace_out(tab, is_finger, [at])
-      if sequel.is_roll { rolls += 1 }
-      expect tally(tab)[0] == "{rolls}"
+      if sequel.is_roll { count += 1 }
+      expect rolls(tab) == "{count}"
     }
 
     start_again(tab)

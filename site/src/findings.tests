@@ -1,15 +1,11 @@
 import test_tabs { BrowserTab, css, wait }
-import ./building { choose, curd, curd_c2, open_at, put, square }
 import ./rules/ruling { busiest }
-import ./screen { speech, tally }
+import ./support/opening { open_at }
+import ./support/samples { curd, curd_c2, reason_1, reason_2 }
+import ./support/screen { speech, tally }
+import ./support/steps { choose, put, square }
 
 with test_tabs
-
-pub const reason_1 = "With no shoppers at all, the cheese could still stop on my scale."
-pub const reason_2 = "There's no way to my scale within twelve rolls."
-
-pub const reason_3 =
-  "None of the shortest ways is stopped by a shopper who fell in an earlier roll."
 
 // Such as "D1 6", by the square's name for a screen reader and the number that's drawn on it.
 fn marks(tab: BrowserTab) -> List<Text> {

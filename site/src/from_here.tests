@@ -1,13 +1,11 @@
 // Making a market from the position in a game.
 import test_tabs { BrowserTab, css, wait }
-import ./building { build_a_market, choose, open_at }
-import ./findings { reason_1, reason_2, reason_3 }
-import ./home_made { all_that_is_kept, hint_counts }
-import ./screen { drawn, press_all, speech, square_of, tally }
+import ./support/opening { open_at }
+import ./support/samples { hint_counts, make_button, reason_1, reason_2, reason_3 }
+import ./support/screen { all_that_is_kept, description, drawn, rolls, speech, square_of, tally }
+import ./support/steps { build_a_market, choose, press_all }
 
 with test_tabs
-
-pub const make_button = "Make a market from here"
 
 const whey_right = "/?market=own-dry-1ooxo-oosoc-o2oox-xoooo-oo3oo"
 
@@ -46,7 +44,7 @@ test "it starts after the last roll, ahead of the picture or after Undo, with ev
   tab = open_at("/?market=whey")
   tab.press("down")
   tab.press("right")
-  expect tab.name_of(css(".board")).contains("B2, seated")
+  expect description(tab).contains("B2, seated")
   tab.click("More markets")
   expect square_of(tab, ".board .cheese") == (0, 1)
   choose(tab, make_button)
@@ -104,10 +102,10 @@ test "it works in home-made, daily and fresh markets" {
 
   tab = open_at(from)
   press_all(tab, key)
-  position = tab.name_of(css(".board"))
+  position = description(tab)
   make(tab)
   expect tab.address() == "/?market={code}" and tally(tab) == ["0", par]
-  expect tab.name_of(css(".board")) == position.replace("seated for 2 rolls", "standing")
+  expect description(tab) == position.replace("seated for 2 rolls", "standing")
 }
 
 test "it's disabled at 0 rolls, after a win and in the builder, which still copies the start" {
@@ -142,13 +140,13 @@ test "it's disabled while a shopper is on the scale, seated or standing, and the
   press_all(tab, "down right down right up")
   for key in ["left", "up", "right", "left"] {
     press_all(tab, key)
-    is_covered = tally(tab)[0] != "6"
+    is_covered = rolls(tab) != "6"
     tab.click("More markets")
     expect tab.is_disabled(make_button) == is_covered and tab.is_visible(why) == is_covered
     tab.click("Close")
   }
 
-  expect tab.name_of(css(".board")).contains("C2, standing")
+  expect description(tab).contains("C2, standing")
 }
 
 test "a position that doesn't pass opens in the builder with its reason, and is still one Back" {

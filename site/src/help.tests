@@ -1,5 +1,6 @@
 import test_tabs { css }
-import ./screen { open_market, square_of }
+import ./support/opening { open_market }
+import ./support/screen { square_of }
 
 with test_tabs
 

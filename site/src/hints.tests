@@ -1,5 +1,8 @@
 import test_tabs { css, wait }
-import ./screen { follow_hints, open_market, press_all, speech, square_of, wait_for_market }
+import ./support/opening { open_market, wait_for_market }
+import ./support/samples { curd_at_par, hint_counts, puddleby_at_par }
+import ./support/screen { speech, square_of }
+import ./support/steps { follow_hints, press_all }
 
 with test_tabs
 
@@ -24,7 +27,7 @@ test "a restart doesn't wipe out a hint, but going to another market does" {
   expect tab.is_visible("Bronze rosette")
   tab.click("5. Puddleby")
   wait(3s)
-  press_all(tab, "up right down")
+  press_all(tab, puddleby_at_par)
   expect tab.is_visible("Gold rosette")
 }
 
@@ -33,10 +36,10 @@ test "nor does Undo or Play again wipe it out, or the link to the market that's 
   press_all(tab, "h")
   press_all(tab, "right z")
   tab.click("1. Little Curd")
-  press_all(tab, "right up left")
+  press_all(tab, curd_at_par)
   expect tab.is_visible("Bronze rosette")
   tab.click("Play again")
-  press_all(tab, "right up left")
+  press_all(tab, curd_at_par)
   expect tab.is_visible("Bronze rosette") and tab.is_visible("1. Little Curd, bronze rosette")
 }
 
@@ -55,7 +58,7 @@ test "a hint counts for one visit to a market, so a player who comes back can wi
   }
 
   wait_for_market(tab)
-  press_all(tab, "right up left")
+  press_all(tab, curd_at_par)
   expect tab.is_visible("Gold rosette") and tab.is_visible("1. Little Curd, gold rosette")
 }
 
@@ -66,7 +69,7 @@ test "a hint that's still on its way isn't given in the next market, or held aga
   tab.click("5. Puddleby")
   wait(3s)
   expect speech(tab).starts_with("Rain!")
-  press_all(tab, "up right down")
+  press_all(tab, puddleby_at_par)
   expect tab.is_visible("Gold rosette")
 }
 
@@ -97,7 +100,7 @@ test "whatever is pressed while the judge thinks, a hint counts only if it's spo
   keys = ["left", "right", "shift+up", "z", "r", "h"]
   press_all(tab, "{each(keys)} {each(keys)}")
   was_spoken = speech(tab).starts_with("Between ourselves")
-  expect tab.is_visible("A hint counts: bronze at best") == was_spoken
+  expect tab.is_visible(hint_counts) == was_spoken
   press_all(tab, "r right up left")
   expect tab.texts(css(".verdict h3"))
     == [if was_spoken { "Bronze rosette" } else { "Gold rosette" }]

@@ -1,12 +1,13 @@
 // Playing a market that has been built.
 import test_tabs { BrowserTab, css, wait }
-import ./building { build_a_market, choose, curd, curd_c2, open_at, put }
-import ./findings { reason_1, reason_2, reason_3 }
-import ./screen { follow_hints, press_all, speech, tally }
+import ./support/opening { open_at }
+import ./support/samples {
+  curd, curd_at_par, curd_c2, hint_counts, puddleby_at_par, reason_1, reason_2, reason_3,
+}
+import ./support/screen { all_that_is_kept, speech, tally }
+import ./support/steps { build_a_market, choose, follow_hints, press_all, put }
 
 with test_tabs
-
-pub const hint_counts = "A hint counts: bronze at best"
 
 fn rosettes_in_heading(tab: BrowserTab) -> Int { tab.count(css(".heading .ribbon")) }
 
@@ -100,14 +101,10 @@ test "a copy of a town shares no game, hint or rosette with the town" {
   choose(tab, "Play")
   expect tab.address() == "/?market={curd}"
   expect tally(tab) == ["0", "3"] and not tab.is_visible(hint_counts)
-  press_all(tab, "right up left")
+  press_all(tab, curd_at_par)
   expect tab.is_visible("Gold rosette")
   choose(tab, "1. Little Curd")
   expect tally(tab) == ["1", "3"] and tab.is_visible(hint_counts)
-}
-
-pub fn all_that_is_kept(tab: BrowserTab) -> List<(Text, Text?)> {
-  tab.stored_keys(:local).sorted().map(key => (key, tab.stored(:local, key)))
 }
 
 test "building changes nothing that's kept, whatever is pressed" {
@@ -129,7 +126,7 @@ test "a copy of a rainy town is rainy, and can be played at the town's par" {
   build_a_market(tab)
   expect tab.address().starts_with("/?build=own-rainy-") and tally(tab) == ["3"]
   choose(tab, "Play")
-  press_all(tab, "up right down")
+  press_all(tab, puddleby_at_par)
   expect tab.is_visible("Gold rosette") and tab.is_visible("5. Puddleby")
 }
 

@@ -1,5 +1,7 @@
 import test_tabs
-import ./screen { open_market, press_all, speech }
+import ./support/opening { open_market }
+import ./support/screen { speech }
+import ./support/steps { press_all }
 
 with test_tabs
 

@@ -1,6 +1,9 @@
 import test_tabs { css, wait }
 import time
-import ./screen { drawn, follow_hints, open_market, press_all, speech, tally }
+import ./support/opening { open_market }
+import ./support/samples { curd_at_par }
+import ./support/screen { drawn, rolls, speech, tally }
+import ./support/steps { follow_hints, press_all }
 
 with test_tabs
 
@@ -38,9 +41,9 @@ test "the keys don't roll the cheese behind a dialog" {
   tab = open_market()
   tab.click("More markets")
   press_all(tab, "right escape")
-  expect tab.count(css("dialog")) == 0 and tally(tab)[0] == "0"
+  expect tab.count(css("dialog")) == 0 and rolls(tab) == "0"
   press_all(tab, "right")
-  expect tally(tab)[0] == "1"
+  expect rolls(tab) == "1"
 }
 
 test "winning a fresh market leads to another of its kind" {
@@ -54,7 +57,7 @@ test "winning a fresh market leads to another of its kind" {
 
 test "the market of the day shows its own rosette" {
   tab = open_market()
-  press_all(tab, "right up left")
+  press_all(tab, curd_at_par)
   tab.click("More markets")
   expect tab.count(css("dialog .ribbon")) == 0
   tab.click(css("dialog > .choice"))

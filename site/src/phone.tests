@@ -1,39 +1,12 @@
-import test_tabs { BrowserTab, css, open_blank_tab, wait }
-import ./building { build_a_market, choose, curd_c2, put }
-import ./from_here { make_button }
-import ./home_made { all_that_is_kept }
+import test_tabs { BrowserTab, css, wait }
 import ./rules/ruling { busiest }
 import ./rules/tour { Town }
-import ./screen { follow_hints, press_all, tally, wait_for_market }
+import ./support/opening { open_on_phone, wait_for_market }
+import ./support/samples { curd_at_par, curd_c2, make_button, puddleby_at_par, puddleby_over_par }
+import ./support/screen { all_that_is_kept, on_show, out_of_sight, tally }
+import ./support/steps { build_a_market, choose, follow_hints, press_all, put }
 
 with test_tabs
-
-// Buttons are taller on a touch screen, so a small window alone doesn't show what a phone does.
-pub fn open_on_phone(market: Str, width: Int, height: Int) -> BrowserTab {
-  tab = open_blank_tab()
-  tab.add_touch_screen()
-  tab.resize(width, height)
-  tab.visit("/?market={market}")
-  wait_for_market(tab)
-  tab
-}
-
-const on_show = [".board", ".tally, .helped, .standing > *", ".speech", ".desk button"]
-
-// The parts that a player would have to scroll to.
-pub fn out_of_sight(tab: BrowserTab, width: Int, height: Int) -> List<Text> {
-  var parts = List<Text>()
-  if tab.overflows_horizontally(css("html")) { parts.push("the page's side") }
-  for selector in on_show {
-    is_inside = tab.bounding_boxes(css(selector)).all(box => {
-      0.0 <= box.x <= F64(width) - box.width and 0.0 <= box.y <= F64(height) - box.height
-    })
-
-    if not is_inside { parts.push(selector) }
-  }
-
-  parts
-}
 
 test "on a short touch screen, nothing for playing has to be scrolled to, after a win too" {
   set_time_limit(2m)
@@ -43,7 +16,7 @@ test "on a short touch screen, nothing for playing has to be scrolled to, after 
   tab.visit("/?market=curd")
   wait_for_market(tab)
   expect out_of_sight(tab, width, height) == [] and tab.count(css(".desk button")) == 7
-  press_all(tab, "right up left")
+  press_all(tab, curd_at_par)
   expect tab.texts(css(".desk button")) == ["Next town", "Play again"]
   expect out_of_sight(tab, width, height) == []
 }
@@ -80,7 +53,7 @@ const sideways_heights = [320, 375, 430, 511, 512, 560, 575, 576, 671, 672, 740]
 
 test "every touch screen from the smallest up shows a whole game, with room for a finger" {
   set_time_limit(2m)
-  (market, keys) = each(("curd", ""), ("gloucester", "h"), ("puddleby", "down up right down"))
+  (market, keys) = each(("curd", ""), ("gloucester", "h"), ("puddleby", puddleby_over_par))
   tab = open_on_phone(market, 360, 640)
   press_all(tab, keys)
   expect_no_faults_at_any_size(tab)
@@ -129,7 +102,7 @@ test "every touch screen has room for the judge to say that a rosette couldn't b
   tab = open_on_phone("puddleby", 360, 640)
   tab.set_storage_full(true)
   if each(true, false) { press_all(tab, "h") }
-  press_all(tab, "left right ".repeat(5) + "up right down")
+  press_all(tab, "left right ".repeat(5) + puddleby_at_par)
   expect tab.has_text(css(".speech"), "This rosette couldn't be saved")
   expect_no_faults_at_any_size(tab)
 }

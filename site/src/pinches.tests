@@ -1,6 +1,6 @@
 import test_tabs { BrowserTab, css, wait }
-import ./phone { open_on_phone }
-import ./screen { tally }
+import ./support/opening { open_on_phone }
+import ./support/screen { description, rolls }
 
 with test_tabs
 
@@ -11,7 +11,7 @@ fn expect_a_swipe_down_to_roll_once(tab: BrowserTab) {
   tab.finger_down(page(), 180.0, 250.0)
   tab.finger_move(page(), 180.0, 330.0)
   tab.finger_up()
-  expect tally(tab)[0] == "1" and tab.name_of(css(".board")).contains("Cheese: A3")
+  expect rolls(tab) == "1" and description(tab).contains("Cheese: A3")
 }
 
 test "a pinch with one finger on the market and one on the judge's panel doesn't roll the cheese" {
@@ -25,7 +25,7 @@ test "a pinch with one finger on the market and one on the judge's panel doesn't
   tab.finger_move(page(), 180.0, 530.0, finger: 2)
   for finger in each([1, 2], [2, 1]) { tab.finger_up(finger: finger) }
   wait(1s)
-  expect tally(tab)[0] == "0"
+  expect rolls(tab) == "0"
   expect_a_swipe_down_to_roll_once(tab)
 }
 
@@ -39,7 +39,7 @@ test "a finger that has begun to scroll the page still counts as a second one" {
   tab.finger_down(page(), 180.0, 250.0)
   tab.finger_move(page(), 180.0, 330.0)
   for finger in each([1, 2], [2, 1]) { tab.finger_up(finger: finger) }
-  expect tally(tab)[0] == "0"
+  expect rolls(tab) == "0"
 }
 
 const places = [
@@ -86,7 +86,7 @@ test "two fingers never roll the cheese, wherever the other is and whichever com
 
   put_down(tab, spots, 0)
   tab.finger_up()
-  expect tally(tab)[0] == "1"
+  expect rolls(tab) == "1"
 }
 
 fn put_down(tab: BrowserTab, spots: [(F64, F64)], which: Int) {

@@ -1,6 +1,7 @@
 import test_tabs { BrowserTab, css, open_blank_tab, wait }
-import ./building { build_a_market, choose, curd, curd_c2, open_at, square }
-import ./screen { press_all, wait_for_market }
+import ./support/opening { open_at, wait_for_market }
+import ./support/samples { curd, curd_c2 }
+import ./support/steps { choose, press_all, square }
 
 with test_tabs
 

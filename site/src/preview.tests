@@ -1,5 +1,6 @@
 import test_tabs { css }
-import ./screen { open_market, press_all }
+import ./support/opening { open_market }
+import ./support/steps { press_all }
 
 with test_tabs
 

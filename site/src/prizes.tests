@@ -1,11 +1,14 @@
 import test_tabs { BrowserTab, css, open_blank_tab, wait }
-import ./screen { drawn, first_market, open_market, press_all, speech, tally, wait_for_market }
+import ./support/opening { open_market, wait_for_market }
+import ./support/samples { curd_at_par, first_market, puddleby_at_par, puddleby_over_par }
+import ./support/screen { description, drawn, speech, tally }
+import ./support/steps { press_all }
 
 with test_tabs
 
 test "par wins gold, and Enter goes on to the next town" {
   tab = open_market()
-  press_all(tab, "right up left")
+  press_all(tab, curd_at_par)
   expect tab.is_visible("Gold rosette")
   expect speech(tab) == "Magnificent! 3 rolls, and it can't be done in fewer."
   press_all(tab, "enter")
@@ -16,7 +19,7 @@ test "par wins gold, and Enter goes on to the next town" {
 
 test "one roll over par wins silver, which gold replaces but not the other way round" {
   tab = open_market("/?market=puddleby")
-  press_all(tab, "down up right down")
+  press_all(tab, puddleby_over_par)
   expect speech(tab) == "A fine cheese, if a little dented after 4 rolls. Do it in 3 for gold."
   expect tab.is_visible("Silver rosette") and tab.is_visible("5. Puddleby, silver rosette")
   expect tab.count(css(".verdict .ribbon.silver")) == 1
@@ -24,14 +27,14 @@ test "one roll over par wins silver, which gold replaces but not the other way r
 
   tab.click("Play again")
   expect tally(tab) == ["0", "3"]
-  press_all(tab, "up right down r down up right down")
+  press_all(tab, "{puddleby_at_par} r {puddleby_over_par}")
   expect tab.is_visible("Silver rosette") and tab.is_visible("5. Puddleby, gold rosette")
   expect tab.count(css(".tour .ribbon")) == 1
 }
 
 test "a win that Undo brings back keeps its rosette, though a hint was taken since" {
   tab = open_market()
-  press_all(tab, "right up left")
+  press_all(tab, curd_at_par)
   press_all(tab, "r h")
   press_all(tab, "z")
   expect speech(tab) == "Magnificent! 3 rolls, and it can't be done in fewer."
@@ -44,14 +47,14 @@ test "a win that Undo brings back keeps its rosette, though a hint was taken sin
 
 // These are for Puddleby.
 table Step     | keys: Str {
-  win_at_par   | "r up right down"
-  win_over_par | "r down up right down"
+  win_at_par   | "r {puddleby_at_par}"
+  win_over_par | "r {puddleby_over_par}"
   hint         | "r h"
   roll         | "up"
 }
 
-fn position(tab: BrowserTab) -> List<Text> {
-  tally(tab) + [tab.name_of(css(".board"))] + tab.texts(css(".verdict h3"))
+fn game_on_show(tab: BrowserTab) -> List<Text> {
+  tally(tab) + [description(tab)] + tab.texts(css(".verdict h3"))
 }
 
 test "Undo brings back each position and verdict just as it was" {
@@ -64,21 +67,21 @@ test "Undo brings back each position and verdict just as it was" {
   var earlier = List<List<Text>>()
   for step in [each(Step.all), each(Step.all), each(Step.all)] {
     for key in step.keys.words() {
-      before = position(tab)
+      before = game_on_show(tab)
       press_all(tab, key)
-      if position(tab) != before { earlier.push(before) }
+      if game_on_show(tab) != before { earlier.push(before) }
     }
   }
 
   for before in reverse earlier {
     tab.press("z")
-    expect position(tab) == before
+    expect game_on_show(tab) == before
   }
 }
 
 test "the page opens at the first town that hasn't been won" {
   tab = open_market()
-  press_all(tab, "right up left")
+  press_all(tab, curd_at_par)
   later = open_market()
   expect later.is_visible("Whey Cross") and later.is_visible("1. Little Curd, gold rosette")
 }
@@ -104,7 +107,7 @@ test "damaged saved rosettes don't stop the game" {
   tab.store(:local, "runaway-cheese.rosettes", "\{\"best\": 7")
   tab.visit("/")
   wait_for_market(tab)
-  press_all(tab, "right up left")
+  press_all(tab, curd_at_par)
   expect tab.is_visible("1. Little Curd, gold rosette")
 }
 
@@ -114,7 +117,7 @@ test "one rosette that can't be read doesn't hide the others, or lose them" {
   tab.reload()
   wait_for_market(tab)
   expect tab.is_visible("2. Whey Cross, silver rosette") and tab.is_visible("9. Old Rind")
-  press_all(tab, "right up left")
+  press_all(tab, curd_at_par)
   tab.reload()
   wait_for_market(tab)
   expect tab.is_visible("1. Little Curd, gold rosette")
@@ -157,7 +160,7 @@ test "each town shows the best that can be read for it, whatever else is saved" 
       }
     }
 
-    press_all(tab, "right up left")
+    press_all(tab, curd_at_par)
     expect tab.is_visible("1. Little Curd, gold rosette")
   }
 }
@@ -167,7 +170,7 @@ test "rosettes that were saved on an earlier visit are read, and added to in the
   tab.store(:local, "runaway-cheese.rosettes", `{"best":{"whey":"silver","2027-01-08":"gold"}}`)
   tab.visit("/")
   wait_for_market(tab)
-  press_all(tab, "right up left")
+  press_all(tab, curd_at_par)
   expect tab.is_visible("2. Whey Cross, silver rosette")
   expect tab.stored(:local, "runaway-cheese.rosettes")
     == `{"best":{"whey":"silver","2027-01-08":"gold","curd":"gold"}}`

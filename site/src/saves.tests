@@ -1,5 +1,8 @@
 import test_tabs { BrowserTab, css, open_blank_tab, wait }
-import ./screen { open_market, press_all, speech, tally, wait_for_market }
+import ./support/opening { open_market, wait_for_market }
+import ./support/samples { curd_at_par, hint_counts, puddleby_at_par }
+import ./support/screen { description, rolls, speech }
+import ./support/steps { press_all }
 
 with test_tabs
 
@@ -22,10 +25,6 @@ fn reload(tab: BrowserTab) {
   wait_for_market(tab)
 }
 
-fn rolls(tab: BrowserTab) -> Text { tally(tab)[0] }
-
-fn position(tab: BrowserTab) -> Text { tab.name_of(css(".board")) }
-
 fn has_all(text: Str, parts: [Str]) -> Bool { parts.all(part => text.contains(part)) }
 
 test "a half-played game outlasts a reload and a visit to another town, and can still win gold" {
@@ -33,21 +32,25 @@ test "a half-played game outlasts a reload and a visit to another town, and can 
   press_all(tab, "down right down")
   reload(tab)
   expect rolls(tab) == "3"
-  left = position(tab)
+  left = description(tab)
   expect has_all(left, ["Cheese: F5", "C1, seated for 1 roll,", "E3, seated for 1 roll,"])
   tab.click("1. Little Curd")
   wait(1s)
   tab.back()
   wait(1s)
-  expect rolls(tab) == "3" and position(tab) == left
+  expect rolls(tab) == "3" and description(tab) == left
 
   tab.click("Undo")
   expect rolls(tab) == "2"
-  expect has_all(position(tab), ["Cheese: F2", "C1, seated for 2 rolls", "E3, seated for 2 rolls"])
+  expect has_all(description(tab), [
+    "Cheese: F2",
+    "C1, seated for 2 rolls",
+    "E3, seated for 2 rolls",
+  ])
   press_all(tab, "down left down right")
   expect rolls(tab) == "6" and tab.is_visible("Gold rosette")
   reload(tab)
-  expect rolls(tab) == "0" and position(tab).contains("Cheese: A1")
+  expect rolls(tab) == "0" and description(tab).contains("Cheese: A1")
   expect tab.is_visible("4. Rennet Green, gold rosette")
 }
 
@@ -76,7 +79,7 @@ fn come_back(tab: BrowserTab, way: Way) {
 }
 
 fn standing(tab: BrowserTab) -> List<Text> {
-  [position(tab)] + tab.texts(css(".heading, .verdict h3, .tools [aria-disabled=true]"))
+  [description(tab)] + tab.texts(css(".heading, .verdict h3, .tools [aria-disabled=true]"))
 }
 
 test "a player who comes and goes has the same game and rosette as one who stays" (steps: Steps) {
@@ -111,7 +114,7 @@ test "a player who comes and goes has the same game and rosette as one who stays
     expect standing(goer) == standing(stayer)
   }
 
-  for tab in [goer, stayer] { press_all(tab, "up right down") }
+  for tab in [goer, stayer] { press_all(tab, puddleby_at_par) }
   expect standing(goer) == standing(stayer) and goer.count(css(".verdict")) == 1
 }
 
@@ -127,8 +130,6 @@ test "Restart is kept, and so is the Undo that takes it back" {
   expect rolls(open_quietly("rennet")) == "1"
 }
 
-const hint_counts = "A hint counts: bronze at best"
-
 test "a hint is kept with its game, and with no game that opens at its start" {
   tab = open_quietly("whey")
   press_all(tab, "down")
@@ -137,7 +138,7 @@ test "a hint is kept with its game, and with no game that opens at its start" {
   expect speech(tab).starts_with("Between ourselves: roll right.") and tab.is_visible(hint_counts)
   reload(tab)
   expect rolls(tab) == "1" and tab.is_visible(hint_counts)
-  press_all(tab, "right up left")
+  press_all(tab, curd_at_par)
   expect tab.is_visible("Bronze rosette")
   tab.click("Play again")
   expect rolls(tab) == "0" and tab.is_visible(hint_counts)
@@ -273,5 +274,5 @@ test "a game that's longer than Undo's history comes back whole" {
   reload(tab)
   expect rolls(tab) == "1201"
   for _ in 0..1201 { tab.press("z") }
-  expect rolls(tab) == "0" and tab.is_disabled("Undo") and position(tab).contains("Cheese: A4")
+  expect rolls(tab) == "0" and tab.is_disabled("Undo") and description(tab).contains("Cheese: A4")
 }

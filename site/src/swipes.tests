@@ -1,6 +1,8 @@
 // Keys and buttons that are used while a press on the market is under way.
 import test_tabs { BrowserTab, css, open_tab, wait }
-import ./screen { open_market, press_all, speech, square_of, tally, wait_for_market }
+import ./support/opening { open_market, wait_for_market }
+import ./support/screen { description, rolls, speech, square_of }
+import ./support/steps { press_all }
 
 with test_tabs
 
@@ -21,8 +23,8 @@ fn drag_down(tab: BrowserTab) {
   point(tab, 0.0, 100.0)
 }
 
-fn is_at(tab: BrowserTab, rolls: Int, square: Str) -> Bool {
-  tally(tab)[0] == "{rolls}" and tab.name_of(css(".board")).contains("Cheese: {square}")
+fn is_at(tab: BrowserTab, count: Int, square: Str) -> Bool {
+  rolls(tab) == "{count}" and description(tab).contains("Cheese: {square}")
 }
 
 test "a swipe that's brought back after a key makes no roll of its own" {

@@ -1,6 +1,9 @@
-import test_tabs { css, open_tab, wait }
+import test_tabs { css, open_tab }
 import ./rules/links { pinned }
-import ./screen { drawn, first_market, open_market, press_all, tally, wait_for_market }
+import ./support/opening { open_market }
+import ./support/samples { first_market, puddleby_at_par }
+import ./support/screen { drawn, tally }
+import ./support/steps { press_all }
 
 with test_tabs
 
@@ -8,7 +11,7 @@ test "a link opens its own market" {
   tab = open_market("/?market=puddleby")
   expect tab.texts(css("hgroup > *")) == ["Town 5 of 12", "Puddleby"]
   expect tab.count(css(".board .rain")) == 1
-  press_all(tab, "up right down")
+  press_all(tab, puddleby_at_par)
   expect drawn(tab) == ". . . . ↘\n. . . O .\n. ↖ . # .\n. . . # .\n# . . . ."
 }
 

@@ -1,8 +1,10 @@
 // What the page says when storage is full.
 import random
 import test_tabs { BrowserTab, css, role, wait }
-import ./phone { open_on_phone, out_of_sight }
-import ./screen { press_all, speech }
+import ./support/opening { open_on_phone }
+import ./support/samples { curd_at_par, puddleby_at_par, puddleby_over_par }
+import ./support/screen { out_of_sight, speech }
+import ./support/steps { press_all }
 
 with test_tabs
 
@@ -17,7 +19,7 @@ test "a rosette that couldn't be saved is told with the win, in words that cover
   is_full = each(true, false)
   tab = open_on_phone("curd", width, height)
   tab.set_storage_full(is_full)
-  press_all(tab, "right up left")
+  press_all(tab, curd_at_par)
   expect tab.is_visible("Gold rosette") and out_of_sight(tab, width, height) == []
   expect tab.screen().contains("couldn't be saved") == is_full
   expect notices(tab) == []
@@ -30,8 +32,8 @@ test "a rosette that couldn't be saved is told with the win, in words that cover
 
 // These are for Puddleby.
 table Step      | keys: Str {
-  win_at_par    | "r up right down"
-  win_over_par  | "r down up right down"
+  win_at_par    | "r {puddleby_at_par}"
+  win_over_par  | "r {puddleby_over_par}"
   hint          | "r h"
   restart       | "r"
   take_back     | "z"

@@ -1,8 +1,8 @@
-// Reads the drawing back from the page, in the notation of rules/sketch.tests.
-import test_tabs { BrowserTab, becomes_true, css, open_tab, wait }
+// Reads back what the page shows and keeps.
+import test_tabs { BrowserTab, css }
 
 // The pair of numbers in a transform such as "translate(150 250)".
-pub fn position_of(tab: BrowserTab, selector: Str) -> (Int, Int) {
+pub fn transform_of(tab: BrowserTab, selector: Str) -> (Int, Int) {
   transform = tab.attribute(css(selector), "transform") else panic("{selector} has no transform")
   (_, some(rest)) = transform.cut('(') else panic("{selector} has an odd transform")
   [x, y] =
@@ -12,14 +12,14 @@ pub fn position_of(tab: BrowserTab, selector: Str) -> (Int, Int) {
 
 // The column and row of a piece, which has to be right in the middle of its square.
 pub fn square_of(tab: BrowserTab, selector: Str) -> (Int, Int) {
-  (x, y) = position_of(tab, selector)
+  (x, y) = transform_of(tab, selector)
   if x % 100 != 50 or y % 100 != 50 { panic("{selector} is between squares") }
   (x / 100, y / 100)
 }
 
 fn shopper_symbol(tab: BrowserTab, selector: Str) -> Text {
   if tab.texts(css("{selector} .rest")).first() is some(rest) { return rest }
-  match position_of(tab, "{selector} .mark") {
+  match transform_of(tab, "{selector} .mark") {
     (-1, -1) => "↖"
     (1, -1) => "↗"
     (-1, 1) => "↙"
@@ -27,7 +27,7 @@ fn shopper_symbol(tab: BrowserTab, selector: Str) -> Text {
   }
 }
 
-// The scale is an `S`, unless something is on it.
+// The market in the notation of rules/sketch.tests. The scale is an `S`, unless something is on it.
 pub fn drawn(tab: BrowserTab) -> Text {
   var symbols = Map<(Int, Int), Text>()
   symbols[square_of(tab, ".board .scale")] = "S"
@@ -47,42 +47,33 @@ pub fn drawn(tab: BrowserTab) -> Text {
     .join("\n")
 }
 
-pub const first_market = """
-  . ↙ # . .
-  # . . . #
-  . . S . .
-  O ↘ . . .
-  . . . . .
-  """
+// The market in the words that a screen reader says.
+pub fn description(tab: BrowserTab) -> Text { tab.name_of(css(".board")) }
 
 // The rolls so far, and par.
 pub fn tally(tab: BrowserTab) -> List<Text> { tab.texts(css(".tally dd")) }
 
-// Presses each key, and gives the picture time to catch up.
-pub fn press_all(tab: BrowserTab, keys: Str) {
-  for key in keys.words() { tab.press(key) }
-  wait(3s)
-}
-
-pub fn wait_for_market(tab: BrowserTab) {
-  expect becomes_true(10s, () => tab.count(css(".board")) == 1)
-}
-
-pub fn open_market(address: Str = "/") -> BrowserTab {
-  tab = open_tab(address)
-  wait_for_market(tab)
-  tab
-}
+pub fn rolls(tab: BrowserTab) -> Text { tally(tab)[0] }
 
 pub fn speech(tab: BrowserTab) -> Text { tab.texts(css(".speech")).join("") }
 
-// Asks for a hint before each roll, and takes it.
-pub fn follow_hints(tab: BrowserTab, rolls: Int) {
-  for _ in 0..rolls {
-    tab.press("h")
-    wait(50ms)
-    tab.click(css(".hinted"))
+pub fn all_that_is_kept(tab: BrowserTab) -> List<(Text, Text?)> {
+  tab.stored_keys(:local).sorted().map(key => (key, tab.stored(:local, key)))
+}
+
+pub const on_show = [".board", ".tally, .helped, .standing > *", ".speech", ".desk button"]
+
+// The parts that a player would have to scroll to.
+pub fn out_of_sight(tab: BrowserTab, width: Int, height: Int) -> List<Text> {
+  var parts = List<Text>()
+  if tab.overflows_horizontally(css("html")) { parts.push("the page's side") }
+  for selector in on_show {
+    is_inside = tab.bounding_boxes(css(selector)).all(box => {
+      0.0 <= box.x <= F64(width) - box.width and 0.0 <= box.y <= F64(height) - box.height
+    })
+
+    if not is_inside { parts.push(selector) }
   }
 
-  wait(3s)
+  parts
 }
