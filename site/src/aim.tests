@@ -1,5 +1,5 @@
-import test_tabs { BrowserTab, css, open_blank_tab, wait }
-import ./support/opening { open_market, wait_for_market }
+import test_tabs { BrowserTab, css, wait }
+import ./support/opening { open_market }
 import ./support/samples { first_market }
 import ./support/screen { drawn, rolls, square_of, tally }
 import ./support/steps { press_all }
@@ -49,10 +49,7 @@ test "a double click rolls once" {
 }
 
 test "a swipe previews until it's let go, and one that's brought back does nothing" {
-  tab = open_blank_tab()
-  tab.add_touch_screen()
-  tab.visit("/")
-  wait_for_market(tab)
+  tab = open_market(phone: (1280, 800))
   board = css(".board")
   tab.finger_down(board, 200.0, 200.0)
   tab.finger_move(board, 280.0, 210.0)

@@ -1,6 +1,6 @@
 import test_tabs { css, open_blank_tab, wait }
 import ./rules/layout { ill_formed }
-import ./support/opening { open_at }
+import ./support/opening { open_market }
 import ./support/samples { curd, curd_c2, first_market }
 import ./support/screen { drawn, speech, tally }
 import ./support/steps { build_a_market, choose, press_all, put, square }
@@ -8,7 +8,7 @@ import ./support/steps { build_a_market, choose, press_all, put, square }
 with test_tabs
 
 test "the builder opens on a copy of the start, keeps its draft in the address, and is one Back" {
-  tab = open_at("/?market=curd")
+  tab = open_market("/?market=curd", effects: :quiet)
   press_all(tab, "right")
   build_a_market(tab)
   expect tab.address() == "/?build={curd}" and drawn(tab) == first_market
@@ -23,7 +23,7 @@ test "the builder opens on a copy of the start, keeps its draft in the address, 
 }
 
 test "each thing that's picked goes on the square that's chosen, and is drawn there" {
-  tab = open_at("/?build={curd}")
+  tab = open_market("/?build={curd}", effects: :quiet)
   put(tab, "Shopper who prefers up or left", "A5")
   put(tab, "Shopper who prefers up or right", "B5")
   put(tab, "Shopper who prefers down or left", "A2")
@@ -45,7 +45,7 @@ test "a refused edit changes nothing, and the judge says why until the next" {
     ("Cheese", "C2", "My scale can't be erased or covered."),
   )
 
-  tab = open_at("/?build={curd_c2}")
+  tab = open_market("/?build={curd_c2}", effects: :quiet)
   put(tab, thing, name)
   expect speech(tab).starts_with(why)
   expect tab.address() == "/?build={curd_c2}" and tab.is_disabled("Undo")
@@ -54,7 +54,7 @@ test "a refused edit changes nothing, and the judge says why until the next" {
 }
 
 test "Undo skips edits that changed nothing, and only lasts until the player leaves" {
-  tab = open_at("/?build={curd}")
+  tab = open_market("/?build={curd}", effects: :quiet)
   put(tab, "Scale", "C2")
   put(tab, "Scale", "C2")
   put(tab, "Stall", "C1")
@@ -70,7 +70,7 @@ test "Undo skips edits that changed nothing, and only lasts until the player lea
 
 test "an ill-formed link of either kind says so, and opens the tour" {
   set_time_limit(2m)
-  tab = open_at("/")
+  tab = open_market(effects: :quiet)
   kind = each("market", "build")
   for code in ill_formed {
     tab.visit("/?{kind}={code}")
@@ -81,13 +81,14 @@ test "an ill-formed link of either kind says so, and opens the tour" {
 }
 
 test "the builder takes no town's name, and doesn't take over a link to a market" {
-  expect open_at("/?build=whey").is_visible("That link doesn't name a market, so here's the tour.")
-  expect open_at("/?market=whey&build={curd}").is_visible("Whey Cross")
+  tab = open_market("/?build=whey", effects: :quiet)
+  expect tab.is_visible("That link doesn't name a market, so here's the tour.")
+  expect open_market("/?market=whey&build={curd}", effects: :quiet).is_visible("Whey Cross")
 }
 
 test "nothing that's clicked or typed at random in the builder makes the page panic" {
   set_time_limit(2m)
-  open_at("/?build={curd}").run_random_steps(80)
+  open_market("/?build={curd}", effects: :quiet).run_random_steps(80)
 }
 
 test "there's nothing to copy until the market has been set up" {

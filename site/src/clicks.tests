@@ -74,8 +74,7 @@ fn start_again(tab: BrowserTab) {
 
 test "a press is a click where it began until it strays 24 pixels, and from then on a swipe" {
   set_time_limit(2m)
-  tab = open_market()
-  tab.set_reduced_motion(true)
+  tab = open_market(effects: :still)
   is_finger = each(false, true)
 
   // Each start is just beside an edge of the cheese's row, which the press then crosses.
@@ -106,8 +105,7 @@ table Sequel     | pause: Duration | dx: F64 | dy: F64 | is_roll: Bool {
 
 test "a click rolls unless it's within half a second and 24 pixels of the one before" {
   set_time_limit(2m)
-  tab = open_market()
-  tab.set_reduced_motion(true)
+  tab = open_market(effects: :still)
   is_finger = each(false, true)
   second = each(Sequel.all)
   for third in Sequel.all {

@@ -1,6 +1,6 @@
 import test_tabs { BrowserTab, css, wait }
 import ./rules/ruling { busiest }
-import ./support/opening { open_at }
+import ./support/opening { open_market }
 import ./support/samples { curd, curd_c2, reason_1, reason_2 }
 import ./support/screen { speech, tally }
 import ./support/steps { choose, put, square }
@@ -24,7 +24,7 @@ fn marks(tab: BrowserTab) -> List<Text> {
 }
 
 test "while the scale is picked, each square where it would pass is marked with its par" {
-  tab = open_at("/?build={curd}")
+  tab = open_market("/?build={curd}", effects: :quiet)
   expect speech(tab) == "It passes, with a par of 3." and tally(tab) == ["3"] and marks(tab) == []
   choose(tab, "Scale")
   expect marks(tab) == ["D1 6", "E1 7", "B2 5", "C2 4", "D2 5", "C3 3", "B5 6", "C5 4", "D5 6"]
@@ -37,7 +37,7 @@ test "while the scale is picked, each square where it would pass is marked with 
 }
 
 test "the verdict follows the scale, the weather and Undo" {
-  tab = open_at("/?build={curd}")
+  tab = open_market("/?build={curd}", effects: :quiet)
   put(tab, "Scale", "E4")
   expect speech(tab).starts_with(reason_1) and tally(tab) == []
   put(tab, "Scale", "D3")
@@ -52,7 +52,7 @@ test "the verdict follows the scale, the weather and Undo" {
 }
 
 test "it follows Shrink, Grow and Clear, and stands after a refusal" {
-  tab = open_at("/?build={curd_c2}")
+  tab = open_market("/?build={curd_c2}", effects: :quiet)
   choose(tab, "Shrink")
   expect tab.address() == "/?build=own-dry-o3xo-xoso-oooo-c4oo" and tally(tab) == ["7"]
   choose(tab, "Shrink")
@@ -73,7 +73,7 @@ test "it follows Shrink, Grow and Clear, and stands after a refusal" {
 
 test "a market with twelve shoppers and 31,000 positions is judged and marked, and takes no more" {
   set_time_limit(2m)
-  tab = open_at("/?build={busiest}")
+  tab = open_market("/?build={busiest}", effects: :quiet)
   choose(tab, "Scale")
   found = marks(tab)
   expect tally(tab) == ["9"] and found.size == 18 and found.has("G4 2") and found.has("A6 8")
@@ -87,7 +87,7 @@ test "a market with twelve shoppers and 31,000 positions is judged and marked, a
 }
 
 test "editing doesn't wait for the judge, and nothing that he found earlier is shown" {
-  tab = open_at("/?build={curd}")
+  tab = open_market("/?build={curd}", effects: :quiet)
   choose(tab, "Scale")
   for name in ["C2", "D1", "E4"] {
     tab.click(square(name))

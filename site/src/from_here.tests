@@ -1,6 +1,6 @@
 // Making a market from the position in a game.
 import test_tabs { BrowserTab, css, wait }
-import ./support/opening { open_at }
+import ./support/opening { open_market }
 import ./support/samples { hint_counts, make_button, reason_1, reason_2, reason_3 }
 import ./support/screen { all_that_is_kept, description, drawn, rolls, speech, square_of, tally }
 import ./support/steps { build_a_market, choose, press_all }
@@ -28,7 +28,7 @@ fn go_back(tab: BrowserTab) {
 }
 
 test "the new market has its own par and rosette, and the game that it came from is one Back" {
-  tab = open_at("/?market=whey")
+  tab = open_market("/?market=whey", effects: :quiet)
   press_all(tab, "right")
   make(tab)
   expect tab.address() == whey_right and tab.is_visible("A home-made market")
@@ -41,7 +41,7 @@ test "the new market has its own par and rosette, and the game that it came from
 }
 
 test "it starts after the last roll, ahead of the picture or after Undo, with everyone standing" {
-  tab = open_at("/?market=whey")
+  tab = open_market("/?market=whey", effects: :quiet)
   tab.press("down")
   tab.press("right")
   expect description(tab).contains("B2, seated")
@@ -59,7 +59,7 @@ test "it starts after the last roll, ahead of the picture or after Undo, with ev
 }
 
 test "a hint stays with the game that it was given in" {
-  tab = open_at("/?market=puddleby")
+  tab = open_market("/?market=puddleby", effects: :quiet)
   press_all(tab, "left h")
   make(tab)
   expect tab.address() == "/?market=own-rainy-oo4oo-oooso-o1oxo-cooxo-xoooo"
@@ -69,7 +69,7 @@ test "a hint stays with the game that it was given in" {
 }
 
 test "a layout's kept game comes back, and making the market that's open only closes the dialog" {
-  tab = open_at("/?market=whey")
+  tab = open_market("/?market=whey", effects: :quiet)
   press_all(tab, "right")
   make(tab)
   press_all(tab, "left")
@@ -100,7 +100,7 @@ test "it works in home-made, daily and fresh markets" {
     ),
   )
 
-  tab = open_at(from)
+  tab = open_market(from, effects: :quiet)
   press_all(tab, key)
   position = description(tab)
   make(tab)
@@ -109,7 +109,7 @@ test "it works in home-made, daily and fresh markets" {
 }
 
 test "it's disabled at 0 rolls, after a win and in the builder, which still copies the start" {
-  tab = open_at("/?market=whey")
+  tab = open_market("/?market=whey", effects: :quiet)
   expect not can_make(tab)
   press_all(tab, "down")
   expect can_make(tab)
@@ -122,7 +122,7 @@ test "it's disabled at 0 rolls, after a win and in the builder, which still copi
 }
 
 test "it's disabled while a market is being set up, and then follows the game that has come back" {
-  tab = open_at("/?market=whey")
+  tab = open_market("/?market=whey", effects: :quiet)
   press_all(tab, "right")
   choose(tab, "1. Little Curd")
   press_all(tab, "right")
@@ -136,7 +136,7 @@ test "it's disabled while a market is being set up, and then follows the game th
 
 test "it's disabled while a shopper is on the scale, seated or standing, and the dialog says why" {
   why = "A market can't start from here, since a shopper is on the scale."
-  tab = open_at("/?market=whey")
+  tab = open_market("/?market=whey", effects: :quiet)
   press_all(tab, "down right down right up")
   for key in ["left", "up", "right", "left"] {
     press_all(tab, key)
@@ -156,7 +156,7 @@ test "a position that doesn't pass opens in the builder with its reason, and is 
     ("own-dry-coo3-2ooo-ooos-oox2", "right", "own-dry-oooc-2oo3-ooos-oox2", reason_3),
   )
 
-  tab = open_at("/?market={from}")
+  tab = open_market("/?market={from}", effects: :quiet)
   press_all(tab, keys)
   left = (drawn(tab), tally(tab), all_that_is_kept(tab))
   make(tab)
@@ -167,7 +167,8 @@ test "a position that doesn't pass opens in the builder with its reason, and is 
 }
 
 test "making changes nothing that's kept, even with another tab playing both markets" {
-  (maker, other) = (open_at("/?market=whey"), open_at(whey_right))
+  maker = open_market("/?market=whey", effects: :quiet)
+  other = open_market(whey_right, effects: :quiet)
   press_all(maker, "right")
   press_all(other, "left down right up left r left h")
   choose(other, "2. Whey Cross")
@@ -182,7 +183,7 @@ test "making changes nothing that's kept, even with another tab playing both mar
 }
 
 test "the market that's open is known by its layout, whatever else is in its address" {
-  tab = open_at("{whey_right}&from=a-friend")
+  tab = open_market("{whey_right}&from=a-friend", effects: :quiet)
   tab.set_storage_full(true)
   press_all(tab, "left right")
   make(tab)
@@ -190,7 +191,7 @@ test "the market that's open is known by its layout, whatever else is in its add
 }
 
 test "a market can be made and played by keys alone" {
-  tab = open_at("/?market=whey")
+  tab = open_market("/?market=whey", effects: :quiet)
   press_all(tab, "right")
   tab.focus("More markets")
   press_all(tab, "enter tab tab tab tab tab tab tab")

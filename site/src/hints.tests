@@ -130,8 +130,7 @@ test "a blocked push doesn't silence word of a dead end that's on its way" {
 
 test "a search that gives up isn't called a dead end, and costs nothing" {
   set_time_limit(2m)
-  tab = open_market("/?market=fair")
-  tab.set_reduced_motion(true)
+  tab = open_market("/?market=fair", effects: :still)
   press_all(tab, "down right up right left down up right up down up left")
   expect speech(tab) == "Look out! 3 shoppers are down for two rolls."
   press_all(tab, "h")

@@ -1,6 +1,6 @@
 // Playing a market that has been built.
 import test_tabs { BrowserTab, css, wait }
-import ./support/opening { open_at }
+import ./support/opening { open_market }
 import ./support/samples {
   curd, curd_at_par, curd_c2, hint_counts, puddleby_at_par, reason_1, reason_2, reason_3,
 }
@@ -12,7 +12,7 @@ with test_tabs
 fn rosettes_in_heading(tab: BrowserTab) -> Int { tab.count(css(".heading .ribbon")) }
 
 test "Play opens the market that was built, whose rosette shows in the builder" {
-  tab = open_at("/?build={curd}")
+  tab = open_market("/?build={curd}", effects: :quiet)
   put(tab, "Scale", "C2")
   expect rosettes_in_heading(tab) == 0
   choose(tab, "Play")
@@ -34,7 +34,7 @@ test "Play opens the market that was built, whose rosette shows in the builder" 
 }
 
 test "Play does nothing while the judge thinks, or once he has found a flaw" {
-  tab = open_at("/?build={curd}")
+  tab = open_market("/?build={curd}", effects: :quiet)
   expect tab.is_enabled("Play")
   tab.click("Clear")
   for words in ["Let me see…", reason_2] {
@@ -52,7 +52,7 @@ test "a link that doesn't pass opens in the builder with its reason, and Back go
     ("own-dry-xxoo-o2sc-oxoo-oooo", reason_3),
   )
 
-  tab = open_at("/?build={curd}")
+  tab = open_market("/?build={curd}", effects: :quiet)
   tab.visit("/?market={code}")
   wait(1s)
   expect tab.address() == "/?build={code}" and speech(tab) == reason and tab.is_disabled("Play")
@@ -72,14 +72,14 @@ test "a link that passes opens for play, and each of its shortest ways wins gold
     ),
   )
 
-  tab = open_at("/?market={code}")
+  tab = open_market("/?market={code}", effects: :quiet)
   expect tally(tab) == ["0", par]
   press_all(tab, keys)
   expect tab.is_visible("Gold rosette") and tally(tab) == [par, par]
 }
 
 test "a kept game and its hint belong to the layout, however it's arrived at" {
-  tab = open_at("/?market={curd_c2}")
+  tab = open_market("/?market={curd_c2}", effects: :quiet)
   press_all(tab, "right h")
   expect speech(tab).starts_with("Between ourselves: roll up.")
   build_a_market(tab)
@@ -95,7 +95,7 @@ test "a kept game and its hint belong to the layout, however it's arrived at" {
 }
 
 test "a copy of a town shares no game, hint or rosette with the town" {
-  tab = open_at("/?market=curd")
+  tab = open_market("/?market=curd", effects: :quiet)
   press_all(tab, "right h")
   build_a_market(tab)
   choose(tab, "Play")
@@ -108,7 +108,7 @@ test "a copy of a town shares no game, hint or rosette with the town" {
 }
 
 test "building changes nothing that's kept, whatever is pressed" {
-  tab = open_at("/?market={curd_c2}")
+  tab = open_market("/?market={curd_c2}", effects: :quiet)
   follow_hints(tab, 4)
   tab.click("Play again")
   press_all(tab, "right")
@@ -122,7 +122,7 @@ test "building changes nothing that's kept, whatever is pressed" {
 }
 
 test "a copy of a rainy town is rainy, and can be played at the town's par" {
-  tab = open_at("/?market=puddleby")
+  tab = open_market("/?market=puddleby", effects: :quiet)
   build_a_market(tab)
   expect tab.address().starts_with("/?build=own-rainy-") and tally(tab) == ["3"]
   choose(tab, "Play")
@@ -131,7 +131,8 @@ test "a copy of a rainy town is rainy, and can be played at the town's par" {
 }
 
 test "two tabs can build and play one layout, and neither disturbs the other" {
-  (builder, player) = (open_at("/?build={curd_c2}"), open_at("/?market={curd_c2}"))
+  builder = open_market("/?build={curd_c2}", effects: :quiet)
+  player = open_market("/?market={curd_c2}", effects: :quiet)
   press_all(player, "right up")
   put(builder, "Stall", "A5")
   press_all(player, "left up")

@@ -1,7 +1,7 @@
 import test_tabs { BrowserTab, css, wait }
 import ./rules/ruling { busiest }
 import ./rules/tour { Town }
-import ./support/opening { open_on_phone, wait_for_market }
+import ./support/opening { open_market, visit }
 import ./support/samples { curd_at_par, curd_c2, make_button, puddleby_at_par, puddleby_over_par }
 import ./support/screen { all_that_is_kept, on_show, out_of_sight, tally }
 import ./support/steps { build_a_market, choose, follow_hints, press_all, put }
@@ -11,10 +11,9 @@ with test_tabs
 test "on a short touch screen, nothing for playing has to be scrolled to, after a win too" {
   set_time_limit(2m)
   (width, height) = each((360, 640), (375, 667), (360, 740), (568, 320))
-  tab = open_on_phone("fair", width, height)
+  tab = open_market("/?market=fair", phone: (width, height))
   expect out_of_sight(tab, width, height) == []
-  tab.visit("/?market=curd")
-  wait_for_market(tab)
+  visit(tab, "/?market=curd")
   expect out_of_sight(tab, width, height) == [] and tab.count(css(".desk button")) == 7
   press_all(tab, curd_at_par)
   expect tab.texts(css(".desk button")) == ["Next town", "Play again"]
@@ -54,7 +53,7 @@ const sideways_heights = [320, 375, 430, 511, 512, 560, 575, 576, 671, 672, 740]
 test "every touch screen from the smallest up shows a whole game, with room for a finger" {
   set_time_limit(2m)
   (market, keys) = each(("curd", ""), ("gloucester", "h"), ("puddleby", puddleby_over_par))
-  tab = open_on_phone(market, 360, 640)
+  tab = open_market("/?market={market}", phone: (360, 640))
   press_all(tab, keys)
   expect_no_faults_at_any_size(tab)
 }
@@ -79,7 +78,7 @@ const tightest = [(360, 640), (360, 800), (568, 320), (752, 576)]
 test "the tightest screens have room for every town's words, and for the longest names" {
   set_time_limit(2m)
   market = each(Town.all.map(town => Text(town.name)) + ["2027-09-30", "vintage-rainy-4294967295"])
-  tab = open_on_phone(market, 360, 640)
+  tab = open_market("/?market={market}", phone: (360, 640))
   for (width, height) in tightest { expect faults_at(tab, width, height) == [] }
 
   // Restart brings back the greeting, under word of the hint.
@@ -91,7 +90,7 @@ test "the tightest screens have room for every town's words, and for the longest
 
 test "and for the verdict whose button has the longest label" {
   set_time_limit(2m)
-  tab = open_on_phone("mild-rainy-4711", 1280, 800)
+  tab = open_market("/?market=mild-rainy-4711", phone: (1280, 800))
   follow_hints(tab, 5)
   expect tab.is_visible("A fresh market")
   for (width, height) in tightest { expect faults_at(tab, width, height) == [] }
@@ -99,7 +98,7 @@ test "and for the verdict whose button has the longest label" {
 
 test "every touch screen has room for the judge to say that a rosette couldn't be saved" {
   set_time_limit(2m)
-  tab = open_on_phone("puddleby", 360, 640)
+  tab = open_market("/?market=puddleby", phone: (360, 640))
   tab.set_storage_full(true)
   if each(true, false) { press_all(tab, "h") }
   press_all(tab, "left right ".repeat(5) + puddleby_at_par)
@@ -109,7 +108,7 @@ test "every touch screen has room for the judge to say that a rosette couldn't b
 
 test "every touch screen shows the whole builder too, with the judge's longest words" {
   set_time_limit(2m)
-  tab = open_on_phone("own-dry-xxoo-o2sc-oxoo-oooo", 360, 640)
+  tab = open_market("/?market=own-dry-xxoo-o2sc-oxoo-oooo", phone: (360, 640))
   if each(true, false) { put(tab, "Eraser", "D2") } else { choose(tab, "Scale") }
   expect tab.count(css(".desk button")) == 13 and tab.has_text(css(".speech"), "earlier roll")
   expect_no_faults_at_any_size(tab)
@@ -117,7 +116,7 @@ test "every touch screen shows the whole builder too, with the judge's longest w
 
 test "the tightest screens have room to play and to build the largest market" {
   set_time_limit(2m)
-  tab = open_on_phone(busiest, 360, 640)
+  tab = open_market("/?market={busiest}", phone: (360, 640))
   for (width, height) in tightest { expect faults_at(tab, width, height) == [] }
   build_a_market(tab)
   choose(tab, "Scale")
@@ -127,7 +126,7 @@ test "the tightest screens have room to play and to build the largest market" {
 
 test "and for a home-made market's win, and its rosette in the builder" {
   set_time_limit(2m)
-  tab = open_on_phone(curd_c2, 1280, 800)
+  tab = open_market("/?market={curd_c2}", phone: (1280, 800))
   follow_hints(tab, 4)
   for (width, height) in tightest { expect faults_at(tab, width, height) == [] }
   choose(tab, "Edit this market")
@@ -137,7 +136,7 @@ test "and for a home-made market's win, and its rosette in the builder" {
 
 test "on the smallest upright screen, The Grand Fair's badges are 14 pixels across, building too" {
   set_time_limit(2m)
-  tab = open_on_phone("fair", 360, 640)
+  tab = open_market("/?market=fair", phone: (360, 640))
   is_building = each(false, true)
   if is_building { build_a_market(tab) }
   badges = tab.bounding_boxes(css(".mark .badge"))
@@ -148,7 +147,7 @@ test "on the smallest upright screen, The Grand Fair's badges are 14 pixels acro
 test "a market can be made from The Grand Fair by touch, on the smallest screens too" {
   set_time_limit(2m)
   (width, height) = each((1280, 800), (360, 640), (568, 320))
-  tab = open_on_phone("fair", width, height)
+  tab = open_market("/?market=fair", phone: (width, height))
   for button in ["Roll down", "Roll right", "More markets"] { tab.tap(button) }
   wait(1s)
   expect not tab.overflows_horizontally(css("dialog, dialog .build"))
@@ -166,7 +165,7 @@ test "a market can be made from The Grand Fair by touch, on the smallest screens
 
 test "a double click on Make a market from here doesn't press the game's button that's under it" {
   set_time_limit(2m)
-  tab = open_on_phone("own-dry-1ooxo-oosoc-o2oox-xoooo-oo3oo", 568, 320)
+  tab = open_market("/?market=own-dry-1ooxo-oosoc-o2oox-xoooo-oo3oo", phone: (568, 320))
   press_all(tab, "left right")
   kept = all_that_is_kept(tab)
   button = each("Undo", "Hint", "Roll up")

@@ -1,5 +1,5 @@
 import test_tabs { BrowserTab, css, wait }
-import ./support/opening { open_on_phone }
+import ./support/opening { open_market }
 import ./support/screen { description, rolls }
 
 with test_tabs
@@ -16,7 +16,7 @@ fn expect_a_swipe_down_to_roll_once(tab: BrowserTab) {
 
 test "a pinch with one finger on the market and one on the judge's panel doesn't roll the cheese" {
   set_time_limit(2m)
-  tab = open_on_phone("whey", 360, 640)
+  tab = open_market("/?market=whey", phone: (360, 640))
   for (finger, y) in each([(1, 380.0), (2, 470.0)], [(2, 470.0), (1, 380.0)]) {
     tab.finger_down(page(), 180.0, y, finger: finger)
   }
@@ -31,7 +31,7 @@ test "a pinch with one finger on the market and one on the judge's panel doesn't
 
 test "a finger that has begun to scroll the page still counts as a second one" {
   set_time_limit(2m)
-  tab = open_on_phone("whey", 360, 640)
+  tab = open_market("/?market=whey", phone: (360, 640))
   top = tab.bounding_box(css(".stage")).y
   tab.finger_down(page(), 180.0, 500.0, finger: 2)
   tab.finger_move(page(), 180.0, 450.0, finger: 2)
@@ -57,7 +57,7 @@ type Slide = not_at_all | before_the_second | with_both | after_a_lift
 
 test "two fingers never roll the cheese, wherever the other is and whichever comes or goes first" {
   set_time_limit(2m)
-  tab = open_on_phone("whey", 360, 960)
+  tab = open_market("/?market=whey", phone: (360, 960))
   tab.set_frame_rate(20)
 
   // The first spot is on B2, in the cheese's row.

@@ -1,5 +1,5 @@
-import test_tabs { BrowserTab, css, open_blank_tab, wait }
-import ./support/opening { open_at, wait_for_market }
+import test_tabs { BrowserTab, css, wait }
+import ./support/opening { open_market }
 import ./support/samples { curd, curd_c2 }
 import ./support/steps { choose, press_all, square }
 
@@ -8,7 +8,7 @@ with test_tabs
 fn focused(tab: BrowserTab) -> Text { tab.name_of(css(":focus")) }
 
 test "a market can be built and played by keys alone" {
-  tab = open_at("/?market=curd")
+  tab = open_market("/?market=curd", effects: :quiet)
   tab.press_in("More markets", "enter")
   tab.press_in("Build a market", "enter")
   wait(1s)
@@ -32,14 +32,14 @@ test "a market can be built and played by keys alone" {
 }
 
 test "each thing has a key, and the arrows stop at the wall" {
-  tab = open_at("/?build={curd}")
+  tab = open_market("/?build={curd}", effects: :quiet)
   press_all(tab, "up left c enter right e enter end right x enter pagedown down s enter")
   press_all(tab, "home 1 enter right 2 enter right 3 enter right 4 enter")
   expect tab.address() == "/?build=own-dry-coxox-xooox-ooooo-o4ooo-1234s"
 }
 
 test "the focus stays in the market when its square is cut off, and on Shrink if that did it" {
-  tab = open_at("/?build={curd}")
+  tab = open_market("/?build={curd}", effects: :quiet)
   choose(tab, "Grow")
   tab.focus(square("F6"))
   press_all(tab, "z")
@@ -51,7 +51,7 @@ test "the focus stays in the market when its square is cut off, and on Shrink if
 }
 
 test "a double click that closes a dialog puts nothing down, but a pick and a click do at once" {
-  tab = open_at("/?market=curd")
+  tab = open_market("/?market=curd", effects: :quiet)
   tab.click("More markets")
   tab.click("Build a market")
   tab.click(square("E5"))
@@ -63,11 +63,7 @@ test "a double click that closes a dialog puts nothing down, but a pick and a cl
 
 test "a finger or a mouse chooses the square that's drawn under it, right up to its edges" {
   set_time_limit(2m)
-  tab = open_blank_tab()
-  tab.add_touch_screen()
-  tab.resize(360, 640)
-  tab.visit("/?build=own-dry-oooooooo-ocsooooo{"-oooooooo".repeat(6)}")
-  wait_for_market(tab)
+  tab = open_market("/?build=own-dry-oooooooo-ocsooooo{"-oooooooo".repeat(6)}", phone: (360, 640))
   is_finger = each(true, false)
   (stage, floor) = (tab.bounding_box(css(".stage")), tab.bounding_box(css(".mortar")))
 

@@ -17,8 +17,7 @@ test "no arrow, count or badge lies on a countdown, and no count on another" {
     ("truckle", "left up right down left"),
   )
 
-  tab = open_market("/?market={market}")
-  tab.set_reduced_motion(true)
+  tab = open_market("/?market={market}", effects: :still)
   var previews = 0
   for key in keys.words() {
     tab.press(key)

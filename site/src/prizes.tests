@@ -1,5 +1,5 @@
 import test_tabs { BrowserTab, css, open_blank_tab, wait }
-import ./support/opening { open_market, wait_for_market }
+import ./support/opening { open_market, reload, visit, wait_for_market }
 import ./support/samples { curd_at_par, first_market, puddleby_at_par, puddleby_over_par }
 import ./support/screen { description, drawn, speech, tally }
 import ./support/steps { press_all }
@@ -59,11 +59,7 @@ fn game_on_show(tab: BrowserTab) -> List<Text> {
 
 test "Undo brings back each position and verdict just as it was" {
   set_time_limit(2m)
-  tab = open_market("/?market=puddleby")
-
-  // With no sound this needs no Chromium, and with fewer frames it's quicker still.
-  tab.click("Sound")
-  tab.set_frame_rate(20)
+  tab = open_market("/?market=puddleby", effects: :quiet)
   var earlier = List<List<Text>>()
   for step in [each(Step.all), each(Step.all), each(Step.all)] {
     for key in step.keys.words() {
@@ -105,8 +101,7 @@ test "leaving in the middle of a winning roll keeps the rosette, and Back starts
 test "damaged saved rosettes don't stop the game" {
   tab = open_market()
   tab.store(:local, "runaway-cheese.rosettes", "\{\"best\": 7")
-  tab.visit("/")
-  wait_for_market(tab)
+  visit(tab, "/")
   press_all(tab, curd_at_par)
   expect tab.is_visible("1. Little Curd, gold rosette")
 }
@@ -114,12 +109,10 @@ test "damaged saved rosettes don't stop the game" {
 test "one rosette that can't be read doesn't hide the others, or lose them" {
   tab = open_market()
   tab.store(:local, "runaway-cheese.rosettes", `{"best":{"whey":"silver","rind":"golden"}}`)
-  tab.reload()
-  wait_for_market(tab)
+  reload(tab)
   expect tab.is_visible("2. Whey Cross, silver rosette") and tab.is_visible("9. Old Rind")
   press_all(tab, curd_at_par)
-  tab.reload()
-  wait_for_market(tab)
+  reload(tab)
   expect tab.is_visible("1. Little Curd, gold rosette")
   expect tab.is_visible("2. Whey Cross, silver rosette") and tab.count(css(".tour .ribbon")) == 2
 }
@@ -150,8 +143,7 @@ test "each town shows the best that can be read for it, whatever else is saved" 
 
   // The first win saves the collection, and the second visit reads that back.
   for _ in 0..2 {
-    tab.visit("/?market=curd")
-    wait_for_market(tab)
+    visit(tab, "/?market=curd")
     for place in Place.all {
       best = entries.filter(it => it.0 == place).map(it => it.1.rank).max() else 0
       for rank, name in ["bronze", "silver", "gold"] {
@@ -168,8 +160,7 @@ test "each town shows the best that can be read for it, whatever else is saved" 
 test "rosettes that were saved on an earlier visit are read, and added to in the same form" {
   tab = open_market()
   tab.store(:local, "runaway-cheese.rosettes", `{"best":{"whey":"silver","2027-01-08":"gold"}}`)
-  tab.visit("/")
-  wait_for_market(tab)
+  visit(tab, "/")
   press_all(tab, curd_at_par)
   expect tab.is_visible("2. Whey Cross, silver rosette")
   expect tab.stored(:local, "runaway-cheese.rosettes")

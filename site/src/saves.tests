@@ -1,34 +1,18 @@
-import test_tabs { BrowserTab, css, open_blank_tab, wait }
-import ./support/opening { open_market, wait_for_market }
+import test_tabs { BrowserTab, css, wait }
+import ./support/opening { open_market, reload, visit }
 import ./support/samples { curd_at_par, hint_counts, puddleby_at_par }
 import ./support/screen { description, rolls, speech }
 import ./support/steps { press_all }
 
 with test_tabs
 
-// With no sound a test needs no Chromium, and with fewer frames it's quicker still.
-fn open_quietly(market: Str, browser: Str = "tab") -> BrowserTab {
-  tab = open_blank_tab(browser: browser)
-  tab.store(:local, "runaway-cheese.sound", "false")
-  tab.set_frame_rate(20)
-  go_to(tab, market)
-  tab
-}
-
-fn go_to(tab: BrowserTab, market: Str) {
-  tab.visit("/?market={market}")
-  wait_for_market(tab)
-}
-
-fn reload(tab: BrowserTab) {
-  tab.reload()
-  wait_for_market(tab)
-}
+// The count of rolls that a new tab finds.
+fn kept_rolls(market: Str) -> Text { rolls(open_market("/?market={market}", effects: :quiet)) }
 
 fn has_all(text: Str, parts: [Str]) -> Bool { parts.all(part => text.contains(part)) }
 
 test "a half-played game outlasts a reload and a visit to another town, and can still win gold" {
-  tab = open_quietly("rennet")
+  tab = open_market("/?market=rennet", effects: :quiet)
   press_all(tab, "down right down")
   reload(tab)
   expect rolls(tab) == "3"
@@ -84,8 +68,8 @@ fn standing(tab: BrowserTab) -> List<Text> {
 
 test "a player who comes and goes has the same game and rosette as one who stays" (steps: Steps) {
   set_time_limit(2m)
-  goer = open_quietly("puddleby")
-  stayer = open_quietly("puddleby", browser: "another")
+  goer = open_market("/?market=puddleby", effects: :quiet)
+  stayer = open_market("/?market=puddleby", effects: :quiet, browser: "another")
   for step in [Step.make(:up)] + steps + [Step.come_back(:by_reload)] {
     match step {
       :make(move) => {
@@ -119,19 +103,19 @@ test "a player who comes and goes has the same game and rosette as one who stays
 }
 
 test "Restart is kept, and so is the Undo that takes it back" {
-  tab = open_quietly("rennet")
+  tab = open_market("/?market=rennet", effects: :quiet)
   press_all(tab, "down right")
   reload(tab)
   press_all(tab, "r")
-  expect rolls(open_quietly("rennet")) == "0"
+  expect kept_rolls("rennet") == "0"
   press_all(tab, "z")
-  expect rolls(open_quietly("rennet")) == "2"
+  expect kept_rolls("rennet") == "2"
   press_all(tab, "z")
-  expect rolls(open_quietly("rennet")) == "1"
+  expect kept_rolls("rennet") == "1"
 }
 
 test "a hint is kept with its game, and with no game that opens at its start" {
-  tab = open_quietly("whey")
+  tab = open_market("/?market=whey", effects: :quiet)
   press_all(tab, "down")
   expect not tab.is_visible(hint_counts)
   press_all(tab, "h")
@@ -149,12 +133,12 @@ test "a hint is kept with its game, and with no game that opens at its start" {
 }
 
 test "of two tabs in one market, the later change is kept, and neither's game jumps" {
-  first = open_quietly("rennet")
-  second = open_quietly("rennet")
-  idle = open_quietly("rennet")
+  first = open_market("/?market=rennet", effects: :quiet)
+  second = open_market("/?market=rennet", effects: :quiet)
+  idle = open_market("/?market=rennet", effects: :quiet)
   press_all(first, "down right down")
   press_all(second, "down")
-  expect rolls(open_quietly("rennet")) == "1"
+  expect kept_rolls("rennet") == "1"
   expect [first, second, idle].map(rolls) == ["3", "1", "0"]
   press_all(first, "z")
 
@@ -162,20 +146,23 @@ test "of two tabs in one market, the later change is kept, and neither's game ju
   press_all(idle, "r z up shift+down")
   idle.click("1. Little Curd")
   second.close()
-  expect rolls(open_quietly("rennet")) == "2"
+  expect kept_rolls("rennet") == "2"
 }
 
 test "tabs that roll at the same time in different markets keep each other's games" {
   markets = ["rennet", "whey", "curd"]
-  for tab in markets.map(market => open_quietly(market)) { tab.press("down") }
-  expect markets.map(market => rolls(open_quietly(market))) == ["1", "1", "1"]
+  for tab in markets.map(market => open_market("/?market={market}", effects: :quiet)) {
+    tab.press("down")
+  }
+
+  expect markets.map(market => kept_rolls(market)) == ["1", "1", "1"]
 }
 
 test "a kept game that can't be read, or that the rules don't allow, is dropped alone" {
   set_time_limit(2m)
-  tab = open_quietly("rennet")
+  tab = open_market("/?market=rennet", effects: :quiet)
   press_all(tab, "down right")
-  go_to(tab, "whey")
+  visit(tab, "/?market=whey")
   press_all(tab, "down")
   key = "runaway-cheese.game.whey"
   expect tab.stored(:local, key) == `{"route":["down"],"has_had_hint":false}`
@@ -193,14 +180,14 @@ test "a kept game that can't be read, or that the rules don't allow, is dropped 
   expect rolls(tab) == "0"
   press_all(tab, "down right up left")
   expect tab.is_visible("Gold rosette")
-  go_to(tab, "rennet")
+  visit(tab, "/?market=rennet")
   expect rolls(tab) == "2"
 }
 
 test "with storage full the game goes on, and an out-of-date save doesn't come back" {
-  tab = open_quietly("rennet")
+  tab = open_market("/?market=rennet", effects: :quiet)
   press_all(tab, "down right")
-  go_to(tab, "whey")
+  visit(tab, "/?market=whey")
   press_all(tab, "down")
   tab.set_storage_full(true)
   press_all(tab, "h")
@@ -213,7 +200,7 @@ test "with storage full the game goes on, and an out-of-date save doesn't come b
 
 // A market may have a wall on any side of its start, so this tries each way in turn.
 fn roll_once_in(tab: BrowserTab, seed: Int) {
-  go_to(tab, "mild-dry-{seed}")
+  visit(tab, "/?market=mild-dry-{seed}")
   before = rolls(tab)
   for key in ["up", "right", "down", "left"] {
     if rolls(tab) == before { tab.press(key) }
@@ -221,13 +208,13 @@ fn roll_once_in(tab: BrowserTab, seed: Int) {
 }
 
 fn rolls_in(tab: BrowserTab, seed: Int) -> Text {
-  go_to(tab, "mild-dry-{seed}")
+  visit(tab, "/?market=mild-dry-{seed}")
   rolls(tab)
 }
 
 test "the games of the last twenty markets are kept, and no more" {
   set_time_limit(2m)
-  tab = open_quietly("curd")
+  tab = open_market("/?market=curd", effects: :quiet)
   for seed in 1..=21 { roll_once_in(tab, seed) }
   for seed in 1..=21 {
     expect rolls_in(tab, seed) == if seed == 1 { "0" } else { "1" }
@@ -238,13 +225,13 @@ test "the games of the last twenty markets are kept, and no more" {
 
 test "only a roll makes a market recent, and not a visit, a hint, Restart or Undo" {
   set_time_limit(2m)
-  tab = open_quietly("curd")
+  tab = open_market("/?market=curd", effects: :quiet)
   for seed in 1..=20 { roll_once_in(tab, seed) }
   roll_once_in(tab, 1)
-  go_to(tab, "mild-dry-2")
+  visit(tab, "/?market=mild-dry-2")
   press_all(tab, "h")
   press_all(tab, "r z")
-  go_to(tab, "curd")
+  visit(tab, "/?market=curd")
   press_all(tab, "left h")
   expect rolls_in(tab, 2) == "1"
   roll_once_in(tab, 21)
@@ -252,7 +239,7 @@ test "only a roll makes a market recent, and not a visit, a hint, Restart or Und
 }
 
 test "if the list of markets is damaged, each game still opens, and its next change is kept" {
-  tab = open_quietly("rennet")
+  tab = open_market("/?market=rennet", effects: :quiet)
   press_all(tab, "down right")
   tab.store(:local, "runaway-cheese.recent", each("\{", `{"markets":["curd","curd"]}`))
   reload(tab)
@@ -264,7 +251,7 @@ test "if the list of markets is damaged, each game still opens, and its next cha
 
 test "a game that's longer than Undo's history comes back whole" {
   set_time_limit(2m)
-  tab = open_quietly("curd")
+  tab = open_market("/?market=curd", effects: :quiet)
   route = `"down","up",`.repeat(600)
   tab.store(
     :local,

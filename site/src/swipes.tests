@@ -1,6 +1,6 @@
 // Keys and buttons that are used while a press on the market is under way.
-import test_tabs { BrowserTab, css, open_tab, wait }
-import ./support/opening { open_market, wait_for_market }
+import test_tabs { BrowserTab, css, wait }
+import ./support/opening { open_market }
 import ./support/screen { description, rolls, speech, square_of }
 import ./support/steps { press_all }
 
@@ -73,14 +73,6 @@ fn let_go(tab: BrowserTab, pointer: Pointer) {
   if pointer == :mouse { tab.pointer_up() } else { tab.finger_up() }
 }
 
-fn open_still(browser: Str) -> BrowserTab {
-  tab = open_tab("/?market=whey", browser: browser)
-  tab.set_reduced_motion(true)
-  tab.set_frame_rate(10)
-  wait_for_market(tab)
-  tab
-}
-
 fn seen(tab: BrowserTab) -> (Text, (Int, Int)?) {
   landing = ".ghost.landing"
   (tab.screen(), if tab.count(css(landing)) == 1 { square_of(tab, landing) } else { none })
@@ -98,7 +90,8 @@ const presses = [
 
 test "a key in the middle of any press does just what it does for a player with no pointer" {
   set_time_limit(2m)
-  (pointing, typing) = (open_still("one"), open_still("another"))
+  pointing = open_market("/?market=whey", effects: :still)
+  typing = open_market("/?market=whey", effects: :still, browser: "another")
   pointer = each(Pointer.all)
   keys = each(
     "z shift+z ctrl+z",
@@ -131,7 +124,7 @@ type Meddling = hover_on_market | hover_on_arrow | enter_on_arrow | enter_on_hin
 
 test "a swipe that's brought back makes no roll, whatever else happens meanwhile" {
   set_time_limit(2m)
-  tab = open_still("one")
+  tab = open_market("/?market=whey", effects: :still)
   hold(tab, :finger)
   slide(tab, :finger, 0.0, 100.0)
   match each(Meddling.all) {

@@ -1,7 +1,7 @@
 // What the page says when storage is full.
 import random
 import test_tabs { BrowserTab, css, role, wait }
-import ./support/opening { open_on_phone }
+import ./support/opening { open_market }
 import ./support/samples { curd_at_par, puddleby_at_par, puddleby_over_par }
 import ./support/screen { out_of_sight, speech }
 import ./support/steps { press_all }
@@ -17,7 +17,7 @@ test "a rosette that couldn't be saved is told with the win, in words that cover
   set_time_limit(2m)
   (width, height) = each((360, 640), (568, 320))
   is_full = each(true, false)
-  tab = open_on_phone("curd", width, height)
+  tab = open_market("/?market=curd", phone: (width, height))
   tab.set_storage_full(is_full)
   press_all(tab, curd_at_par)
   expect tab.is_visible("Gold rosette") and out_of_sight(tab, width, height) == []
@@ -55,9 +55,7 @@ fn is_win_unsaved(tab: BrowserTab) -> Bool {
 test "whatever fails to save, no notice comes, and the judge tells of just the unsaved wins" {
   set_time_limit(2m)
   var dice = random.new(each(1, 2, 3, 4)), is_full = true
-  tab = open_on_phone("puddleby", 360, 640)
-  tab.set_reduced_motion(true)
-  tab.set_frame_rate(10)
+  tab = open_market("/?market=puddleby", effects: :still, phone: (360, 640))
   tab.set_storage_full(is_full)
   for _ in 0..60 {
     step = Step.all[dice.below(Step.all.size)]

@@ -1,33 +1,47 @@
 // Opens the page for a test.
-import test_tabs { BrowserTab, becomes_true, css, open_blank_tab, open_tab, wait }
+import test_tabs { BrowserTab, becomes_true, css, open_blank_tab }
+import ./screen { speech }
 
-pub fn wait_for_market(tab: BrowserTab) {
-  expect becomes_true(10s, () => tab.count(css(".board")) == 1)
+// Only `full` is what most players get. The others are for tests that would be slow with it.
+// A sound needs Chromium, and so does asking for less motion, which ends each roll at once.
+pub table Effects | has_sound: Bool | has_motion: Bool | frame_rate: Int? {
+  full            | true            | true             | none
+  quiet           | false           | true             | 20
+  still           | true            | false            | 10
 }
 
-pub fn open_market(address: Str = "/") -> BrowserTab {
-  tab = open_tab(address)
-  wait_for_market(tab)
+// `phone` is the width and height of a touch screen. Buttons are taller on one, so a small window
+// alone doesn't show what a phone does. Tabs share their storage if they have the same `browser`.
+pub fn open_market(
+  address: Str = "/",
+  effects: Effects = :full,
+  phone: (Int, Int)? = none,
+  browser: Str = "tab",
+) -> BrowserTab {
+  tab = open_blank_tab(browser: browser)
+  if not effects.has_sound { tab.store(:local, "runaway-cheese.sound", "false") }
+  if not effects.has_motion { tab.set_reduced_motion(true) }
+  if effects.frame_rate is some(rate) { tab.set_frame_rate(rate) }
+  if phone is some((width, height)) {
+    tab.add_touch_screen()
+    tab.resize(width, height)
+  }
+
+  visit(tab, address)
   tab
 }
 
-// With no sound a test needs no Chromium.
-pub fn open_at(address: Str) -> BrowserTab {
-  tab = open_blank_tab()
-  tab.store(:local, "runaway-cheese.sound", "false")
-  tab.set_frame_rate(20)
+pub fn visit(tab: BrowserTab, address: Str) {
   tab.visit(address)
   wait_for_market(tab)
-  wait(1s)
-  tab
 }
 
-// Buttons are taller on a touch screen, so a small window alone doesn't show what a phone does.
-pub fn open_on_phone(market: Str, width: Int, height: Int) -> BrowserTab {
-  tab = open_blank_tab()
-  tab.add_touch_screen()
-  tab.resize(width, height)
-  tab.visit("/?market={market}")
+pub fn reload(tab: BrowserTab) {
+  tab.reload()
   wait_for_market(tab)
-  tab
+}
+
+// In the builder, this also waits for the judge's ruling.
+pub fn wait_for_market(tab: BrowserTab) {
+  expect becomes_true(10s, () => tab.count(css(".board")) == 1 and speech(tab) != "Let me see…")
 }
