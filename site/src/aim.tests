@@ -1,19 +1,11 @@
 import test_tabs { BrowserTab, css, wait }
 import ./support/opening { open_market }
+import ./support/pointing { click, hold, let_go, middle_of, point, spot_at, trace_out }
 import ./support/samples { first_market }
 import ./support/screen { drawn, rolls, square_of, tally }
 import ./support/steps { press_all }
 
 with test_tabs
-
-fn point(tab: BrowserTab, x: Int, y: Int) {
-  tab.point_at(css(".board"), F64(x * 100 + 50), F64(y * 100 + 50))
-}
-
-fn click(tab: BrowserTab) {
-  tab.pointer_down()
-  tab.pointer_up()
-}
 
 test "a preview shows where the cheese and the diver will land, and the room on each side" {
   tab = open_market()
@@ -29,12 +21,12 @@ test "a preview shows where the cheese and the diver will land, and the room on 
 
 test "pointing along the cheese's row previews the roll, and a click makes it" {
   tab = open_market()
-  point(tab, 2, 3)
+  point(tab, middle_of(tab, "C4"))
   expect square_of(tab, ".ghost.landing") == (4, 3)
-  point(tab, 2, 2)
+  point(tab, middle_of(tab, "C3"))
   click(tab)
   expect tab.count(css(".preview")) == 0 and rolls(tab) == "0"
-  point(tab, 2, 3)
+  point(tab, middle_of(tab, "C4"))
   click(tab)
   wait(2s)
   expect square_of(tab, ".board .cheese") == (4, 3)
@@ -42,7 +34,7 @@ test "pointing along the cheese's row previews the roll, and a click makes it" {
 
 test "a double click rolls once" {
   tab = open_market()
-  point(tab, 2, 3)
+  point(tab, middle_of(tab, "C4"))
   click(tab)
   click(tab)
   expect rolls(tab) == "1"
@@ -50,17 +42,15 @@ test "a double click rolls once" {
 
 test "a swipe previews until it's let go, and one that's brought back does nothing" {
   tab = open_market(phone: (1280, 800))
-  board = css(".board")
-  tab.finger_down(board, 200.0, 200.0)
-  tab.finger_move(board, 280.0, 210.0)
+  start = spot_at(tab, 2.0, 2.0)
+  hold(tab, start, pointer: :finger)
+  point(tab, spot_at(tab, 2.8, 2.1), pointer: :finger)
   expect square_of(tab, ".ghost.landing") == (4, 3)
-  tab.finger_move(board, 205.0, 200.0)
-  tab.finger_up()
+  point(tab, spot_at(tab, 2.05, 2.0), pointer: :finger)
+  let_go(tab, pointer: :finger)
   expect tab.count(css(".preview")) == 0 and rolls(tab) == "0"
 
-  tab.finger_down(board, 200.0, 200.0)
-  tab.finger_move(board, 190.0, 120.0)
-  tab.finger_up()
+  trace_out(tab, [start, spot_at(tab, 1.9, 1.2)], pointer: :finger)
   wait(2s)
   expect square_of(tab, ".board .cheese") == (0, 2) and rolls(tab) == "1"
 }
@@ -143,8 +133,8 @@ test "only the ways that are open are marked, on the market and on the buttons" 
 
 test "the cheese's row is picked out right up to its edges" {
   tab = open_market()
-  (y, previews) = each((295.0, 0), (305.0, 1), (395.0, 1), (405.0, 0))
-  tab.point_at(css(".board"), 250.0, y)
+  (down, previews) = each((2.95, 0), (3.05, 1), (3.95, 1), (4.05, 0))
+  point(tab, spot_at(tab, 2.5, down))
   expect tab.count(css(".preview")) == previews
 }
 
@@ -168,21 +158,15 @@ test "a double click on a level doesn't roll the cheese in the market that it op
   expect tally(tab) == ["1", "5"]
 }
 
-// In a market of five squares by five, where the middle of a square is in the window.
-fn place_of(tab: BrowserTab, x: Int, y: Int) -> (F64, F64) {
-  floor = tab.bounding_box(css(".board .mortar"))
-  (floor.x + floor.width * (F64(x) + 0.5) / 5.0, floor.y + floor.height * (F64(y) + 0.5) / 5.0)
-}
-
 test "a double click that begins on a dialog, or beside it, never rolls the cheese" {
   set_time_limit(2m)
   tab = open_market()
-  (column, row) = each((0, 2), (0, 4), (1, 3), (2, 3), (3, 3), (4, 3))
-  (x, y) = place_of(tab, column, row)
+  spot = middle_of(tab, each("A3", "A5", "B4", "C4", "D4", "E4"))
+  stage = tab.bounding_box(css(".stage"))
   tab.click(each("How to play", "More markets"))
   wait(1s)
   dialog = tab.bounding_box(css("dialog"))
-  tab.point_at(css("dialog"), x - dialog.x, y - dialog.y)
+  tab.point_at(css("dialog"), stage.x + spot.x - dialog.x, stage.y + spot.y - dialog.y)
   double_click(tab)
   expect rolls(tab) == "0"
 }
@@ -191,9 +175,8 @@ test "a swipe that began in one market doesn't roll the cheese in the next" {
   tab = open_market()
   tab.click("5. Puddleby")
   wait(1s)
-  point(tab, 1, 1)
-  tab.pointer_down()
-  point(tab, 3, 1)
+  hold(tab, middle_of(tab, "B2"))
+  point(tab, middle_of(tab, "D2"))
   tab.back()
   wait(1s)
   tab.pointer_up()
@@ -221,14 +204,14 @@ test "a market opens as it does from a link, whatever was left unfinished in the
   tab.focus("Hint")
 
   // This is in the cheese's row in both markets.
-  point(tab, 1, 3)
+  point(tab, middle_of(tab, "B4"))
   unfinished = each(Unfinished.all)
   is_held = unfinished is :press | :swipe
   if is_held { tab.pointer_down() }
   match unfinished {
     :preview => tab.press("shift+up")
     :press => {}
-    :swipe => point(tab, 3, 3)
+    :swipe => point(tab, middle_of(tab, "D4"))
     :roll => tab.press("up")
     :blocked_push => tab.press("right")
     :hint => tab.press("h")

@@ -2,6 +2,7 @@ import test_tabs { BrowserTab, css, wait }
 import ./rules/ruling { busiest }
 import ./rules/tour { Town }
 import ./support/opening { open_market, visit }
+import ./support/pointing { click }
 import ./support/samples { curd_at_par, curd_c2, make_button, puddleby_at_par, puddleby_over_par }
 import ./support/screen { all_that_is_kept, on_show, out_of_sight, tally }
 import ./support/steps { build_a_market, choose, follow_hints, press_all, put }
@@ -180,8 +181,7 @@ test "a double click on Make a market from here doesn't press the game's button 
   expect tab.count(css("dialog")) == 0 and all_that_is_kept(tab) == kept
 
   // The pointer is on that button, so a click that's meant for it does change the game.
-  tab.pointer_down()
-  tab.pointer_up()
+  click(tab)
   wait(1s)
   expect all_that_is_kept(tab) != kept
 }

@@ -1,6 +1,6 @@
 import test_tabs { BrowserTab, css, wait }
 import ./support/opening { open_market }
-import ./support/screen { description, rolls }
+import ./support/screen { is_at, rolls }
 
 with test_tabs
 
@@ -11,7 +11,7 @@ fn expect_a_swipe_down_to_roll_once(tab: BrowserTab) {
   tab.finger_down(page(), 180.0, 250.0)
   tab.finger_move(page(), 180.0, 330.0)
   tab.finger_up()
-  expect rolls(tab) == "1" and description(tab).contains("Cheese: A3")
+  expect is_at(tab, 1, "A3")
 }
 
 test "a pinch with one finger on the market and one on the judge's panel doesn't roll the cheese" {
@@ -42,7 +42,8 @@ test "a finger that has begun to scroll the page still counts as a second one" {
   expect rolls(tab) == "0"
 }
 
-const places = [
+// Where the other finger is.
+const parts = [
   ".stage",
   ".speech",
   ".heading",
@@ -60,23 +61,23 @@ test "two fingers never roll the cheese, wherever the other is and whichever com
   tab = open_market("/?market=whey", phone: (360, 960))
   tab.set_frame_rate(20)
 
-  // The first spot is on B2, in the cheese's row.
-  box = tab.bounding_box(css(each(places)))
-  spots = [(120.0, 260.0), (box.x + box.width / 2.0, box.y + box.height / 2.0)]
+  // The first point is on B2, in the cheese's row.
+  box = tab.bounding_box(css(each(parts)))
+  points = [(120.0, 260.0), (box.x + box.width / 2.0, box.y + box.height / 2.0)]
   as_new = tab.screen()
   first = each(0, 1)
   for leaver in [0, 1] {
     for slide in Slide.all {
       (second, stayer) = (1 - first, 1 - leaver)
-      put_down(tab, spots, first)
-      if slide == :before_the_second { slide_down(tab, spots, first) }
-      put_down(tab, spots, second)
+      put_down(tab, points, first)
+      if slide == :before_the_second { slide_down(tab, points, first) }
+      put_down(tab, points, second)
       if slide == :with_both or (slide == :before_the_second and second == 0) {
-        slide_down(tab, spots, 0)
+        slide_down(tab, points, 0)
       }
 
       tab.finger_up(finger: leaver + 1)
-      if slide == :after_a_lift { slide_down(tab, spots, stayer) }
+      if slide == :after_a_lift { slide_down(tab, points, stayer) }
       expect tab.count(css(".preview")) == 0
       tab.finger_up(finger: stayer + 1)
       wait(600ms)
@@ -84,15 +85,15 @@ test "two fingers never roll the cheese, wherever the other is and whichever com
     }
   }
 
-  put_down(tab, spots, 0)
+  put_down(tab, points, 0)
   tab.finger_up()
   expect rolls(tab) == "1"
 }
 
-fn put_down(tab: BrowserTab, spots: [(F64, F64)], which: Int) {
-  tab.finger_down(page(), spots[which].0, spots[which].1, finger: which + 1)
+fn put_down(tab: BrowserTab, points: [(F64, F64)], which: Int) {
+  tab.finger_down(page(), points[which].0, points[which].1, finger: which + 1)
 }
 
-fn slide_down(tab: BrowserTab, spots: [(F64, F64)], which: Int) {
-  tab.finger_move(page(), spots[which].0, spots[which].1 + 40.0, finger: which + 1)
+fn slide_down(tab: BrowserTab, points: [(F64, F64)], which: Int) {
+  tab.finger_move(page(), points[which].0, points[which].1 + 40.0, finger: which + 1)
 }

@@ -1,5 +1,6 @@
 import test_tabs { BrowserTab, css, wait }
 import ./support/opening { open_market }
+import ./support/pointing { Pointer, spot_at, trace_out }
 import ./support/samples { curd, curd_c2 }
 import ./support/steps { choose, press_all, square }
 
@@ -64,22 +65,11 @@ test "a double click that closes a dialog puts nothing down, but a pick and a cl
 test "a finger or a mouse chooses the square that's drawn under it, right up to its edges" {
   set_time_limit(2m)
   tab = open_market("/?build=own-dry-oooooooo-ocsooooo{"-oooooooo".repeat(6)}", phone: (360, 640))
-  is_finger = each(true, false)
-  (stage, floor) = (tab.bounding_box(css(".stage")), tab.bounding_box(css(".mortar")))
+  pointer = each(Pointer.all)
 
   // These are in squares, and the last is on the wall.
   for (across, down) in [(0.05, 0.05), (7.95, 7.95), (3.95, 4.05), (-0.3, 1.5)] {
-    x = floor.x - stage.x + across * floor.width / 8.0
-    y = floor.y - stage.y + down * floor.height / 8.0
-    if is_finger {
-      tab.finger_down(css(".stage"), x, y)
-      tab.finger_up()
-    } else {
-      tab.point_at(css(".stage"), x, y)
-      tab.pointer_down()
-      tab.pointer_up()
-    }
-
+    trace_out(tab, [spot_at(tab, across, down)], pointer: pointer)
     wait(1s)
   }
 

@@ -27,6 +27,11 @@ fn shopper_symbol(tab: BrowserTab, selector: Str) -> Text {
   }
 }
 
+// How many squares the market has on a side.
+pub fn span(tab: BrowserTab) -> Int {
+  F64(tab.count(css(".board .flagstone"))).sqrt().to_int() else panic("it isn't square")
+}
+
 // The market in the notation of rules/sketch.tests. The scale is an `S`, unless something is on it.
 pub fn drawn(tab: BrowserTab) -> Text {
   var symbols = Map<(Int, Int), Text>()
@@ -41,9 +46,9 @@ pub fn drawn(tab: BrowserTab) -> Text {
     symbols[square_of(tab, selector)] = shopper_symbol(tab, selector)
   }
 
-  span = F64(tab.count(css(".board .flagstone"))).sqrt().to_int() else panic("it isn't square")
+  side = span(tab)
   List
-    .filled_by(span, y => List.filled_by(span, x => symbols.get((x, y)) else ".").join(" "))
+    .filled_by(side, y => List.filled_by(side, x => symbols.get((x, y)) else ".").join(" "))
     .join("\n")
 }
 
@@ -54,6 +59,11 @@ pub fn description(tab: BrowserTab) -> Text { tab.name_of(css(".board")) }
 pub fn tally(tab: BrowserTab) -> List<Text> { tab.texts(css(".tally dd")) }
 
 pub fn rolls(tab: BrowserTab) -> Text { tally(tab)[0] }
+
+// Whether the game has this many rolls, with the cheese on a square such as "A4".
+pub fn is_at(tab: BrowserTab, count: Int, name: Str) -> Bool {
+  rolls(tab) == "{count}" and description(tab).contains("Cheese: {name}")
+}
 
 pub fn speech(tab: BrowserTab) -> Text { tab.texts(css(".speech")).join("") }
 
