@@ -95,17 +95,6 @@ test "someone who has asked for less motion sees each roll's end at once" {
   expect drawn(tab) == after_right
 }
 
-test "on a phone, the market and its controls fit without scrolling" {
-  tab = open_market("/?market=gloucester")
-  (width, height) = each((360, 740), (390, 800), (667, 375), (844, 390))
-  tab.resize(width, height)
-  expect not tab.overflows_horizontally(css("html"))
-  for selector in [".board", ".controls"] {
-    box = tab.bounding_box(css(selector))
-    expect box.y + box.height <= F64(height)
-  }
-}
-
 test "nothing that's clicked or typed at random makes the page panic" {
   set_time_limit(2m)
   open_market().run_random_steps(80)

@@ -1,3 +1,4 @@
+// What counts as a click on the market, and when one rolls the cheese.
 import test_tabs { BrowserTab, css, wait }
 import ./support/opening { open_market }
 import ./support/pointing { Pointer, click, hold, middle_of, point, spot_at, trace_out }
@@ -110,4 +111,12 @@ test "a touch that's interrupted, or joined by a second finger, is no click" {
   }
 
   expect outcome(tab) == ("0", a4)
+}
+
+test "a double click rolls once" {
+  tab = open_market()
+  point(tab, middle_of(tab, "C4"))
+  click(tab)
+  click(tab)
+  expect rolls(tab) == "1"
 }

@@ -1,8 +1,11 @@
 // Making a market from the position in a game.
 import test_tabs { BrowserTab, css, wait }
 import ./support/opening { open_market }
+import ./support/pointing { click }
 import ./support/samples { hint_counts, make_button, reason_1, reason_2, reason_3 }
-import ./support/screen { all_that_is_kept, description, drawn, rolls, speech, square_of, tally }
+import ./support/screen {
+  all_that_is_kept, description, drawn, out_of_sight, rolls, speech, square_of, tally,
+}
 import ./support/steps { build_a_market, choose, press_all }
 
 with test_tabs
@@ -199,4 +202,45 @@ test "a market can be made and played by keys alone" {
   press_all(tab, each("enter", "space"))
   press_all(tab, "left")
   expect tab.address() == whey_right and tally(tab) == ["1", "5"]
+}
+
+test "a market can be made from The Grand Fair by touch, on the smallest screens too" {
+  set_time_limit(2m)
+  (width, height) = each((1280, 800), (360, 640), (568, 320))
+  tab = open_market("/?market=fair", phone: (width, height))
+  for button in ["Roll down", "Roll right", "More markets"] { tab.tap(button) }
+  wait(1s)
+  expect not tab.overflows_horizontally(css("dialog, dialog .build"))
+  expect tab.bounding_boxes(css("dialog .build")).count(box => box.height >= 40.0) == 2
+  tab.tap(make_button)
+  wait(1s)
+  expect tab.address()
+    == "/?market=own-rainy-4xo424oo-oo33os1o-oxo4oooo-xooooxoo-oxooooo1-xoxooooo-oo2ooxxo-oooocxoo"
+
+  expect tally(tab) == ["0", "8"] and out_of_sight(tab, width, height) == []
+  for way in "up right left right down left up right".words() { tab.tap("Roll {way}") }
+  wait(5s)
+  expect tab.is_visible("Gold rosette")
+}
+
+test "a double click on Make a market from here doesn't press the game's button that's under it" {
+  set_time_limit(2m)
+  tab = open_market("/?market=own-dry-1ooxo-oosoc-o2oox-xoooo-oo3oo", phone: (568, 320))
+  press_all(tab, "left right")
+  kept = all_that_is_kept(tab)
+  button = each("Undo", "Hint", "Roll up")
+  under = tab.bounding_box(button)
+  tab.tap("More markets")
+  wait(1s)
+  tab.scroll_by(css("dialog"), 0.0, tab.bounding_box(make_button).y - under.y)
+  wait(1s)
+  tab.point_at(make_button, under.x + 20.0 - tab.bounding_box(make_button).x, 20.0)
+  tab.double_click(make_button)
+  wait(1s)
+  expect tab.count(css("dialog")) == 0 and all_that_is_kept(tab) == kept
+
+  // The pointer is on that button, so a click that's meant for it does change the game.
+  click(tab)
+  wait(1s)
+  expect all_that_is_kept(tab) != kept
 }

@@ -1,13 +1,23 @@
-import test_tabs { BrowserTab, css, wait }
+import test_tabs { BrowserTab, css }
 import ./rules/ruling { busiest }
 import ./rules/tour { Town }
 import ./support/opening { open_market, visit }
-import ./support/pointing { click }
-import ./support/samples { curd_at_par, curd_c2, make_button, puddleby_at_par, puddleby_over_par }
-import ./support/screen { all_that_is_kept, on_show, out_of_sight, tally }
+import ./support/samples { curd_at_par, curd_c2, puddleby_at_par, puddleby_over_par }
+import ./support/screen { on_show, out_of_sight }
 import ./support/steps { build_a_market, choose, follow_hints, press_all, put }
 
 with test_tabs
+
+test "on a phone, the market and its controls fit without scrolling" {
+  tab = open_market("/?market=gloucester")
+  (width, height) = each((360, 740), (390, 800), (667, 375), (844, 390))
+  tab.resize(width, height)
+  expect not tab.overflows_horizontally(css("html"))
+  for selector in [".board", ".controls"] {
+    box = tab.bounding_box(css(selector))
+    expect box.y + box.height <= F64(height)
+  }
+}
 
 test "on a short touch screen, nothing for playing has to be scrolled to, after a win too" {
   set_time_limit(2m)
@@ -143,45 +153,4 @@ test "on the smallest upright screen, The Grand Fair's badges are 14 pixels acro
   badges = tab.bounding_boxes(css(".mark .badge"))
   expect badges.size == if is_building { 14 } else { 10 }
   expect badges.all(badge => min(badge.width, badge.height) >= 14.0)
-}
-
-test "a market can be made from The Grand Fair by touch, on the smallest screens too" {
-  set_time_limit(2m)
-  (width, height) = each((1280, 800), (360, 640), (568, 320))
-  tab = open_market("/?market=fair", phone: (width, height))
-  for button in ["Roll down", "Roll right", "More markets"] { tab.tap(button) }
-  wait(1s)
-  expect not tab.overflows_horizontally(css("dialog, dialog .build"))
-  expect tab.bounding_boxes(css("dialog .build")).count(box => box.height >= 40.0) == 2
-  tab.tap(make_button)
-  wait(1s)
-  expect tab.address()
-    == "/?market=own-rainy-4xo424oo-oo33os1o-oxo4oooo-xooooxoo-oxooooo1-xoxooooo-oo2ooxxo-oooocxoo"
-
-  expect tally(tab) == ["0", "8"] and out_of_sight(tab, width, height) == []
-  for way in "up right left right down left up right".words() { tab.tap("Roll {way}") }
-  wait(5s)
-  expect tab.is_visible("Gold rosette")
-}
-
-test "a double click on Make a market from here doesn't press the game's button that's under it" {
-  set_time_limit(2m)
-  tab = open_market("/?market=own-dry-1ooxo-oosoc-o2oox-xoooo-oo3oo", phone: (568, 320))
-  press_all(tab, "left right")
-  kept = all_that_is_kept(tab)
-  button = each("Undo", "Hint", "Roll up")
-  under = tab.bounding_box(button)
-  tab.tap("More markets")
-  wait(1s)
-  tab.scroll_by(css("dialog"), 0.0, tab.bounding_box(make_button).y - under.y)
-  wait(1s)
-  tab.point_at(make_button, under.x + 20.0 - tab.bounding_box(make_button).x, 20.0)
-  tab.double_click(make_button)
-  wait(1s)
-  expect tab.count(css("dialog")) == 0 and all_that_is_kept(tab) == kept
-
-  // The pointer is on that button, so a click that's meant for it does change the game.
-  click(tab)
-  wait(1s)
-  expect all_that_is_kept(tab) != kept
 }

@@ -1,8 +1,58 @@
+// Gestures with two fingers, which never roll the cheese.
 import test_tabs { BrowserTab, css, wait }
 import ./support/opening { open_market }
 import ./support/screen { is_at, rolls }
 
 with test_tabs
+
+test "a second finger calls a swipe off" {
+  tab = open_market()
+  board = css(".board")
+  tab.finger_down(board, 200.0, 200.0)
+  tab.finger_move(board, 280.0, 200.0)
+  tab.finger_down(board, 100.0, 400.0, finger: 2)
+  tab.finger_up()
+  tab.finger_up(finger: 2)
+  expect tab.count(css(".preview")) == 0 and rolls(tab) == "0"
+}
+
+test "a pinch doesn't roll the cheese when one finger leaves before the other" {
+  tab = open_market()
+  board = css(".board")
+  tab.finger_down(board, 250.0, 250.0)
+  tab.finger_down(board, 200.0, 250.0, finger: 2)
+  tab.finger_move(board, 150.0, 250.0, finger: 2)
+  tab.finger_move(board, 300.0, 250.0)
+  tab.finger_up(finger: 2)
+  tab.finger_move(board, 350.0, 250.0)
+  tab.finger_up()
+  expect rolls(tab) == "0"
+}
+
+test "no gesture that has had two fingers rolls the cheese, and the next swipe does" {
+  set_time_limit(2m)
+  tab = open_market()
+  board = css(".board")
+  (leaver, stayer) = each((1, 2), (2, 1))
+
+  // Each bit says whether there's a slide: before the second finger, with it, and after one lifts.
+  for slides in 0..8 {
+    tab.finger_down(board, 150.0, 350.0)
+    if slides & 1 != 0 { tab.finger_move(board, 220.0, 350.0) }
+    tab.finger_down(board, 50.0, 350.0, finger: 2)
+    if slides & 2 != 0 { tab.finger_move(board, 300.0, 350.0, finger: stayer) }
+    tab.finger_up(finger: leaver)
+    if slides & 4 != 0 { tab.finger_move(board, 400.0, 350.0, finger: stayer) }
+    expect tab.count(css(".preview")) == 0
+    tab.finger_up(finger: stayer)
+    expect rolls(tab) == "0"
+  }
+
+  tab.finger_down(board, 150.0, 350.0)
+  tab.finger_move(board, 220.0, 350.0)
+  tab.finger_up()
+  expect rolls(tab) == "1"
+}
 
 // Its points are the window's.
 fn page() -> Text { css("body") }

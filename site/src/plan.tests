@@ -51,17 +51,6 @@ test "the focus stays in the market when its square is cut off, and on Shrink if
   expect tab.name_of(css("[role=gridcell][tabindex='0']")) == "D4, empty"
 }
 
-test "a double click that closes a dialog puts nothing down, but a pick and a click do at once" {
-  tab = open_market("/?market=curd", effects: :quiet)
-  tab.click("More markets")
-  tab.click("Build a market")
-  tab.click(square("E5"))
-  expect tab.address() == "/?build={curd}"
-  tab.click("Scale")
-  tab.click(square("C2"))
-  expect tab.address() == "/?build={curd_c2}"
-}
-
 test "a finger or a mouse chooses the square that's drawn under it, right up to its edges" {
   set_time_limit(2m)
   tab = open_market("/?build=own-dry-oooooooo-ocsooooo{"-oooooooo".repeat(6)}", phone: (360, 640))

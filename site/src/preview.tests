@@ -1,8 +1,49 @@
-import test_tabs { css }
+import test_tabs { BrowserTab, css }
 import ./support/opening { open_market }
+import ./support/samples { first_market }
+import ./support/screen { drawn, square_of }
 import ./support/steps { press_all }
 
 with test_tabs
+
+test "a preview shows where the cheese and the diver will land, and the room on each side" {
+  tab = open_market()
+  expect tab.count(css(".way")) == 3
+  if each(true, false) { tab.press("shift+right") } else { tab.hover("Roll right") }
+  expect square_of(tab, ".ghost.landing") == (4, 3) and square_of(tab, ".ghost.mover") == (1, 2)
+  expect tab.texts(css(".room.side-up.chosen")) == ["2"]
+  expect tab.texts(css(".room.side-down:not(.chosen)")) == ["1"]
+  expect drawn(tab) == first_market
+  press_all(tab, "right")
+  expect tab.count(css(".preview")) == 0
+}
+
+fn centre(tab: BrowserTab, selector: Str) -> (F64, F64) {
+  box = tab.bounding_box(css(selector))
+  (box.x + box.width / 2.0, box.y + box.height / 2.0)
+}
+
+// The column and row in which something appears on the screen, after all of its transforms.
+fn seen_in(tab: BrowserTab, selector: Str) -> (F64, F64) {
+  floor = tab.bounding_box(css(".board .mortar"))
+  (x, y) = centre(tab, selector)
+  (((x - floor.x) / floor.width * 5.0).floor(), ((y - floor.y) / floor.height * 5.0).floor())
+}
+
+test "a preview's arrows end where things land, and each count is on its own side" {
+  tab = open_market()
+  tab.press("shift+right")
+  expect seen_in(tab, ".arrow.lane .tip") == (4.0, 3.0)
+  expect seen_in(tab, ".arrow:not(.lane) .tip") == (1.0, 2.0)
+  expect centre(tab, ".room.side-up").1 < centre(tab, ".room.side-down").1
+}
+
+test "only the ways that are open are marked, on the market and on the buttons" {
+  tab = open_market()
+  ways = [1, 2, 3].map(n => seen_in(tab, ".way:nth-child({n})"))
+  expect ways == [(0.0, 2.0), (1.0, 3.0), (0.0, 4.0)]
+  expect tab.attribute(css(".shut"), "aria-label") == "Roll left"
+}
 
 // Between them, these have seated shoppers who stop the cheese, are bumped, and are beside a diver.
 test "no arrow, count or badge lies on a countdown, and no count on another" {

@@ -184,20 +184,6 @@ test "a kept game that can't be read, or that the rules don't allow, is dropped 
   expect rolls(tab) == "2"
 }
 
-test "with storage full the game goes on, and an out-of-date save doesn't come back" {
-  tab = open_market("/?market=rennet", effects: :quiet)
-  press_all(tab, "down right")
-  visit(tab, "/?market=whey")
-  press_all(tab, "down")
-  tab.set_storage_full(true)
-  press_all(tab, "h")
-  expect rolls(open_market("/?market=whey")) == "0" and rolls(open_market("/?market=rennet")) == "2"
-  press_all(tab, "right z right up")
-  expect rolls(tab) == "3" and not tab.screen().contains("couldn't be saved")
-  press_all(tab, "left")
-  expect tab.is_visible("Bronze rosette") and tab.screen().contains("couldn't be saved")
-}
-
 // A market may have a wall on any side of its start, so this tries each way in turn.
 fn roll_once_in(tab: BrowserTab, seed: Int) {
   visit(tab, "/?market=mild-dry-{seed}")

@@ -1,11 +1,27 @@
-// Keys and buttons that are used while a press on the market is under way.
+// Swipes on the market, and the keys and buttons that are used while one is under way.
 import test_tabs { BrowserTab, css, wait }
 import ./support/opening { open_market }
-import ./support/pointing { Pointer, Spot, hold, let_go, middle_of, point }
-import ./support/screen { is_at, speech, square_of }
+import ./support/pointing { Pointer, Spot, hold, let_go, middle_of, point, spot_at, trace_out }
+import ./support/samples { first_market }
+import ./support/screen { drawn, is_at, rolls, speech, square_of, tally }
 import ./support/steps { press_all }
 
 with test_tabs
+
+test "a swipe previews until it's let go, and one that's brought back does nothing" {
+  tab = open_market(phone: (1280, 800))
+  start = spot_at(tab, 2.0, 2.0)
+  hold(tab, start, pointer: :finger)
+  point(tab, spot_at(tab, 2.8, 2.1), pointer: :finger)
+  expect square_of(tab, ".ghost.landing") == (4, 3)
+  point(tab, spot_at(tab, 2.05, 2.0), pointer: :finger)
+  let_go(tab, pointer: :finger)
+  expect tab.count(css(".preview")) == 0 and rolls(tab) == "0"
+
+  trace_out(tab, [start, spot_at(tab, 1.9, 1.2)], pointer: :finger)
+  wait(2s)
+  expect square_of(tab, ".board .cheese") == (0, 2) and rolls(tab) == "1"
+}
 
 // Begins a swipe down from the middle of the market, and returns that spot.
 fn drag_down(tab: BrowserTab, pointer: Pointer = :mouse) -> Spot {
@@ -104,4 +120,16 @@ test "a swipe that's brought back makes no roll, whatever else happens meanwhile
   point(tab, start, pointer: :finger)
   let_go(tab, pointer: :finger)
   expect is_at(tab, 0, "A2")
+}
+
+test "a swipe that began in one market doesn't roll the cheese in the next" {
+  tab = open_market()
+  tab.click("5. Puddleby")
+  wait(1s)
+  hold(tab, middle_of(tab, "B2"))
+  point(tab, middle_of(tab, "D2"))
+  tab.back()
+  wait(1s)
+  tab.pointer_up()
+  expect tally(tab) == ["0", "3"] and drawn(tab) == first_market
 }

@@ -1,6 +1,7 @@
-import test_tabs { css, open_tab }
+import test_tabs { css, open_tab, wait }
 import ./rules/links { pinned }
 import ./support/opening { open_market }
+import ./support/pointing { middle_of, point }
 import ./support/samples { first_market, puddleby_at_par }
 import ./support/screen { drawn, tally }
 import ./support/steps { press_all }
@@ -35,4 +36,37 @@ test "keys that are pressed while the market is being set up do nothing" {
   expect tab.is_visible("Setting up the stalls…")
   press_all(tab, "right z r")
   expect drawn(tab) == first_market and tally(tab) == ["0", "3"]
+}
+
+type Unfinished = preview | press | swipe | roll | blocked_push | hint
+
+test "a market opens as it does from a link, whatever was left unfinished in the last" {
+  set_time_limit(2m)
+  tab = open_market()
+  as_new = tab.screen()
+  tab.click("5. Puddleby")
+  wait(1s)
+
+  // The link would show its tooltip if it kept the focus.
+  tab.focus("Hint")
+
+  // This is in the cheese's row in both markets.
+  point(tab, middle_of(tab, "B4"))
+  unfinished = each(Unfinished.all)
+  is_held = unfinished is :press | :swipe
+  if is_held { tab.pointer_down() }
+  match unfinished {
+    :preview => tab.press("shift+up")
+    :press => {}
+    :swipe => point(tab, middle_of(tab, "D4"))
+    :roll => tab.press("up")
+    :blocked_push => tab.press("right")
+    :hint => tab.press("h")
+  }
+
+  tab.back()
+  wait(1s)
+  expect tab.count(css(".preview")) == 0
+  if is_held { tab.pointer_up() }
+  expect tab.screen() == as_new
 }

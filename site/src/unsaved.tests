@@ -1,12 +1,26 @@
 // What the page says when storage is full.
 import random
 import test_tabs { BrowserTab, css, role, wait }
-import ./support/opening { open_market }
+import ./support/opening { open_market, visit }
 import ./support/samples { curd_at_par, puddleby_at_par, puddleby_over_par }
-import ./support/screen { out_of_sight, speech }
+import ./support/screen { out_of_sight, rolls, speech }
 import ./support/steps { press_all }
 
 with test_tabs
+
+test "with storage full the game goes on, and an out-of-date save doesn't come back" {
+  tab = open_market("/?market=rennet", effects: :quiet)
+  press_all(tab, "down right")
+  visit(tab, "/?market=whey")
+  press_all(tab, "down")
+  tab.set_storage_full(true)
+  press_all(tab, "h")
+  expect rolls(open_market("/?market=whey")) == "0" and rolls(open_market("/?market=rennet")) == "2"
+  press_all(tab, "right z right up")
+  expect rolls(tab) == "3" and not tab.screen().contains("couldn't be saved")
+  press_all(tab, "left")
+  expect tab.is_visible("Bronze rosette") and tab.screen().contains("couldn't be saved")
+}
 
 const unsaved_words = "This rosette couldn't be saved on this device."
 
