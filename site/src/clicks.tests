@@ -1,7 +1,7 @@
 // What counts as a click on the market, and when one rolls the cheese.
 import test_tabs { BrowserTab, css, wait }
 import ./support/opening { open_market }
-import ./support/pointing { Pointer, click, hold, middle_of, point, spot_at, trace_out }
+import ./support/pointing { Pointer, click, hold, let_go, middle_of, point, spot_at, trace_out }
 import ./support/screen { is_at, rolls, square_of }
 
 with test_tabs
@@ -22,10 +22,10 @@ test "a click that drifts 15 pixels still rolls the cheese" {
   expect outcome(tab) == ("1", e4)
 }
 
-test "a triple click or a slow double click rolls once, and two separate clicks roll twice" {
+test "a double click, quick or slow, or a triple click rolls once, and two separate clicks roll twice" {
   tab = open_market()
   (clicks, pause, count, square) =
-    each((3, 100ms, "1", e4), (2, 400ms, "1", e4), (2, 800ms, "2", a4))
+    each((2, 0ms, "1", e4), (3, 100ms, "1", e4), (2, 400ms, "1", e4), (2, 800ms, "2", a4))
   point(tab, middle_of(tab, "C4"))
   for _ in 0..clicks {
     click(tab)
@@ -92,31 +92,16 @@ test "a click rolls unless it's within half a second and 24 pixels of the one be
   }
 }
 
-test "a touch that's interrupted, or joined by a second finger, is no click" {
+test "a touch that's interrupted is no click" {
   tab = open_market()
   spot = middle_of(tab, "C4")
   hold(tab, spot, pointer: :finger)
-  if each(true, false) {
-    tab.cancel_touch()
+  tab.cancel_touch()
 
-    // This press begins off the market, so all that the market hears is its end.
-    tab.point_at(css(".heading"), 10.0, 10.0)
-    tab.pointer_down()
-    point(tab, spot)
-    tab.pointer_up()
-  } else {
-    tab.finger_down(css(".stage"), spot.x + 60.0, spot.y, finger: 2)
-    tab.finger_up(finger: 2)
-    tab.finger_up()
-  }
-
+  // This press begins off the market, so all that the market hears is its end.
+  tab.point_at(css(".heading"), 10.0, 10.0)
+  tab.pointer_down()
+  point(tab, spot)
+  let_go(tab)
   expect outcome(tab) == ("0", a4)
-}
-
-test "a double click rolls once" {
-  tab = open_market()
-  point(tab, middle_of(tab, "C4"))
-  click(tab)
-  click(tab)
-  expect rolls(tab) == "1"
 }

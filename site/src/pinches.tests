@@ -5,17 +5,6 @@ import ./support/screen { is_at, rolls }
 
 with test_tabs
 
-test "a second finger calls a swipe off" {
-  tab = open_market()
-  board = css(".board")
-  tab.finger_down(board, 200.0, 200.0)
-  tab.finger_move(board, 280.0, 200.0)
-  tab.finger_down(board, 100.0, 400.0, finger: 2)
-  tab.finger_up()
-  tab.finger_up(finger: 2)
-  expect tab.count(css(".preview")) == 0 and rolls(tab) == "0"
-}
-
 test "a pinch doesn't roll the cheese when one finger leaves before the other" {
   tab = open_market()
   board = css(".board")
@@ -45,7 +34,7 @@ test "no gesture that has had two fingers rolls the cheese, and the next swipe d
     if slides & 4 != 0 { tab.finger_move(board, 400.0, 350.0, finger: stayer) }
     expect tab.count(css(".preview")) == 0
     tab.finger_up(finger: stayer)
-    expect rolls(tab) == "0"
+    expect tab.count(css(".preview")) == 0 and rolls(tab) == "0"
   }
 
   tab.finger_down(board, 150.0, 350.0)

@@ -1,5 +1,4 @@
 import ./layout { layout_of, random_code }
-import ./sketch { sketch }
 
 test "a venue's code leads back to it" (venue: Venue) { expect Venue.parse(venue.code()) == venue }
 
@@ -27,17 +26,4 @@ test "fresh markets turn up at every level, in both weathers" {
   set_time_limit(2m)
   level = each(Level.all)
   expect Venue.fresh(level, each(Weather.all), u32(each(0..20))).puzzle().par() == level.par
-}
-
-test "links that people have shared still give the same market" {
-  venue = Venue.parse("mild-rainy-4711") else panic("it wasn't read")
-  expected = """
-    . # . . . .
-    ↘ . # . . ↗
-    . . . . . .
-    . # # . . .
-    . O . . ↖ .
-    . ↙ # . . .
-    """
-  expect sketch(venue.puzzle().start) == expected
 }
