@@ -36,7 +36,7 @@ test "while the scale is picked, each square where it would pass is marked with 
   expect marks(tab) == []
 }
 
-test "the verdict follows the scale, the weather and Undo" {
+test "the ruling follows the scale, the weather and Undo" {
   tab = open_market("/?build={curd}", effects: :quiet)
   put(tab, "Scale", "E4")
   expect speech(tab).starts_with(reason_1) and tally(tab) == []
@@ -51,7 +51,7 @@ test "the verdict follows the scale, the weather and Undo" {
   expect tab.address() == "/?build={curd_c2}" and tally(tab) == ["4"]
 }
 
-test "it follows Shrink, Grow and Clear, and stands after a refusal" {
+test "the ruling follows Shrink, Grow and Clear, and stands after a refusal" {
   tab = open_market("/?build={curd_c2}", effects: :quiet)
   choose(tab, "Shrink")
   expect tab.address() == "/?build=own-dry-o3xo-xoso-oooo-c4oo" and tally(tab) == ["7"]

@@ -43,7 +43,7 @@ test "the new market has its own par and rosette, and the game that it came from
   expect tab.is_visible("2. Whey Cross") and tab.count(css(".ribbon")) == 0
 }
 
-test "it starts after the last roll, ahead of the picture or after Undo, with everyone standing" {
+test "Make takes the last roll, ahead of the picture or after Undo, and stands everyone up" {
   tab = open_market("/?market=whey", effects: :quiet)
   tab.press("down")
   tab.press("right")
@@ -86,7 +86,7 @@ test "a layout's kept game comes back, and making the market that's open only cl
   expect tab.is_visible("Whey Cross")
 }
 
-test "it works in home-made, daily and fresh markets" {
+test "Make works in home-made, daily and fresh markets" {
   (from, key, code, par) = each(
     (whey_right, "up", "own-dry-1ooxc-oosoo-o2oox-xoooo-oo3oo", "6"),
     (
@@ -111,7 +111,7 @@ test "it works in home-made, daily and fresh markets" {
   expect description(tab) == position.replace("seated for 2 rolls", "standing")
 }
 
-test "it's disabled at 0 rolls, after a win and in the builder, which still copies the start" {
+test "Make is disabled at 0 rolls, after a win and in the builder, which still copies the start" {
   tab = open_market("/?market=whey", effects: :quiet)
   expect not can_make(tab)
   press_all(tab, "down")
@@ -124,7 +124,7 @@ test "it's disabled at 0 rolls, after a win and in the builder, which still copi
   expect tab.address() == "/?build=own-dry-1ooxo-cosoo-o2oox-xoooo-oo3oo" and not can_make(tab)
 }
 
-test "it's disabled while a market is being set up, and then follows the game that has come back" {
+test "Make is disabled while a market is being set up, and then follows the game that comes back" {
   tab = open_market("/?market=whey", effects: :quiet)
   press_all(tab, "right")
   choose(tab, "1. Little Curd")
@@ -137,7 +137,7 @@ test "it's disabled while a market is being set up, and then follows the game th
   expect tab.address() == whey_right
 }
 
-test "it's disabled while a shopper is on the scale, seated or standing, and the dialog says why" {
+test "Make is disabled with a shopper on the scale, seated or standing, and the dialog says why" {
   why = "A market can't start from here, since a shopper is on the scale."
   tab = open_market("/?market=whey", effects: :quiet)
   press_all(tab, "down right down right up")

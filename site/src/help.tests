@@ -19,14 +19,14 @@ test "each picture in the help shows what its caption says" {
   expect tab.count(css("dialog")) == 0
 }
 
-test "it explains both kinds of number, each beside its own picture" {
+test "the help explains both kinds of number, each beside its own picture" {
   tab = open_market()
   tab.click("How to play")
   expect tab.texts(css(".legend svg:has(.room) + p b")) == ["A green tag counts free squares"]
   expect tab.texts(css(".legend svg:has(.rest) + p b")) == ["A red clock counts down the rolls"]
 }
 
-test "in the builder, it lists the builder's keys" {
+test "in the builder, the help lists the builder's keys" {
   tab = open_market("/?build=own-dry-coo3-2ooo-ooos-oox2")
   tab.click("How to play")
   expect tab.has_text(css(".shortcuts"), "Eraser")

@@ -20,7 +20,7 @@ test "a hint names and previews the next roll, and the win is then bronze" {
   expect tab.is_visible("Bronze rosette") and tab.is_visible("1. Little Curd, bronze rosette")
 }
 
-test "a restart doesn't wipe out a hint, but going to another market does" {
+test "a hint outlasts Restart, but doesn't count in another market" {
   tab = open_market()
   press_all(tab, "h")
   press_all(tab, "right r right up left")
@@ -31,7 +31,7 @@ test "a restart doesn't wipe out a hint, but going to another market does" {
   expect tab.is_visible("Gold rosette")
 }
 
-test "nor does Undo or Play again wipe it out, or the link to the market that's already open" {
+test "a hint outlasts Undo, Play again and the link to the market that's already open" {
   tab = open_market()
   press_all(tab, "h")
   press_all(tab, "right z")
@@ -43,7 +43,7 @@ test "nor does Undo or Play again wipe it out, or the link to the market that's 
   expect tab.is_visible("Bronze rosette") and tab.is_visible("1. Little Curd, bronze rosette")
 }
 
-test "a hint counts for one visit to a market, so a player who comes back can win gold" {
+test "a market that was left won opens with no hint, so a player who comes back can win gold" {
   set_time_limit(2m)
   tab = open_market()
   follow_hints(tab, 3)

@@ -99,7 +99,7 @@ test "the tightest screens have room for every town's words, and for the longest
   for (width, height) in tightest { expect faults_at(tab, width, height) == [] }
 }
 
-test "and for the verdict whose button has the longest label" {
+test "the tightest screens have room for the win whose button has the longest label" {
   set_time_limit(2m)
   tab = open_market("/?market=mild-rainy-4711", phone: (1280, 800))
   follow_hints(tab, 5)
@@ -135,7 +135,7 @@ test "the tightest screens have room to play and to build the largest market" {
   for (width, height) in tightest { expect faults_at(tab, width, height) == [] }
 }
 
-test "and for a home-made market's win, and its rosette in the builder" {
+test "the tightest screens have room for a home-made market's win, and its rosette in the builder" {
   set_time_limit(2m)
   tab = open_market("/?market={curd_c2}", phone: (1280, 800))
   follow_hints(tab, 4)

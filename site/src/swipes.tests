@@ -43,7 +43,7 @@ test "a swipe that's brought back after a key makes no roll of its own" {
   expect speech(tab).starts_with("Between ourselves: roll down.") == (key == "h")
 }
 
-test "nor does one that goes on after a key, but the next swipe does" {
+test "a swipe that goes on after a key makes no roll, but the next swipe does" {
   tab = open_market("/?market=whey")
   start = drag_down(tab)
   press_all(tab, "h")

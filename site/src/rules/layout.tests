@@ -43,7 +43,7 @@ pub const ill_formed = [
 
 test "an ill-formed code is no layout" { expect Layout.parse(each(ill_formed)) is none }
 
-test "nor is one that's nearly right" {
+test "a code that's nearly right is no layout" {
   code = each(
     "",
     "own",

@@ -52,7 +52,7 @@ test "the first twenty fresh markets of each kind haven't changed" {
   expect fingerprint(codes) == first_twenty(level, weather)
 }
 
-test "nor have the markets of twenty days in a row, or of days that are far off" {
+test "the markets of twenty days in a row, and of days that are far off, haven't changed" {
   set_time_limit(2m)
   expect fingerprint(List.filled_by(20, day => "2028-02-{day + 10}")) == "cd8e38ed2c1d"
   expect fingerprint(["0001-01-01", "1969-12-31", "1970-01-01", "2027-12-31", "9999-12-31"])

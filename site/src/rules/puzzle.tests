@@ -17,10 +17,10 @@ test "a route that's empty, blocked, or never stopped by a shopper makes no puzz
   expect Puzzle.of(sketched(hook), [:right, :up]) is none
 }
 
-test "nor does one that ends where stalls and walls would have been enough" {
+test "a route that ends where stalls and walls would have been enough makes no puzzle" {
   expect Puzzle.of(sketched(hook), [:right, :up, :left, :right]) is none
 }
 
-test "nor one whose shopper was seated from the start" {
+test "a route whose shopper was seated from the start makes no puzzle" {
   expect Puzzle.of(sketched("O . . 2 ."), [:right]) is none
 }

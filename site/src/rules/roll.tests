@@ -50,7 +50,7 @@ test "everyone standing in the lane dives and sits, and those they bump stay on 
   expect rolled(lane, [:right]).0 == after
 }
 
-test "in the rain they skid to the end" {
+test "in the rain, divers skid to the end" {
   after = """
     . . ↗ 2 .
     . . 2 . .
@@ -72,6 +72,6 @@ test "a diver is in the way for two more rolls" {
   expect rolled(hook, [:right, :up, :left]) == (". ↖ O . .\n. . . . .\n. . . . .", :seated_shopper)
 }
 
-test "by the third roll they're up, and dive again" {
+test "by the third roll a diver is up, and dives again" {
   expect rolled(hook, [:right, :down, :up, :left]).0 == "O . . . .\n. 2 . . .\n. . . . ."
 }

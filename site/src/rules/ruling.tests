@@ -63,7 +63,7 @@ fn layers(start: Scene, rolls: Int) -> List<List<(Scene, Bool)>> {
   found
 }
 
-// What the ticket's words say of the scale on each free square.
+// What README.md's three reasons say of the scale on each free square.
 fn plain_verdicts(layout: Layout) -> Map<Square, Text> {
   start = layout.start()
   deserted = Scene.of(layout.market(), start.cheese, []) else panic("the cheese has no square")

@@ -2,7 +2,7 @@ import ./layout { layout_of, random_code }
 
 test "a venue's code leads back to it" (venue: Venue) { expect Venue.parse(venue.code()) == venue }
 
-test "a home-made market's does too" (seed: u32) {
+test "a home-made market's code leads back to it" (seed: u32) {
   venue = Venue.own(layout_of(random_code(seed)))
   expect Venue.parse(venue.code()) == venue
 }
