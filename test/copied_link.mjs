@@ -1,6 +1,6 @@
 #!/usr/bin/env node
-// Copies links in a real Chromium, where the address bar falls behind a long run of changes. In a
-// page test it never does.
+// Copies links in a real Chromium, where the address bar falls behind a long run of changes, and
+// where a copy can be refused. Neither happens in a page test.
 import assert from "node:assert/strict";
 import { setTimeout as sleep } from "node:timers/promises";
 import { eventually, runInChromium } from "./support/chromium.mjs";
@@ -62,4 +62,17 @@ const atEveryChange = (isClipboardSlow) => async (openTab) => {
   assert.equal(await tab.evaluate("location.href"), await tab.evaluate(linkOfScreen));
 };
 
-await runInChromium([afterALongRunOfUndo, atEveryChange(false), atEveryChange(true)]);
+async function whenRefused(openTab) {
+  const tab = await openTab();
+  await tab.prepare("navigator.clipboard.writeText = async () => { throw Error('no') }");
+  await tab.load("?market=whey");
+  await eventually(() => tab.text(".tally dd"), "0");
+  await tab.press("ArrowDown");
+  await copyLink(tab);
+  const notice = "This browser wouldn't copy it. The link is in the address bar.";
+  await eventually(async () => (await tab.text(".toasts"))?.includes(notice), true, "no notice");
+  assert.equal(await tab.text(".tally dd"), "1");
+  assert.match(await tab.evaluate(`document.querySelector(".board").ariaLabel`), /Cheese: A3/);
+}
+
+await runInChromium([afterALongRunOfUndo, atEveryChange(false), atEveryChange(true), whenRefused]);

@@ -1,7 +1,7 @@
 import test_tabs { css, wait }
 import ./support/opening { open_market }
 import ./support/samples { first_market }
-import ./support/screen { drawn, tally, transform_of }
+import ./support/screen { drawn, is_at, tally, transform_of }
 import ./support/steps { press_all }
 
 with test_tabs
@@ -54,6 +54,16 @@ test "Undo takes back a roll, or a restart" {
   expect drawn(tab) == after_right and tally(tab) == ["1", "3"]
   press_all(tab, "z z z")
   expect drawn(tab) == first_market and tab.is_disabled("Undo")
+}
+
+test "W, A, S and D roll the cheese, and Ctrl+Z undoes" {
+  tab = open_market("/?market=whey", effects: :quiet)
+  press_all(tab, "s d w")
+  expect is_at(tab, 3, "D2")
+  press_all(tab, "ctrl+z")
+  expect is_at(tab, 2, "D3")
+  press_all(tab, "w a")
+  expect tab.is_visible("Gold rosette")
 }
 
 test "once the cheese is on the scale, it stays there" {

@@ -53,6 +53,14 @@ test "a refused edit changes nothing, and the judge says why until the next" {
   expect not speech(tab).contains(why)
 }
 
+test "Shrink is refused if it would cut off the cheese, and leaves nothing to undo" {
+  address = "/?build=own-dry-1ooxo-oosoc-o2oox-xoooo-oo3oo"
+  tab = open_market(address, effects: :quiet)
+  choose(tab, "Shrink")
+  expect speech(tab) == "Shrinking would cut off the cheese. It passes, with a par of 5."
+  expect tab.address() == address and tab.is_disabled("Undo")
+}
+
 test "Undo skips edits that changed nothing, and only lasts until the player leaves" {
   tab = open_market("/?build={curd}", effects: :quiet)
   put(tab, "Scale", "C2")

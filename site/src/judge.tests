@@ -1,6 +1,6 @@
-import test_tabs
+import test_tabs { css, wait }
 import ./support/opening { open_market }
-import ./support/screen { speech }
+import ./support/screen { is_at, speech }
 import ./support/steps { press_all }
 
 with test_tabs
@@ -38,6 +38,21 @@ test "the judge notices a shopper who's used as a brake" {
   press_all(tab, "up right")
   expect speech(tab)
     == "Oof! A seated shopper makes a fine brake. 1 shopper gets up after the next roll."
+}
+
+test "the judge tells of a shopper with no room to dive, and gives no rosette ahead of the picture" {
+  tab = open_market("/?market=own-dry-cooo-2sxo-3xox-oooo", effects: :quiet)
+  expect speech(tab)
+    == "It's dry, so divers land on the next square. I make it 4 rolls to my scale."
+  press_all(tab, "down")
+  expect is_at(tab, 1, "A2")
+  expect speech(tab)
+    == "With no room to dive, that one sat down on the spot. 2 shoppers are down for two rolls."
+  press_all(tab, "up down")
+  tab.press("right")
+  expect speech(tab) == "Here it comes…" and tab.count(css(".ribbon")) == 0
+  wait(3s)
+  expect tab.is_visible("Gold rosette") and tab.count(css(".ribbon")) == 1
 }
 
 test "holding a key down is one push" {

@@ -39,6 +39,15 @@ test "each thing has a key, and the arrows stop at the wall" {
   expect tab.address() == "/?build=own-dry-coxox-xooox-ooooo-o4ooo-1234s"
 }
 
+test "Ctrl+Z takes back an edit" {
+  tab = open_market("/?build={curd}", effects: :quiet)
+  press_all(tab, "x enter")
+  expect focused(tab) == "A1, stall"
+  expect tab.address() == "/?build=own-dry-x3xoo-xooox-oosoo-c4ooo-ooooo"
+  press_all(tab, "ctrl+z")
+  expect tab.address() == "/?build={curd}"
+}
+
 test "the focus stays in the market when its square is cut off, and on Shrink if that did it" {
   tab = open_market("/?build={curd}", effects: :quiet)
   choose(tab, "Grow")

@@ -1,4 +1,5 @@
 import test_tabs { BrowserTab, css, open_blank_tab, wait }
+import ./rules/tour { Town }
 import ./support/opening { open_market, reload, visit, wait_for_market }
 import ./support/samples { curd_at_par, first_market, puddleby_at_par, puddleby_over_par }
 import ./support/screen { description, drawn, speech, tally }
@@ -80,6 +81,16 @@ test "the page opens at the first town that hasn't been won" {
   press_all(tab, curd_at_par)
   later = open_market()
   expect later.is_visible("Whey Cross") and later.is_visible("1. Little Curd, gold rosette")
+}
+
+test "the page opens at a late town that's the only one unwon, and at the first if all are won" {
+  (unwon, opened, count) = each((some(Town.brine), "brine", 11), (none, "curd", 12))
+  won = Town.all.filter(town => town != unwon)
+  entries = won.map(town => "\"{town.name}\":\"bronze\"").join(",")
+  tab = open_blank_tab()
+  tab.store(:local, "runaway-cheese.rosettes", "\{\"best\":\{{entries}}}")
+  visit(tab, "/")
+  expect tab.address() == "/?market={opened}" and tab.count(css(".tour .ribbon.bronze")) == count
 }
 
 test "leaving in the middle of a winning roll keeps the rosette, and Back starts that town afresh" {
