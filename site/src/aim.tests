@@ -2,6 +2,7 @@ import test_tabs { css, wait }
 import ./support/opening { open_market }
 import ./support/pointing { click, middle_of, point, spot_at }
 import ./support/screen { rolls, square_of, tally }
+import ./support/steps { press_all }
 
 with test_tabs
 
@@ -31,4 +32,12 @@ test "a preview isn't carried into the next market" {
   tab.click("2. Whey Cross")
   wait(1s)
   expect tally(tab) == ["0", "4"] and tab.count(css(".preview")) == 0
+}
+
+test "a preview that a key asked for outlasts the buttons for Undo and Restart" {
+  tab = open_market(effects: :quiet)
+  press_all(tab, "down shift+right")
+  expect square_of(tab, ".ghost.landing") == (4, 4)
+  tab.click(each("Undo", "Restart"))
+  expect square_of(tab, ".ghost.landing") == (4, 3)
 }

@@ -1,6 +1,7 @@
 // Gestures with two fingers, which never roll the cheese.
 import test_tabs { BrowserTab, css, wait }
 import ./support/opening { open_market }
+import ./support/pointing { Pointer, click, hold, let_go, middle_of }
 import ./support/screen { is_at, rolls }
 
 with test_tabs
@@ -135,4 +136,15 @@ fn put_down(tab: BrowserTab, points: [(F64, F64)], which: Int) {
 
 fn slide_down(tab: BrowserTab, points: [(F64, F64)], which: Int) {
   tab.finger_move(page(), points[which].0, points[which].1 + 40.0, finger: which + 1)
+}
+
+test "a finger and the mouse on the market together make no roll, whichever came first" {
+  tab = open_market(effects: :still)
+  spot = middle_of(tab, "C4")
+  order = each([Pointer.mouse, Pointer.finger], [Pointer.finger, Pointer.mouse])
+  for pointer in order { hold(tab, spot, pointer: pointer) }
+  for pointer in order { let_go(tab, pointer: pointer) }
+  expect rolls(tab) == "0"
+  click(tab)
+  expect rolls(tab) == "1"
 }

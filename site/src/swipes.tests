@@ -133,3 +133,14 @@ test "a swipe that began in one market doesn't roll the cheese in the next" {
   tab.pointer_up()
   expect tally(tab) == ["0", "3"] and drawn(tab) == first_market
 }
+
+test "the arrow buttons and Hint call off a swipe, but the buttons for Undo and Restart don't" {
+  (button, count, cheese) =
+    each(("Roll left", 0, "A2"), ("Hint", 0, "A2"), ("Undo", 1, "A3"), ("Restart", 1, "A3"))
+  tab = open_market("/?market=whey", effects: :still)
+  if button is "Undo" | "Restart" { tab.press("right") }
+  _ = drag_down(tab, pointer: :finger)
+  tab.press_in(button, "enter")
+  let_go(tab, pointer: :finger)
+  expect is_at(tab, count, cheese)
+}
