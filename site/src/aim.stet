@@ -2,6 +2,7 @@
 import browser
 import extra/gestures
 import ./art/units { square_at }
+import ./dialog_pause
 import ./play
 import ./rules/grid { Direction, Square }
 
@@ -71,14 +72,6 @@ pub fn forget() {
   call_off()
 }
 
-// Call this on uncovering the market. The click that did so may be half of a double click, and
-// it won't be `last_click`.
-pub action hold_off_taps() {
-  restart if running
-
-  await sleep(500ms)
-}
-
 // The market only hears the fingers that land on it. A finger's touchstart follows its
 // pointerdown, so this works whichever came first.
 task hear_pinches {
@@ -121,7 +114,7 @@ pub fn lift(event: PointerEvent) {
 fn follow_click(click: Click) {
   is_repeat = @last_click is some(last) and click.repeats(last)
   @last_click = click
-  if is_repeat or hold_off_taps.running { return }
+  if is_repeat or dialog_pause.is_on { return }
   if click.spot.square is some(square) and way_to(square) is some(way) { play.push(way) }
 }
 

@@ -1,6 +1,6 @@
 // What the player can do in the builder. The layout itself is in the address.
 import extra/undo
-import ./aim
+import ./dialog_pause
 import ./rules/edits { Edit, Refusal, edited }
 import ./rules/layout { Layout, Thing }
 import ./travel
@@ -18,7 +18,7 @@ pub live can_undo = @history.can_undo()
 
 pub fn pick(thing: Thing) {
   // The next click on the market is meant, however soon it comes after a dialog.
-  aim.hold_off_taps.stop()
+  dialog_pause.end()
   @picked = thing
   @refusal = none
 }

@@ -3,7 +3,7 @@ import browser
 import icons { Icon }
 import router
 import widgets/toasts
-import ./aim
+import ./dialog_pause
 import ./help { HelpDialog }
 import ./markets { MarketsDialog }
 import ./noises
@@ -15,7 +15,7 @@ pub view Masthead() {
   fn close_dialog() {
     @shows_markets = false
     @shows_help = false
-    aim.hold_off_taps()
+    dialog_pause.begin()
   }
 
   <header class="masthead">

@@ -1,12 +1,12 @@
 // The market that's being built: its picture, and over that a grid of squares to choose from.
 import widgets/list_keys
-import ./aim
 import ./art/cheese { Scale }
 import ./art/ground { Ground, Rain }
 import ./art/units { extent, move_to_square, wall_width }
 import ./building
 import ./clip { still }
 import ./description { describe_square }
+import ./dialog_pause
 import ./findings
 import ./pieces { Pieces }
 import ./rules/grid { Square }
@@ -90,9 +90,8 @@ fn moved(from: Int, move: list_keys.Move, span: Int) -> Int {
   list_keys.item_after(move, from, span, :stop, _ => true) else from
 }
 
-// The click that closed a dialog may have been half of a double click.
 fn click(square: Square) {
-  if not aim.hold_off_taps.running { building.make(:put(building.picked, square)) }
+  if not dialog_pause.is_on { building.make(:put(building.picked, square)) }
 }
 
 fn mark_on(square: Square) -> Int? {
