@@ -9,9 +9,14 @@ import ./description { describe }
 import ./hints
 import ./pieces { Pieces }
 import ./play
+import ./pointer
 import ./preview { Preview, Ways }
 import ./reel
 import ./rules/game { Game }
+import ./rules/grid { Direction }
+
+// The roll that the player is aiming at. A swipe that's under way comes first.
+live aimed: Direction? = if pointer.swipe is none { aim.direction } else { pointer.swipe }
 
 pub view Board(game: Game) {
   live market = game.puzzle.start.market
@@ -22,12 +27,12 @@ pub view Board(game: Game) {
     viewBox="{-wall_width} {-wall_width} {extent(@market.width)} {extent(@market.height())}"
     role="img"
     aria-label={describe(game)}
-    on.pointerdown={aim.press(event)}
-    on.pointermove={aim.move(event)}
-    on.pointerup={aim.lift(event)}
-    on.pointercancel={aim.cancel(event)}
+    on.pointerdown={pointer.press(event)}
+    on.pointermove={pointer.move(event)}
+    on.pointerup={pointer.lift(event)}
+    on.pointercancel={pointer.cancel(event)}
     on.pointerleave={aim.move_out()}
-    class.aiming={aim.direction is not none}
+    class.aiming={@aimed is not none}
   >
     <Ground market={@market}/>
     <g class="scale" transform={move_to_square(game.puzzle.scale)}><Scale/></g>
@@ -41,9 +46,9 @@ pub view Board(game: Game) {
 }
 
 view Guides(game: Game) {
-  live aimed = if aim.direction is none { hints.direction } else { aim.direction }
+  live previewed = if @aimed is none { hints.direction } else { @aimed }
 
-  if @aimed is some(direction) and game.try_out(direction) is some(roll) {
+  if @previewed is some(direction) and game.try_out(direction) is some(roll) {
     <Preview before={game.scene()} roll={roll}/>
   } else {
     <Ways game={game}/>

@@ -3,6 +3,7 @@ import widgets/shortcuts { Command }
 import ./aim
 import ./building
 import ./play
+import ./pointer
 import ./rules/grid { Direction }
 import ./rules/layout { Thing }
 import ./travel
@@ -74,7 +75,7 @@ fn press_in_builder(event: KeyEvent) {
 
 fn press_in_game(event: KeyEvent) {
   order = @listener.press(event, listed + unlisted + shifted) else return
-  aim.call_off()
+  pointer.call_off()
   match order {
     // A key that's held a little too long shouldn't have the judge complain of a second push.
     :push(direction) => if not event.repeat { play.push(direction) }

@@ -3,6 +3,7 @@ import icons { Icon }
 import ./aim
 import ./hints
 import ./play
+import ./pointer
 import ./rules/game { Game }
 import ./rules/grid { Direction }
 
@@ -16,7 +17,7 @@ pub view Controls(game: Game) {
           class.hinted={hints.direction == direction}
           aria-label="Roll {direction.name}"
           on.click={
-            aim.call_off()
+            pointer.call_off()
             play.push(direction)
           }
           on.pointerenter={if not event.touch { aim.look(direction) }}
@@ -36,7 +37,7 @@ pub view Controls(game: Game) {
       </button>
       <button
         on.click={
-          aim.call_off()
+          pointer.call_off()
           play.ask_for_hint()
         }
       >

@@ -1,8 +1,8 @@
 // The game that's being played, and what the player can do to it.
 import extra/undo
-import ./aim
 import ./clip { Clip }
 import ./hints
+import ./pointer
 import ./prizes
 import ./reel
 import ./rules/bookmark { Bookmark }
@@ -49,7 +49,7 @@ pub fn leave() {
   @history.clear()
   reel.clear()
   hints.forget()
-  aim.forget()
+  pointer.forget()
 }
 
 // Drops the open game for the one that's kept, as a reload would.
