@@ -1,4 +1,4 @@
-// The keyboard's commands.
+// The orders that a player can give, and their keys.
 import widgets/shortcuts { Command }
 import ./aim
 import ./building
@@ -8,7 +8,7 @@ import ./rules/grid { Direction }
 import ./rules/layout { Thing }
 import ./travel
 
-pub type Order = push(Direction) | look(Direction) | undo | restart | hint | call_off
+pub type Order = push(Direction) | look(Direction) | undo | restart | hint
 
 pub const listed: List<Command<Order>> = [
   Command { id: :push(:up), label: "Roll up", keys: "up" },
@@ -33,11 +33,11 @@ const unlisted: List<Command<Order>> = [
   Command { id: :undo, label: "Undo", keys: "mod+z" },
 ]
 
-// With Shift, these have no job but to call off a press on the market, as every order does.
-const shifted: List<Command<Order>> = [
-  Command { id: :call_off, label: "Call off a swipe", keys: "shift+z" },
-  Command { id: :call_off, label: "Call off a swipe", keys: "shift+r" },
-  Command { id: :call_off, label: "Call off a swipe", keys: "shift+h" },
+// With Shift, these give no order, but they still call off a press on the market.
+const shifted: List<Command<()>> = [
+  Command { id: (), label: "Call off a swipe", keys: "shift+z" },
+  Command { id: (), label: "Call off a swipe", keys: "shift+r" },
+  Command { id: (), label: "Call off a swipe", keys: "shift+h" },
 ]
 
 pub type BuildOrder = pick(Thing) | undo
@@ -74,15 +74,22 @@ fn press_in_builder(event: KeyEvent) {
 }
 
 fn press_in_game(event: KeyEvent) {
-  order = @listener.press(event, listed + unlisted + shifted) else return
+  if @listener.press(event, listed + unlisted) is some(order) {
+    // A key that's held a little too long shouldn't have the judge complain of a second push.
+    if event.repeat and order is :push(_) { pointer.call_off() } else { obey(order) }
+  } else if @listener.press(event, shifted) is not none {
+    pointer.call_off()
+  }
+}
+
+// An order takes the place of whatever the player was aiming at.
+pub fn obey(order: Order) {
   pointer.call_off()
   match order {
-    // A key that's held a little too long shouldn't have the judge complain of a second push.
-    :push(direction) => if not event.repeat { play.push(direction) }
+    :push(direction) => play.push(direction)
     :look(direction) => aim.look(direction)
     :hint => play.ask_for_hint()
     :undo => play.take_back()
     :restart => play.restart()
-    :call_off => {}
   }
 }

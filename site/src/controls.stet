@@ -1,12 +1,15 @@
 // The buttons that play the game.
 import icons { Icon }
 import ./aim
+import ./commands
 import ./hints
 import ./play
-import ./pointer
 import ./rules/game { Game }
 import ./rules/grid { Direction }
 
+// The arrows and Hint do just what their keys do, since a roll uses up the player's aim, and that
+// aim would hide a hint's preview. Undo and Restart need neither, so these two buttons leave any
+// preview or press as it is, though their keys call it off.
 pub view Controls(game: Game) {
   <div class="controls">
     <div class="pad" role="group" aria-label="Roll the cheese">
@@ -16,10 +19,7 @@ pub view Controls(game: Game) {
           class.shut={game.try_out(direction) is none}
           class.hinted={hints.direction == direction}
           aria-label="Roll {direction.name}"
-          on.click={
-            pointer.call_off()
-            play.push(direction)
-          }
+          on.click={commands.obey(:push(direction))}
           on.pointerenter={if not event.touch { aim.look(direction) }}
           on.pointerleave={aim.look_away()}
         >
@@ -35,14 +35,7 @@ pub view Controls(game: Game) {
       <button aria-disabled={game.rolls.is_empty()} on.click={play.restart()}>
         <Icon name={icons.rotate_ccw}/>"Restart"
       </button>
-      <button
-        on.click={
-          pointer.call_off()
-          play.ask_for_hint()
-        }
-      >
-        <Icon name={icons.lightbulb}/>"Hint"
-      </button>
+      <button on.click={commands.obey(:hint)}><Icon name={icons.lightbulb}/>"Hint"</button>
     </div>
   </div>
   <p class="tip">
