@@ -150,7 +150,7 @@ test "on the smallest upright screen, The Grand Fair's badges are 14 pixels acro
   tab = open_market("/?market=fair", phone: (360, 640))
   is_building = each(false, true)
   if is_building { build_a_market(tab) }
-  badges = tab.bounding_boxes(css(".mark .badge"))
+  badges = tab.bounding_boxes(css(".shopper-badge .badge"))
   expect badges.size == if is_building { 14 } else { 10 }
   expect badges.all(badge => min(badge.width, badge.height) >= 14.0)
 }

@@ -1,6 +1,6 @@
 // The things in a market that move.
 import ./art/cheese { Cheese }
-import ./art/shopper { Blockade, Countdown, Mark, Person }
+import ./art/shopper { Badge, Blockade, Countdown, Person }
 import ./art/units { move_to, square_size }
 import ./clip { Figure, Frame, Wheel }
 
@@ -25,7 +25,7 @@ view Shopper(number: Int, figure: Figure) {
     <g transform="translate(0 {-figure.hop * square_size}) rotate({figure.tilt})">
       <Person number={number} pose={figure.pose}/>
     </g>
-    <Mark lean={figure.lean}/>
+    <Badge lean={figure.lean}/>
     if figure.pose is :seated(rest) { <Countdown lean={figure.lean} rest={rest}/> }
   </g>
 }

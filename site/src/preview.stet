@@ -33,8 +33,8 @@ pub view Preview(before: Scene, roll: Roll) {
       <Arrow from={shopper.square} to={after.square} is_lane={false}/>
     }
     for i, shopper in before.shoppers if roll.fells(before, i) key i {
-      marked = shopper.lean.side(roll.direction)
-      for side in [marked, opposite(marked)] {
+      preferred = shopper.lean.side(roll.direction)
+      for side in [preferred, opposite(preferred)] {
         <Room
           square={shopper.square}
           side={side}

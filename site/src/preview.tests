@@ -38,7 +38,7 @@ test "a preview's arrows end where things land, and each count is on its own sid
   expect centre(tab, ".room.side-up").1 < centre(tab, ".room.side-down").1
 }
 
-test "only the ways that are open are marked, on the market and on the buttons" {
+test "only the ways that are open are shown, on the market and on the buttons" {
   tab = open_market()
   ways = [1, 2, 3].map(n => seen_in(tab, ".way:nth-child({n})"))
   expect ways == [(0.0, 2.0), (1.0, 3.0), (0.0, 4.0)]
@@ -68,7 +68,7 @@ test "no arrow, count or badge lies on a countdown, and no count on another" {
       previews += 1
       numbers = tab.bounding_boxes(css(".countdown, .room"))
       expect every i in 0..numbers.size { not numbers[..i].any(it => it.overlaps(numbers[i])) }
-      others = tab.bounding_boxes(css(".arrow, .mark"))
+      others = tab.bounding_boxes(css(".arrow, .shopper-badge"))
       for countdown in tab.bounding_boxes(css(".countdown")) {
         expect not others.any(other => other.overlaps(countdown))
       }

@@ -1,7 +1,7 @@
 // The buttons that build a market.
 import icons { Icon }
 import ./art/cheese { Cheese, Scale }
-import ./art/shopper { Mark, Person }
+import ./art/shopper { Badge, Person }
 import ./art/stall { Stall }
 import ./building
 import ./rules/layout { Layout, Thing }
@@ -55,7 +55,7 @@ view Pick(thing: Thing) {
           :scale => <Scale/>
           :shopper(lean) => {
             <Person number={Int(lean)} pose={:standing}/>
-            <Mark lean={lean}/>
+            <Badge lean={lean}/>
           }
           else => <Stall number={0}/>
         }

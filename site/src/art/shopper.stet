@@ -80,8 +80,8 @@ view Head(number: Int, pose: Pose) {
 }
 
 // The badge sits in the corner that the shopper prefers, and points to its two sides.
-pub view Mark(lean: Lean) {
-  <g class="mark" transform="scale({lean.horizontal.dx} {lean.vertical.dy})">
+pub view Badge(lean: Lean) {
+  <g class="shopper-badge" transform="scale({lean.horizontal.dx} {lean.vertical.dy})">
     <circle class="badge" cx="29" cy="29" r="21"/>
     <path class="shaft" d="M35 22h-13v13"/>
     <path class="tips" d="M34 14.5l12 7.5-12 7.5zM14.5 34l7.5 12 7.5-12z"/>

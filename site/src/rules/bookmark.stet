@@ -12,7 +12,7 @@ Bookmark is Json { is_saved = true }
 pub fn Bookmark.of(game: Game, has_had_hint: Bool) -> Bookmark? {
   claim (result is none) == (game.rolls.is_empty() or game.is_won())
   claim if result is some(bookmark) {
-    bookmark.marks(game) and bookmark.has_had_hint == has_had_hint
+    bookmark.records(game) and bookmark.has_had_hint == has_had_hint
   }
 
   if game.rolls.is_empty() or game.is_won() { return none }
@@ -22,12 +22,15 @@ pub fn Bookmark.of(game: Game, has_had_hint: Bool) -> Bookmark? {
 // It's none unless the rules allow every roll, and they leave the game half played.
 pub fn Bookmark.resume(self, puzzle: Puzzle) -> Game? {
   claim if result is some(game) {
-    game.puzzle == puzzle and @marks(game) and not game.rolls.is_empty() and not game.is_won()
+    game.puzzle == puzzle and @records(game) and not game.rolls.is_empty() and not game.is_won()
   }
 
   // Any half-played game comes back from its bookmark just as it was.
   claim every left: Game {
-    if left.puzzle == puzzle and @marks(left) and not left.rolls.is_empty() and not left.is_won() {
+    if left.puzzle == puzzle
+        and @records(left)
+        and not left.rolls.is_empty()
+        and not left.is_won() {
       result == left
     }
   }
@@ -35,7 +38,7 @@ pub fn Bookmark.resume(self, puzzle: Puzzle) -> Game? {
   var game = Game(puzzle)
   for at, direction in @route {
     invariant every left: Game {
-      if left.puzzle == puzzle and @marks(left) { game.rolls == left.rolls[..at] }
+      if left.puzzle == puzzle and @records(left) { game.rolls == left.rolls[..at] }
     }
 
     _ = try game.push(direction)
@@ -44,6 +47,6 @@ pub fn Bookmark.resume(self, puzzle: Puzzle) -> Game? {
   if game.rolls.is_empty() or game.is_won() { none } else { game }
 }
 
-spec fn Bookmark.marks(self, game: Game) -> Bool {
+spec fn Bookmark.records(self, game: Game) -> Bool {
   @route.size == game.rolls.size and every i, done in game.rolls { @route[i] == done.direction }
 }

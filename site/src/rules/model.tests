@@ -7,7 +7,7 @@ import ./roll { roll }
 import ./scene { Scene }
 import ./sketch { sketched }
 
-// `prefers` has the two sides of a shopper's mark, in the grid as it was before any turning.
+// `prefers` has the two sides of a shopper's badge, in the grid as it was before any turning.
 type Cell = empty | stall | cheese | person(prefers: (Direction, Direction), rest: Int)
 type Grid = List<List<Cell>>
 

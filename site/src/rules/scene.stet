@@ -4,7 +4,7 @@ import ./market { Market }
 
 part scene_proofs
 
-// The mark that a shopper wears. It gives one side for a roll across, and one for a roll up or
+// The badge that a shopper wears. It gives one side for a roll across, and one for a roll up or
 // down.
 pub table Lean | vertical: Direction | horizontal: Direction {
   up_left      | :up                 | :left
@@ -13,7 +13,7 @@ pub table Lean | vertical: Direction | horizontal: Direction {
   down_right   | :down               | :right
 }
 
-// The side that this mark prefers, when the cheese is rolling this way.
+// The side that this badge prefers, when the cheese is rolling this way.
 pub fn Lean.side(self, rolling: Direction) -> Direction {
   claim result.is_vertical() != rolling.is_vertical()
 
@@ -118,16 +118,16 @@ pub spec fn Scene.count_free(self, from: Square, side: Direction, reach: Int) ->
 // The side that a shopper dives to, or none if they're wedged in with no room on either.
 pub fn Scene.dive_side(self, shopper: Shopper, rolling: Direction) -> Direction? {
   require @market.is_open(shopper.square)
-  spec marked = shopper.lean.side(rolling)
+  spec badge_side = shopper.lean.side(rolling)
   claim match result {
-    none => @free_squares(shopper.square, marked) == 0
-      and @free_squares(shopper.square, opposite(marked)) == 0
+    none => @free_squares(shopper.square, badge_side) == 0
+      and @free_squares(shopper.square, opposite(badge_side)) == 0
     some(side) => {
       room = @free_squares(shopper.square, side)
       other_room = @free_squares(shopper.square, opposite(side))
       side.is_vertical() != rolling.is_vertical()
         and room > 0
-        and (room > other_room or (room == other_room and side == marked))
+        and (room > other_room or (room == other_room and side == badge_side))
     }
   }
 

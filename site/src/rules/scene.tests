@@ -8,12 +8,12 @@ fn side_in(row: Str) -> Direction? {
   scene.dive_side(shopper, :down)
 }
 
-test "a shopper dives to the side with more free squares, whatever their mark" {
+test "a shopper dives to the side with more free squares, whatever their badge" {
   expect side_in("# . . ↖ . . .") == :right
   expect side_in(". . . ↘ . . #") == :left
 }
 
-test "the mark settles a tie" {
+test "the badge settles a tie" {
   expect side_in(". . . ↖ . . .") == :left
   expect side_in(". . . ↙ . . .") == :left
   expect side_in(". . . ↗ . . .") == :right

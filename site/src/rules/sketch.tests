@@ -1,5 +1,5 @@
 // Tests draw a scene as text. `.` is an empty square, `#` a stall and `O` the cheese. An arrow is a
-// standing shopper with that mark, and a digit is one who'll sit through that many more rolls.
+// standing shopper with that badge, and a digit is one who'll sit through that many more rolls.
 import ./grid { Square }
 import ./market { Market, Tile, Weather }
 import ./puzzle { Puzzle }

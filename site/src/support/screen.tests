@@ -19,7 +19,7 @@ pub fn square_of(tab: BrowserTab, selector: Str) -> (Int, Int) {
 
 fn shopper_symbol(tab: BrowserTab, selector: Str) -> Text {
   if tab.texts(css("{selector} .rest")).first() is some(rest) { return rest }
-  match transform_of(tab, "{selector} .mark") {
+  match transform_of(tab, "{selector} .shopper-badge") {
     (-1, -1) => "↖"
     (1, -1) => "↗"
     (-1, 1) => "↙"
