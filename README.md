@@ -157,7 +157,7 @@ A bookmark is what the browser keeps of a game. Writing it at each change, readi
 - That Back and Forward show what a fresh load does. A page test's browser never keeps a page that's left, so test/coming_back.mjs tries this in Chromium, on set cases and on random walks with a second tab.
 - That Undo brings back each position and rosette as it was.
 - That the builder copies a market truly, which is tried on every town and a fresh market of each level.
-- That the builder's address, Undo, picture and words follow its edits, by mouse, touch and keys, and that no earlier verdict or mark is shown. The squares' names and the focus are read back, but no real screen reader has been tried.
+- That the builder's address, Undo, picture and words follow its edits, by mouse, touch and keys, and that no earlier ruling or mark is shown. The squares' names and the focus are read back, but no real screen reader has been tried.
 - That a copied link is that of the layout on the screen, and that the address bar catches up within a second. It never lags in a page test, so test/copied_link.mjs tries this in Chromium.
 - That Play waits for par, that a link which doesn't pass opens in the builder, that a game, hint and rosette go with their layout, and that building changes nothing that's kept.
 - That "Make a market from here" goes to that layout's link, by mouse, touch and keys, and is disabled when there's none.
@@ -171,7 +171,7 @@ A bookmark is what the browser keeps of a game. Writing it at each change, readi
 - That the page fits a touch screen is tried at some 80 sizes, in this Chromium's fonts.
 - Page tests play by keys, pointer and touch, and read back the market, the preview, the counts, Undo and Restart. The times of the sounds are tested, but not how they sound.
 
-In case a claim itself is wrong, whole rolls are also compared with a separate plain model on random crowds, routes with a brute-force search on a small market, and verdicts and marks with a plain model on random layouts of 4 and 5 a side.
+In case a claim itself is wrong, whole rolls are also compared with a separate plain model on random crowds, routes with a brute-force search on a small market, and rulings and marks with a plain model on random layouts of 4 and 5 a side.
 
 In a browser that can't start a worker, the page generates and solves on its own thread, and the builder's judge works there in short turns between edits. A page test can't take the worker away, so test/limited_browser.mjs plays and builds in the built page in Chromium with it missing, throwing and failing to load, and also with storage blocked.
 

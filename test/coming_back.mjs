@@ -48,7 +48,7 @@ async function standing(tab) {
 }
 
 const expectGame = async (tab, expected) => assert.equal(await standing(tab), expected);
-const expectWin = (tab, title) => eventually(() => tab.text(".verdict h3"), `${title} rosette`);
+const expectWin = (tab, title) => eventually(() => tab.text(".win-panel h3"), `${title} rosette`);
 
 async function expectRosettes(tab, best) {
   const saved = await tab.evaluate(`localStorage["runaway-cheese.rosettes"]`);
@@ -88,7 +88,7 @@ async function undoFollowsTheKeptGameAndAWinStartsAfresh(openTab) {
   await load(tab, "?market=curd");
   await back(tab);
   await expectGame(tab, "Whey Cross, 0 rolls, A2");
-  assert.equal(await tab.text(".verdict"), undefined);
+  assert.equal(await tab.text(".win-panel"), undefined);
   assert.equal(await tab.text("a:has(.ribbon.gold)"), "2");
   await expectRosettes(tab, { whey: "gold" });
 }

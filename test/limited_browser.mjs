@@ -52,9 +52,9 @@ async function play(limit, tab) {
   await tab.press("h");
   await expectText(".speech", "Between ourselves: roll right. It's 3 rolls from here.");
   await tab.press("ArrowRight", "ArrowUp", "ArrowLeft");
-  await expectText(".verdict h3", "Bronze rosette");
+  await expectText(".win-panel h3", "Bronze rosette");
 
-  // An edit that waited for the judge would only be made once he had given his verdict.
+  // An edit that waited for the judge would only be made once he had given his ruling.
   await tab.load(`?build=${busiest.replace("rainy", "dry")}`);
   await expectText("hgroup p", "8 by 8, dry");
   const seen = await tab.evaluate(editWhileJudging);
@@ -84,10 +84,10 @@ const winOnAPhoneWithStorageBlocked = ([width, height]) => async (openTab) => {
   await tab.load("?market=curd");
   await eventually(() => tab.text(".tally div:last-child dd"), "3");
   await tab.press("ArrowRight", "ArrowUp", "ArrowLeft");
-  await eventually(() => tab.text(".verdict h3"), "Gold rosette");
+  await eventually(() => tab.text(".win-panel h3"), "Gold rosette");
   assert.deepEqual(await tab.evaluate(hiddenParts), []);
   assert.match(await tab.text(".speech"), /This rosette couldn't be saved/);
-  await tab.evaluate(`document.querySelector(".verdict .primary").click()`);
+  await tab.evaluate(`document.querySelector(".win-panel .primary").click()`);
   await eventually(() => tab.text(".tally div:last-child dd"), "4");
   assert.deepEqual(await tab.evaluate(hiddenParts), []);
   assert.equal(await tellsOfASave(), false);

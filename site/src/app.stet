@@ -14,7 +14,7 @@ import ./play
 import ./rules/layout { Layout }
 import ./tour_list { TourList }
 import ./travel
-import ./verdict { Verdict }
+import ./win_panel { WinPanel }
 import ./workbench { Workbench }
 
 const config = site.Config { base: "./" }
@@ -44,7 +44,7 @@ view Playing() {
     if travel.venue is some(venue) and play.game is some(game) {
       <Judge venue={venue} game={game}/>
       if play.rosette is some(rosette) {
-        <Verdict venue={venue} rosette={rosette}/>
+        <WinPanel venue={venue} rosette={rosette}/>
       } else {
         <Controls game={game}/>
       }

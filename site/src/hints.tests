@@ -102,7 +102,7 @@ test "whatever is pressed while the judge thinks, a hint counts only if it's spo
   was_spoken = speech(tab).starts_with("Between ourselves")
   expect tab.is_visible(hint_counts) == was_spoken
   press_all(tab, "r right up left")
-  expect tab.texts(css(".verdict h3"))
+  expect tab.texts(css(".win-panel h3"))
     == [if was_spoken { "Bronze rosette" } else { "Gold rosette" }]
 }
 

@@ -23,7 +23,7 @@ test "one roll over par wins silver, which gold replaces but not the other way r
   press_all(tab, puddleby_over_par)
   expect speech(tab) == "A fine cheese, if a little dented after 4 rolls. Do it in 3 for gold."
   expect tab.is_visible("Silver rosette") and tab.is_visible("5. Puddleby, silver rosette")
-  expect tab.count(css(".verdict .ribbon.silver")) == 1
+  expect tab.count(css(".win-panel .ribbon.silver")) == 1
     and tab.count(css(".tour .ribbon.silver")) == 1
 
   tab.click("Play again")
@@ -55,10 +55,10 @@ table Step     | keys: Str {
 }
 
 fn game_on_show(tab: BrowserTab) -> List<Text> {
-  tally(tab) + [description(tab)] + tab.texts(css(".verdict h3"))
+  tally(tab) + [description(tab)] + tab.texts(css(".win-panel h3"))
 }
 
-test "Undo brings back each position and verdict just as it was" {
+test "Undo brings back each position and rosette just as it was" {
   set_time_limit(2m)
   tab = open_market("/?market=puddleby", effects: :quiet)
   var earlier = List<List<Text>>()

@@ -109,24 +109,24 @@ fn sitting(scene: Scene) -> Text {
   if sentences.is_empty() { "Everyone is on their feet." } else { sentences.join(" ") }
 }
 
-// A refusal leaves the layout as it was, so the verdict follows it.
+// A refusal leaves the layout as it was, so the ruling follows it.
 pub fn on_draft(report: Report?, refusal: Refusal?, picked: Thing) -> Remark {
-  verdict: Text = match report?.ruling {
+  ruling: Text = match report?.ruling {
     none => "Let me see…"
     some(:passed(puzzle)) => "It passes, with a par of {puzzle.par()}."
     some(:failed(flaw)) => reason(flaw)
   }
 
   if refusal is some(why) {
-    return Remark { words: "{objection(why)} {verdict}", mood: :alarmed }
+    return Remark { words: "{objection(why)} {ruling}", mood: :alarmed }
   }
 
   mood: Mood = if report?.ruling is some(:passed(_)) { :delighted } else { :calm }
   if picked == :scale and report is some(found) {
-    return Remark { words: "{verdict} {marking(found.pars.size)}", mood }
+    return Remark { words: "{ruling} {marking(found.pars.size)}", mood }
   }
 
-  Remark { words: verdict, mood }
+  Remark { words: ruling, mood }
 }
 
 table reason(flaw: Flaw) -> Str {

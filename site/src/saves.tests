@@ -63,7 +63,7 @@ fn come_back(tab: BrowserTab, way: Way) {
 }
 
 fn standing(tab: BrowserTab) -> List<Text> {
-  [description(tab)] + tab.texts(css(".heading, .verdict h3, .tools [aria-disabled=true]"))
+  [description(tab)] + tab.texts(css(".heading, .win-panel h3, .tools [aria-disabled=true]"))
 }
 
 test "a player who comes and goes has the same game and rosette as one who stays" (steps: Steps) {
@@ -80,7 +80,7 @@ test "a player who comes and goes has the same game and rosette as one who stays
         come_back(goer, way)
 
         // Here the one who left begins again with no hint, as anyone new to the market would.
-        if rolls(stayer) == "0" or stayer.count(css(".verdict")) == 1 {
+        if rolls(stayer) == "0" or stayer.count(css(".win-panel")) == 1 {
           for key in stayer.stored_keys(:local).filter(it => not it.ends_with(".sound")) {
             stayer.store(:local, key, none)
           }
@@ -99,7 +99,7 @@ test "a player who comes and goes has the same game and rosette as one who stays
   }
 
   for tab in [goer, stayer] { press_all(tab, puddleby_at_par) }
-  expect standing(goer) == standing(stayer) and goer.count(css(".verdict")) == 1
+  expect standing(goer) == standing(stayer) and goer.count(css(".win-panel")) == 1
 }
 
 test "Restart is kept, and so is the Undo that takes it back" {

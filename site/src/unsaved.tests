@@ -61,7 +61,7 @@ const rosettes = ["bronze", "silver", "gold"]
 
 // Whether the screen shows a win that's better than any on the device.
 fn is_win_unsaved(tab: BrowserTab) -> Bool {
-  won = rosettes.find_where(name => tab.count(css(".verdict .{name}")) == 1) else return false
+  won = rosettes.find_where(name => tab.count(css(".win-panel .{name}")) == 1) else return false
   stored = tab.stored(:local, "runaway-cheese.rosettes") else ""
   not rosettes[won..].any(name => stored.contains("\"puddleby\":\"{name}\""))
 }

@@ -1,4 +1,4 @@
-// The judge's verdict on a home-made market.
+// The judge's ruling on a home-made market.
 import ./grid { Square }
 import ./layout { Layout }
 import ./puzzle { Puzzle }

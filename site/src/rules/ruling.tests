@@ -12,9 +12,9 @@ fn in_brief(ruling: Ruling) -> Text {
   }
 }
 
-fn verdict(code: Str) -> Text { in_brief(inspect(layout_of(code)).ruling) }
+fn ruling_on(code: Str) -> Text { in_brief(inspect(layout_of(code)).ruling) }
 
-test verdict {
+test ruling_on {
   "own-dry-o3xoo-xooox-oosoo-c4ooo-ooooo"   => "par 3"
   "own-dry-o3xoo-xooox-ooooo-c4oos-ooooo"   => "reason 1"
   "own-dry-o3xoo-xooox-oooso-c4ooo-ooooo"   => "reason 2"
@@ -64,15 +64,15 @@ fn layers(start: Scene, rolls: Int) -> List<List<(Scene, Bool)>> {
 }
 
 // What README.md's three reasons say of the scale on each free square.
-fn plain_verdicts(layout: Layout) -> Map<Square, Text> {
+fn plain_rulings(layout: Layout) -> Map<Square, Text> {
   start = layout.start()
   deserted = Scene.of(layout.market(), start.cheese, []) else panic("the cheese has no square")
   without_shoppers = layers(deserted, start.market.squares().size)
   with_shoppers = layers(start, 12)
-  var verdicts = Map<Square, Text>()
+  var rulings = Map<Square, Text>()
   for square in start.market.squares().filter(it => layout.at(it) is :nothing | :scale) {
     fewest = with_shoppers.find_where(layer => layer.any(end => end.0.cheese == square))
-    verdicts[square] = if without_shoppers.any(layer => layer.any(end => end.0.cheese == square)) {
+    rulings[square] = if without_shoppers.any(layer => layer.any(end => end.0.cheese == square)) {
       "reason 1"
     } else if fewest is some(rolls) {
       is_braked = with_shoppers[rolls].any(end => end.0.cheese == square and end.1)
@@ -82,14 +82,14 @@ fn plain_verdicts(layout: Layout) -> Map<Square, Text> {
     }
   }
 
-  verdicts
+  rulings
 }
 
-test "the verdict and the marks match a plain model" (seed: u32) {
+test "the ruling and the marks match a plain model" (seed: u32) {
   set_time_limit(2m)
   layout = layout_of(random_code(seed, widest: 5))
   report = inspect(layout)
-  expected = plain_verdicts(layout)
+  expected = plain_rulings(layout)
   expect in_brief(report.ruling) == expected.get(layout.scale())
   expect report.pars.all((square, _) => expected.has(square))
   for square, words in expected {

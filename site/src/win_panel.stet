@@ -7,10 +7,10 @@ import ./rules/rosettes { Rosette }
 import ./rules/venue { Venue }
 import ./travel
 
-pub view Verdict(venue: Venue, rosette: Rosette) {
+pub view WinPanel(venue: Venue, rosette: Rosette) {
   task celebrate { noises.make(:fanfare) }
 
-  <div class="verdict">
+  <div class="win-panel">
     <div class="prize"><Ribbon rosette={rosette}/></div>
     <div class="next">
       <h3>"{rosette.title} rosette"</h3>
