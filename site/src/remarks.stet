@@ -131,7 +131,7 @@ pub fn on_draft(report: Report?, refusal: Refusal?, picked: Thing) -> Remark {
 
 table reason(flaw: Flaw) -> Str {
   :needs_no_shopper => "With no shoppers at all, the cheese could still stop on my scale."
-  :too_far          => "There's no way to my scale within twelve rolls."
+  :no_way_in_twelve => "There's no way to my scale within twelve rolls."
   :never_braked     => "None of the shortest ways is stopped by a shopper who fell in an earlier roll."
 }
 

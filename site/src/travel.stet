@@ -29,7 +29,7 @@ pub fn go_to_fresh(level: Level, weather: Weather) {
 pub fn go_on_from(venue: Venue) {
   if venue is :own(layout) { return go_to_builder(layout) }
   if venue.next_town() is some(town) { return go_to(:town(town)) }
-  if venue.kind() is some((level, weather)) { go_to_fresh(level, weather) }
+  if venue.next_kind() is some((level, weather)) { go_to_fresh(level, weather) }
 }
 
 fn builder_link(layout: Layout) -> Href { "?build={layout.code()}" }

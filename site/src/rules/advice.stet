@@ -32,6 +32,6 @@ pub fn advise(scene: Scene, scale: Square, patience: Int) -> Advice {
   match solve(scene, scale, patience) {
     :route(route) => :roll(route[0], route.size)
     :impossible => :dead_end
-    :too_far => :stumped
+    :gave_up => :stumped
   }
 }

@@ -10,7 +10,7 @@ import ./survey { Ending, Survey, are_true_routes }
 pub const most_rolls = 12
 
 // Why a market doesn't pass. The judge gives the first that applies.
-pub type Flaw = needs_no_shopper | too_far | never_braked
+pub type Flaw = needs_no_shopper | no_way_in_twelve | never_braked
 
 pub type Ruling = passed(Puzzle) | failed(Flaw)
 
@@ -31,13 +31,13 @@ spec fn never_passes(start: Scene, scale: Square) -> Bool {
 
 pub spec fn is_right(ruling: Ruling, start: Scene, scale: Square) -> Bool {
   needs_a_shopper = is_out_of_reach(start.deserted(), scale)
-  is_too_far = needs_at_least(start, scale, 13)
+  has_no_way_in_twelve = needs_at_least(start, scale, 13)
   match ruling {
     :passed(puzzle) =>
       puzzle.start == start and puzzle.scale == scale and passes(start, scale, puzzle.par())
     :failed(:needs_no_shopper) => not needs_a_shopper
-    :failed(:too_far) => needs_a_shopper and is_too_far
-    :failed(:never_braked) => needs_a_shopper and not is_too_far and every route: Route {
+    :failed(:no_way_in_twelve) => needs_a_shopper and has_no_way_in_twelve
+    :failed(:never_braked) => needs_a_shopper and not has_no_way_in_twelve and every route: Route {
       if is_shortest(start, route, scale) { not is_braked(start, route) }
     }
   }
@@ -123,13 +123,13 @@ fn rule_on(survey: Survey, scale: Square) -> Ruling {
 
   match solve(survey.start.deserted(), scale, Int.max_value()) {
     :route(_) => return :failed(:needs_no_shopper)
-    :too_far => panic("with no shoppers, there's only one scene for each square")
+    :gave_up => panic("with no shoppers, there's only one scene for each square")
     :impossible => {}
   }
 
   unbraked_rolls = survey.routes.get(Ending { square: scale, is_braked: false })?.size
   braked = survey.routes.get(Ending { square: scale, is_braked: true })
-    else return :failed(if unbraked_rolls is none { :too_far } else { :never_braked })
+    else return :failed(if unbraked_rolls is none { :no_way_in_twelve } else { :never_braked })
 
   if unbraked_rolls is some(rolls) and rolls < braked.size { return :failed(:never_braked) }
   :passed(Puzzle.of(survey.start, braked) else panic("a shortest way with a brake is a solution"))

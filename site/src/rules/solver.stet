@@ -90,7 +90,7 @@ pub fn Search.deepen(edit self) {
   @depth += 1
 }
 
-pub type Answer = route(Route) | impossible | too_far
+pub type Answer = route(Route) | impossible | gave_up
 
 // A shortest route to the goal. The search gives up once it has seen `patience` scenes.
 pub fn solve(start: Scene, goal: Square, patience: Int) -> Answer {
@@ -100,7 +100,7 @@ pub fn solve(start: Scene, goal: Square, patience: Int) -> Answer {
   // It never gives up early. With the patience for every route of some length, it also finds any
   // that's one roll longer.
   claim every rolls: Size {
-    if result == :too_far and routes_within(rolls) < patience {
+    if result == :gave_up and routes_within(rolls) < patience {
       needs_at_least(start, goal, rolls + 2)
     }
   }
@@ -126,7 +126,7 @@ pub fn solve(start: Scene, goal: Square, patience: Int) -> Answer {
         if rolls >= search.depth { more_rolls_more_routes(search.depth, rolls) }
       }
 
-      return :too_far
+      return :gave_up
     }
 
     search.deepen()

@@ -15,10 +15,10 @@ test "no rolls are needed to stay where the cheese is" {
   expect solve(sketched(hook), Square { x: 0, y: 1 }, 1000) == :route([])
 }
 
-test "a square that can't be reached is told apart from one that's too far to find" {
+test "a square that can't be reached is told apart from one that the search gave up on" {
   middle = Square { x: 1, y: 1 }
   expect solve(sketched("O . .\n. . .\n. . ."), middle, 1000) == :impossible
-  expect solve(sketched(hook), Square { x: 2, y: 0 }, 3) == :too_far
+  expect solve(sketched(hook), Square { x: 2, y: 0 }, 3) == :gave_up
 }
 
 // The slow and obvious way, which remembers nothing.

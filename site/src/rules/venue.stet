@@ -53,7 +53,7 @@ pub fn Venue.next_town(self) -> Town? {
 }
 
 // The kind of fresh market that follows on from this one. None follows a home-made market.
-pub fn Venue.kind(self) -> (Level, Weather)? {
+pub fn Venue.next_kind(self) -> (Level, Weather)? {
   match self {
     :town(town) => (:vintage, town.weather)
     :daily(date) => (:mature, weather_on(date))
