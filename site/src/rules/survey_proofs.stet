@@ -24,84 +24,84 @@ pub spec fn has_shortest_within(start: Scene, routes: Map<Ending, Route>, depth:
   }
 }
 
-spec fn are_trails(start: Scene, trails: [Trail], depth: Int) -> Bool {
-  every trail in trails {
-    trail.route.size == depth
-      and scene_after(start, trail.route) == trail.scene
-      and is_braked(start, trail.route) == trail.is_braked
+spec fn are_probes(start: Scene, probes: [Probe], depth: Int) -> Bool {
+  every probe in probes {
+    probe.route.size == depth
+      and scene_after(start, probe.route) == probe.scene
+      and is_braked(start, probe.route) == probe.is_braked
   }
 }
 
-spec fn has_tried(scene: Scene, has_braked: Bool, way: Direction, seen: Set<Position>) -> Bool {
+spec fn has_probed(scene: Scene, has_braked: Bool, way: Direction, seen: Set<Outlook>) -> Bool {
   done = roll(scene, way) else return true
-  seen.has(position_of(done.after, has_braked or done.stop == :seated_shopper))
+  seen.has(outlook_of(done.after, has_braked or done.stop == :seated_shopper))
 }
 
-spec fn is_explored(scene: Scene, has_braked: Bool, seen: Set<Position>) -> Bool {
-  every way: Direction { has_tried(scene, has_braked, way, seen) }
+spec fn is_fully_probed(scene: Scene, has_braked: Bool, seen: Set<Outlook>) -> Bool {
+  every way: Direction { has_probed(scene, has_braked, way, seen) }
 }
 
-spec fn has_trail(trails: [Trail], scene: Scene, has_braked: Bool) -> Bool {
-  trails.any(trail => trail.scene == scene and trail.is_braked == has_braked)
+spec fn has_probe(probes: [Probe], scene: Scene, has_braked: Bool) -> Bool {
+  probes.any(probe => probe.scene == scene and probe.is_braked == has_braked)
 }
 
-// The route's end has been explored, or is waiting its turn.
+// The route's end has been fully probed, or is waiting its turn.
 spec fn has_reached(
   start: Scene,
   route: [Direction],
-  seen: Set<Position>,
-  waiting: [Trail],
+  seen: Set<Outlook>,
+  waiting: [Probe],
 ) -> Bool {
   end = scene_after(start, route) else return true
   has_braked = is_braked(start, route)
-  is_explored(end, has_braked, seen) or has_trail(waiting, end, has_braked)
+  is_fully_probed(end, has_braked, seen) or has_probe(waiting, end, has_braked)
 }
 
 spec fn has_reached_all_within(
   start: Scene,
   depth: Int,
-  seen: Set<Position>,
-  waiting: [Trail],
+  seen: Set<Outlook>,
+  waiting: [Probe],
 ) -> Bool {
   every route: Route {
     if route.size <= depth { has_reached(start, route, seen, waiting) }
   }
 }
 
-// This would be false if two trails with different futures had one position.
-spec fn has_left_nothing_behind(
+// This would be false if two probes with different futures had one outlook.
+spec fn has_lost_no_probe(
   start: Scene,
-  seen: Set<Position>,
-  waiting: [Trail],
-  longer: [Trail],
+  seen: Set<Outlook>,
+  waiting: [Probe],
+  longer: [Probe],
 ) -> Bool {
   every scene: Scene {
     every has_braked: Bool {
-      if scene.market == start.market and seen.has(position_of(scene, has_braked)) {
-        is_explored(scene, has_braked, seen)
-          or has_trail(waiting, scene, has_braked)
-          or has_trail(longer, scene, has_braked)
+      if scene.market == start.market and seen.has(outlook_of(scene, has_braked)) {
+        is_fully_probed(scene, has_braked, seen)
+          or has_probe(waiting, scene, has_braked)
+          or has_probe(longer, scene, has_braked)
       }
     }
   }
 }
 
-// Nothing has been forgotten, and each position that's new has a trail.
-spec fn has_grown_by(
-  seen_before: Set<Position>,
-  seen: Set<Position>,
-  trails_before: [Trail],
-  trails: [Trail],
+// Nothing has been forgotten, and each outlook that's new has a probe.
+spec fn has_added_probes(
+  seen_before: Set<Outlook>,
+  seen: Set<Outlook>,
+  probes_before: [Probe],
+  probes: [Probe],
 ) -> Bool {
-  trails_before.is_prefix_of(trails)
-    and (every position in seen_before { seen.has(position) })
-    and every position in seen {
-      seen_before.has(position)
-        or trails.any(trail => position_of(trail.scene, trail.is_braked) == position)
+  probes_before.is_prefix_of(probes)
+    and (every outlook in seen_before { seen.has(outlook) })
+    and every outlook in seen {
+      seen_before.has(outlook)
+        or probes.any(probe => outlook_of(probe.scene, probe.is_braked) == outlook)
     }
 }
 
-proof fn one_more_roll(start: Scene, route: [Direction], scene: Scene, direction: Direction) {
+proof fn probe_grows(start: Scene, route: [Direction], scene: Scene, direction: Direction) {
   require scene_after(start, route) == scene
   claim if roll(scene, direction) is some(done) {
     scene_after(start, route + [direction]) == done.after
@@ -110,42 +110,43 @@ proof fn one_more_roll(start: Scene, route: [Direction], scene: Scene, direction
   }
 }
 
-proof fn one_trail_fewer(
+proof fn one_probe_fewer(
   before: Survey,
-  trail: Trail,
-  seen: Set<Position>,
-  waiting: [Trail],
-  longer: [Trail],
+  probe: Probe,
+  seen: Set<Outlook>,
+  waiting: [Probe],
+  longer: [Probe],
 ) {
-  require before.waiting == waiting + [trail] and is_explored(trail.scene, trail.is_braked, seen)
-  require has_grown_by(before.seen, seen, before.longer, longer)
-  require are_trails(before.start, longer, before.depth + 1)
+  require before.waiting == waiting + [probe]
+    and is_fully_probed(probe.scene, probe.is_braked, seen)
+  require has_added_probes(before.seen, seen, before.longer, longer)
+  require are_probes(before.start, longer, before.depth + 1)
   claim has_reached_all_within(before.start, before.depth, seen, waiting)
-  claim has_left_nothing_behind(before.start, seen, waiting, longer)
+  claim has_lost_no_probe(before.start, seen, waiting, longer)
 }
 
-// With no trail waiting, every route that's one roll longer has been tried too.
-proof fn one_roll_further(
+// With no probe waiting, every route that's one roll longer has been tried too.
+proof fn all_probes_done(
   start: Scene,
   depth: Int,
   routes: Map<Ending, Route>,
-  seen: Set<Position>,
-  longer: [Trail],
+  seen: Set<Outlook>,
+  longer: [Probe],
 ) {
   require depth >= 0 and are_true_routes(start, routes, depth + 1)
   require has_shortest_within(start, routes, depth)
-  require every position in seen { routes.has(position.0) }
+  require every outlook in seen { routes.has(outlook.0) }
   require has_reached_all_within(start, depth, seen, [])
-    and has_left_nothing_behind(start, seen, [], longer)
+    and has_lost_no_probe(start, seen, [], longer)
   claim has_shortest_within(start, routes, depth + 1)
   claim has_reached_all_within(start, depth + 1, seen, longer)
 
   prove every route: Route {
     if route.size == depth + 1 and scene_after(start, route) is some(end) {
-      seen.has(position_of(end, is_braked(start, route)))
+      seen.has(outlook_of(end, is_braked(start, route)))
     }
   } by {
-    // Its last roll starts from a scene that has been explored.
+    // Its last roll starts from a scene that has been fully probed.
     if route.size > 0 { prove has_reached(start, route[..route.size - 1], seen, []) }
   }
 }
