@@ -5,7 +5,7 @@ import widgets/dialog
 import ./art/ribbon { Ribbon }
 import ./play
 import ./prizes
-import ./rules/layout { Layout }
+import ./rules/layout { Layout, Making }
 import ./rules/market { Weather }
 import ./rules/venue { Level, Venue }
 import ./travel
@@ -14,83 +14,92 @@ import ./travel
 var weather = Weather.dry
 
 pub view MarketsDialog(on.close) {
-  var today = locale.local_date(Clock.now())
-  live from_here: Layout? = if play.game is some(game) { Layout.made_from(game) } else { none }
-
   <dialog.Dialog aria-label="More markets" on.close={on.close()}>
     <h2>"More markets"</h2>
-    if @today is some(date) {
+    <DailyMarket on.choose={on.close()}/>
+    <FreshMarkets on.choose={on.close()}/>
+    <HomeMadeMarkets on.choose={on.close()}/>
+    <footer><button on.click={on.close()}>"Close"</button></footer>
+  </dialog.Dialog>
+}
+
+view DailyMarket(on.choose) {
+  var today = locale.local_date(Clock.now())
+
+  date = @today else return
+
+  <button
+    class="choice"
+    on.click={
+      travel.go_to(:daily(date))
+      on.choose()
+    }
+  >
+    <span>
+      <strong>"Market of the day"</strong>
+      <small>"{locale.date(date)}, the same for everyone"</small>
+    </span>
+    if prizes.cabinet.best_at(:daily(date)) is some(rosette) {
+      <span class="prize" role="img" aria-label="{rosette.title} rosette">
+        <Ribbon rosette={rosette}/>
+      </span>
+    }
+  </button>
+}
+
+view FreshMarkets(on.choose) {
+  <div class="fresh">
+    <h3>"Or a fresh one"</h3>
+    <div class="segmented" role="group" aria-label="Weather">
+      <button aria-pressed={@weather == :dry} on.click={@weather = :dry}>
+        <Icon name={icons.sun}/>"Dry"
+      </button>
+      <button aria-pressed={@weather == :rainy} on.click={@weather = :rainy}>
+        <Icon name={icons.cloud_rain}/>"Rainy"
+      </button>
+    </div>
+  </div>
+  <div class="levels">
+    for level in Level.all {
       <button
         class="choice"
         on.click={
-          travel.go_to(:daily(date))
-          on.close()
+          travel.go_to_fresh(level, @weather)
+          on.choose()
         }
       >
-        <span>
-          <strong>"Market of the day"</strong>
-          <small>"{locale.date(date)}, the same for everyone"</small>
-        </span>
-        if prizes.cabinet.best_at(:daily(date)) is some(rosette) {
-          <span class="prize" role="img" aria-label="{rosette.title} rosette">
-            <Ribbon rosette={rosette}/>
-          </span>
-        }
+        <span><strong>{level.title}</strong><small>"{level.par} rolls"</small></span>
       </button>
     }
-    <div class="fresh">
-      <h3>"Or a fresh one"</h3>
-      <div class="segmented" role="group" aria-label="Weather">
-        <button aria-pressed={@weather == :dry} on.click={@weather = :dry}>
-          <Icon name={icons.sun}/>"Dry"
-        </button>
-        <button aria-pressed={@weather == :rainy} on.click={@weather = :rainy}>
-          <Icon name={icons.cloud_rain}/>"Rainy"
-        </button>
-      </div>
-    </div>
-    <div class="levels">
-      for level in Level.all {
-        <button
-          class="choice"
-          on.click={
-            travel.go_to_fresh(level, @weather)
-            on.close()
-          }
-        >
-          <span><strong>{level.title}</strong><small>"{level.par} rolls"</small></span>
-        </button>
-      }
-    </div>
-    <div class="home-made">
-      // There's nothing to copy while a market is being set up.
-      <button
-        class="build"
-        disabled={play.game is none and travel.draft is none}
-        on.click={
-          if play.game is some(game) { travel.go_to_builder(Layout.copy_of(game.puzzle)) }
-          on.close()
-        }
-      >
-        <Icon name={icons.hammer}/>"Build a market"
-      </button>
-      <button
-        class="build"
-        disabled={@from_here is none}
-        on.click={
-          if @from_here is some(layout) and travel.venue != :own(layout) {
-            travel.go_to(:own(layout))
-          }
+  </div>
+}
 
-          on.close()
-        }
-      >
-        <Icon name={icons.map_pin}/>"Make a market from here"
-      </button>
-    </div>
-    if play.game is some(game) and game.scene().is_taken(game.puzzle.scale) {
-      <p>"A market can't start from here, since a shopper is on the scale."</p>
+view HomeMadeMarkets(on.choose) {
+  live making: Making? = play.game.map(game => Layout.made_from(game))
+
+  fn build() {
+    if play.game is some(game) { travel.go_to_builder(Layout.copy_of(game.puzzle)) }
+    on.choose()
+  }
+
+  fn make() {
+    if @making is some(:made(layout)) and travel.venue != :own(layout) {
+      travel.go_to(:own(layout))
     }
-    <footer><button on.click={on.close()}>"Close"</button></footer>
-  </dialog.Dialog>
+
+    on.choose()
+  }
+
+  <div class="home-made">
+    // There's nothing to copy while a market is being set up.
+    <button class="build" disabled={play.game is none and travel.draft is none} on.click={build()}>
+      <Icon name={icons.hammer}/>"Build a market"
+    </button>
+    <button class="build" disabled={@making is not some(:made(_))} on.click={make()}>
+      <Icon name={icons.map_pin}/>"Make a market from here"
+    </button>
+  </div>
+  if @making == :shopper_on_scale {
+    <p>"A market can't start from here, since a shopper is on the scale."</p>
+  }
 }

@@ -83,13 +83,13 @@ fn played(puzzle: Puzzle, route: [Direction]) -> Game {
 
 test "no market is made at the start, after a win, or with a shopper on the scale" {
   whey = Venue.town(:whey).puzzle()
-  expect Layout.made_from(Game(whey)) is none
-  expect Layout.made_from(played(whey, [:down, :right, :up, :left])) is none
+  expect Layout.made_from(Game(whey)) == :no_rolls
+  expect Layout.made_from(played(whey, [:down, :right, :up, :left])) == :won
   var game = played(whey, [:down, :right, :down, :right, :up, :left])
   for (direction, rest) in [(Direction.up, 2), (Direction.right, 1), (Direction.left, 0)] {
     _ = game.push(direction)
     expect game.scene().shoppers.any(it => it.square == whey.scale and it.rest == rest)
-    expect Layout.made_from(game) is none
+    expect Layout.made_from(game) == :shopper_on_scale
   }
 }
 
@@ -118,6 +118,7 @@ test "all through random games in every town, the market that's made has each pi
   for _ in 0..400 {
     if game.is_won() or game.rolls.size == 30 { game.restart() }
     if game.push(Direction.all[rng.below(4)]) is none { continue }
-    expect Layout.made_from(game) == Layout.parse(code_by_hand(game.scene(), game.puzzle.scale))
+    made: Layout? = if Layout.made_from(game) is :made(layout) { layout } else { none }
+    expect made == Layout.parse(code_by_hand(game.scene(), game.puzzle.scale))
   }
 }
