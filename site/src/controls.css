@@ -35,12 +35,6 @@
 .tools { display: grid; flex: 0 1 8.5rem; gap: 0.3rem; }
 .tools button { justify-content: start; touch-action: manipulation; }
 
-.tip { margin: 0; font-size: 0.8rem; color: #7a6448; }
-
-@media (width < 47rem), (height < 42rem), (orientation: portrait) {
-  .tip { display: none; }
-}
-
 @media (height < 36rem), (width < 47rem) and (height < 50rem) {
   .controls { gap: 0.6rem; }
   .pad { flex: 0 1 10.5rem; grid-template: ". up ." 2.5rem "left down right" 2.5rem / 1fr 1fr 1fr; gap: 0.35rem 0.25rem; }

@@ -6,6 +6,7 @@ import ./hints
 import ./play
 import ./rules/game { Game }
 import ./rules/grid { Direction }
+import ./tip { Tip }
 
 // The arrows and Hint do just what their keys do, since a roll uses up the player's aim, and that
 // aim would hide a hint's preview. Undo and Restart need neither, so these two buttons leave any
@@ -38,7 +39,5 @@ pub view Controls(game: Game) {
       <button on.click={commands.obey(:hint)}><Icon name={icons.lightbulb}/>"Hint"</button>
     </div>
   </div>
-  <p class="tip">
-    "You can also use the arrow keys, swipe, or click along the cheese's row or column."
-  </p>
+  <Tip>"You can also use the arrow keys, swipe, or click along the cheese's row or column."</Tip>
 }

@@ -1,6 +1,6 @@
 // The market's name, and the count of rolls.
 import locale
-import ./art/ribbon { Ribbon }
+import ./art/ribbon { LabeledRibbon }
 import ./findings
 import ./prizes
 import ./rules/game { Game }
@@ -34,9 +34,7 @@ pub view DraftHeading(layout: Layout) {
   </hgroup>
   <div class="standing">
     if prizes.cabinet.best_at(:own(layout)) is some(rosette) {
-      <span class="prize" role="img" aria-label="{rosette.title} rosette">
-        <Ribbon rosette={rosette}/>
-      </span>
+      <LabeledRibbon class="prize" rosette={rosette}/>
     }
     if findings.par is some(par) {
       <dl class="tally"><div><dt>"Par"</dt><dd>{par}</dd></div></dl>

@@ -2,7 +2,7 @@
 import icons { Icon }
 import locale
 import widgets/dialog
-import ./art/ribbon { Ribbon }
+import ./art/ribbon { LabeledRibbon }
 import ./play
 import ./prizes
 import ./rules/layout { Layout, Making }
@@ -40,9 +40,7 @@ view DailyMarket(on.choose) {
       <small>"{locale.date(date)}, the same for everyone"</small>
     </span>
     if prizes.cabinet.best_at(:daily(date)) is some(rosette) {
-      <span class="prize" role="img" aria-label="{rosette.title} rosette">
-        <Ribbon rosette={rosette}/>
-      </span>
+      <LabeledRibbon class="prize" rosette={rosette}/>
     }
   </button>
 }

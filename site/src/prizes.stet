@@ -21,5 +21,5 @@ fn read_device() -> Cabinet? { Cabinet.read(try Storage.get(:local, storage_key)
 
 // Ask this only of a rosette that has been passed to `keep`. A better one counts for it.
 pub fn is_saved(venue: Venue, rosette: Rosette) -> Bool {
-  @on_device?.best_at(venue) is some(best) and Int(best) >= Int(rosette)
+  @on_device?.best_at(venue) is some(best) and best.is_as_good_as(rosette)
 }

@@ -28,12 +28,6 @@ button[aria-pressed="true"] { background-color: var(--cheese); box-shadow: inset
 .picks svg { width: 100%; height: 100%; }
 .picks button { padding: 0.1rem; font-size: 1.3rem; }
 
-.tip { margin: 0; font-size: 0.8rem; color: #7a6448; }
-
-@media (width < 47rem), (height < 42rem), (orientation: portrait) {
-  .tip { display: none; }
-}
-
 @media (height < 36rem), (width < 47rem) and (height < 50rem) {
   .picks, .edits { grid-auto-rows: 2.6rem; }
 }

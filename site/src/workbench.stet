@@ -5,6 +5,7 @@ import ./art/shopper { Badge, Person }
 import ./art/stall { Stall }
 import ./building
 import ./rules/layout { Layout, Thing }
+import ./tip { Tip }
 
 const things: List<Thing> = [
   :cheese, :scale, :stall, :nothing,
@@ -34,9 +35,9 @@ pub view Workbench(layout: Layout) {
       </button>
     </div>
   </div>
-  <p class="tip" id="builder-tip">
+  <Tip id="builder-tip">
     "Pick a thing, and then a square. The arrow keys move between squares, and Enter chooses one."
-  </p>
+  </Tip>
 }
 
 view Pick(thing: Thing) {

@@ -13,6 +13,11 @@ pub view Ribbon(rosette: Rosette) {
   </svg>
 }
 
+// This is for a place where no words beside it say which rosette it is.
+pub view LabeledRibbon(rosette: Rosette, ...span) {
+  <span role="img" aria-label="{rosette.title} rosette" ...><Ribbon rosette={rosette}/></span>
+}
+
 // It bursts from the origin. Steps of the golden angle spread the pieces evenly.
 pub view Confetti() {
   <g class="confetti">

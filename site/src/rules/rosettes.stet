@@ -15,6 +15,8 @@ pub table Rosette | title: Str {
 
 Rosette is Json
 
+pub fn Rosette.is_as_good_as(self, other: Rosette) -> Bool { Int(self) >= Int(other) }
+
 // The rosette that a game has earned, which is none until the cheese is at rest on the scale.
 pub fn award(game: Game, has_had_hint: Bool) -> Rosette? {
   spec is_won = last_scene(game.puzzle.start, game.rolls).cheese == game.puzzle.scale
@@ -68,7 +70,7 @@ pub fn Cabinet.add(edit self, venue: Venue, rosette: Rosette) {
 }
 
 fn Cabinet.add_by_code(edit self, code: Str, rosette: Rosette) {
-  if @best.get(code) is some(had) and Int(had) >= Int(rosette) { return }
+  if @best.get(code) is some(had) and had.is_as_good_as(rosette) { return }
   @best[code] = rosette
 }
 
