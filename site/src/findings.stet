@@ -19,7 +19,7 @@ task follow_draft {
   @latest = found else await inspect_between_edits(layout)
 }
 
-// A browser that can't start a worker has to do the work on this thread.
+// With no worker, `background.run` would do all of this at once, and an edit would have to wait.
 fn inspect_between_edits(layout: Layout) -> Report {
   var inspection = Inspection(layout)
   loop {

@@ -1,5 +1,5 @@
 // The judge's advice on the scene that's showing.
-import worker
+import ./background
 import ./play
 import ./rules/advice { Advice, advise, glance_patience, hint_patience }
 import ./rules/game { Game }
@@ -48,6 +48,5 @@ pub fn forget() {
 
 fn consult(game: Game, patience: Int) -> Advice {
   (scene, scale) = (game.scene(), game.puzzle.scale)
-  found = await worker.run(() => advise(scene, scale, patience))
-  found else advise(scene, scale, patience)
+  await background.run(() => advise(scene, scale, patience))
 }

@@ -1,8 +1,8 @@
 // Which market the page is at. The address says, so links and Back both work.
 import browser
 import router
-import worker
 import widgets/toasts
+import ./background
 import ./building
 import ./play
 import ./prizes
@@ -46,9 +46,8 @@ task follow_address {
   if router.arrival != :replaced { building.leave() }
   if @draft is not none { return }
   if @venue is some(venue) {
-    // A browser that can't start a worker has to do the work on this thread.
-    found = await worker.run(() => puzzle_at(venue))
-    if (found else puzzle_at(venue)) is some(puzzle) {
+    found = await background.run(() => puzzle_at(venue))
+    if found is some(puzzle) {
       play.begin(venue, puzzle)
     } else if venue is :own(layout) {
       // The judge gives his reason there, and Back skips the link that led to it.
