@@ -1,7 +1,7 @@
 import test_tabs { css, wait }
 import ./support/opening { open_market }
 import ./support/samples { first_market }
-import ./support/screen { drawn, is_at, tally, transform_of }
+import ./support/screen { drawn, is_at, speech, tally, transform_of }
 import ./support/steps { press_all }
 
 with test_tabs
@@ -17,6 +17,18 @@ const after_right = """
 test "the market is drawn with everything on its square" {
   tab = open_market()
   expect drawn(tab) == first_market and tally(tab) == ["0", "3"]
+}
+
+test "the first market is won just as README.md shows" {
+  tab = open_market("/?market=curd")
+  press_all(tab, "right")
+  expect drawn(tab) == after_right
+  press_all(tab, "up")
+  expect drawn(tab) == ". ↙ # . .\n# . . . #\n. 1 S . O\n. . . . .\n. . . . ."
+  press_all(tab, "left")
+  expect drawn(tab) == ". ↙ # . .\n# . . . #\n. ↘ O . .\n. . . . .\n. . . . ."
+  expect speech(tab) == "Magnificent! 3 rolls, and it can't be done in fewer."
+  expect tab.is_visible("Gold rosette") and tab.is_visible("Next town")
 }
 
 test "a key or a button rolls the cheese, and the shopper in its lane dives" {
