@@ -141,13 +141,13 @@ table Entry | text: Str             | rank: Int {
   object    | `{"gold":1,"gold":2}` | 0
 }
 
-type Place = whey | rind | fair
-type Entries = List<(Place, Entry)> where it.size <= 6
+type SavedTown = whey | rind | fair
+type Entries = List<(SavedTown, Entry)> where it.size <= 6
 
 test "each town shows the best that can be read for it, whatever else is saved" (entries: Entries) {
   set_time_limit(2m)
   tab = open_blank_tab()
-  members = entries.map(((place, entry)) => "\"{place.name}\":{entry.text}").join(",")
+  members = entries.map(((town, entry)) => "\"{town.name}\":{entry.text}").join(",")
   tab.store(:local, "runaway-cheese.rosettes", "\{\"best\":\{{members}}}")
   tab.store(:local, "runaway-cheese.sound", "false")
   tab.set_frame_rate(20)
@@ -155,10 +155,10 @@ test "each town shows the best that can be read for it, whatever else is saved" 
   // The first win saves the collection, and the second visit reads that back.
   for _ in 0..2 {
     visit(tab, "/?market=curd")
-    for place in Place.all {
-      best = entries.filter(it => it.0 == place).map(it => it.1.rank).max() else 0
+    for town in SavedTown.all {
+      best = entries.filter(it => it.0 == town).map(it => it.1.rank).max() else 0
       for rank, name in ["bronze", "silver", "gold"] {
-        shown = tab.count(css("a[href$={place.name}] .ribbon.{name}"))
+        shown = tab.count(css("a[href$={town.name}] .ribbon.{name}"))
         expect shown == if best == rank + 1 { 1 } else { 0 }
       }
     }
